@@ -1,0 +1,53 @@
+// With few relays, generated routes often overlap.
+type Relay = NodeId where 1 <= it <= 7
+type ShortRoute = List<Relay> where it.size <= 3
+type FewRoutes = List<ShortRoute> where it.size <= 8
+
+expect not has_loop([], 3) and not has_loop([1, 2], 3)
+
+test "a route loops if it repeats a relay, the source or the receiver" {
+  expect has_loop([1, 2, 1], 3)
+  expect has_loop([1, source, 2], 3)
+  expect has_loop([3, 2], 3)
+  expect has_loop([1], source)
+}
+
+test "a route replaces one that has all of its relays, in any order" {
+  expect can_replace([1, 2], [2, 3, 1]) and can_replace([1], [1]) and can_replace([], [1])
+  expect not can_replace([1, 2], [2]) and not can_replace([1], [2, 3])
+}
+
+test "the search isn't trapped by a short route that crosses the others" {
+  routes: List<Route> = [[1, 2], [1, 3, 4], [5, 6, 2]]
+  expect find_separate(routes, 2) == copy routes[1..]
+  expect find_separate(routes, 3) is none
+}
+
+test "routes that cross in pairs aren't separate, though no relay is on them all" {
+  expect find_separate([[1, 2], [2, 3], [3, 1]], 2) is none
+}
+
+// Tries every subset of the routes.
+fn most_separate_by_brute_force(routes: [Route]) -> Int {
+  var most = 0
+  for subset in 0..1 << routes.size {
+    var uses = Map<NodeId, Int>(), size = 0
+    for at, route in routes {
+      if (subset >> at) % 2 == 0 { continue }
+      size += 1
+      for relay in Set.of(route) { uses.increment(relay) }
+    }
+
+    if uses.values().all(times => times == 1) { most = max(most, size) }
+  }
+
+  most
+}
+
+test "the search finds separate routes whenever there are enough" (drawn: FewRoutes) {
+  routes = drawn.map(route => route.map(relay => NodeId(relay)))
+  most = most_separate_by_brute_force(routes)
+  for count in 0..=routes.size + 1 {
+    expect (find_separate(routes, count) is not none) == (count <= most)
+  }
+}
