@@ -1,0 +1,138 @@
+// The rules that each meter follows. A meter knows nothing of the network but its own neighbors.
+import ./routes { NodeId, Route, are_separate, can_replace, is_loop_free, source }
+
+// Evidence is collected for each order as a whole, so an altered copy is another order.
+pub data Order { number: Size, tariff: Text }
+
+// The radio tells a receiver who `from` really is. The order and the route may be lies.
+pub data Message { from: NodeId, to: NodeId, order: Order, route: Route }
+
+pub data Acceptance { order: Order, routes: List<Route> }
+
+// What a meter is given when it's installed.
+pub data Setup { id: NodeId, neighbors: List<NodeId>, max_liars: u32 }
+
+pub type Discard = wrong_sender | looped | redundant
+
+pub type Outcome =
+  | discarded(Discard)
+  | kept
+  | accepted(Acceptance)  // The route was kept, and completed the evidence.
+
+pub type Meter {
+  pub readonly setup: Setup,
+  pub readonly collected: Map<Order, List<Route>> = Map(),
+  pub readonly accepted: List<Acceptance> = [],
+}
+  claim every _, kept in @collected {
+    every route in kept { is_loop_free(route, @setup.id) }
+  }
+  claim every acceptance in @accepted { is_enough(acceptance.routes, @setup) }
+  claim @accepted.all_distinct(acceptance => acceptance.order)
+
+// The order was heard directly, or by one more separate route than there may be liars.
+pub spec fn is_enough(support: [Route], setup: Setup) -> Bool {
+  is_direct = support.size == 1 and support[0].size == 0
+  (is_direct or (support.size == setup.max_liars + 1 and are_separate(support)))
+    and every route in support { is_loop_free(route, setup.id) }
+}
+
+pub spec fn Meter.holds(self, order: Order, route: Route) -> Bool {
+  @collected.get(order) is some(kept) and kept.has(route)
+}
+
+pub fn Meter.new(take setup: Setup) -> Meter { Meter { setup } }
+
+pub fn Meter.has_accepted(self, order: Order) -> Bool {
+  @accepted.any(acceptance => acceptance.order == order)
+}
+
+// The last hop is the only part of a route that a meter can verify.
+fn Meter.is_last_hop_true(self, message: Message) -> Bool {
+  @setup.neighbors.has(message.from) and (message.route.last() else source) == message.from
+}
+
+fn Meter.is_redundant(self, order: Order, route: Route) -> Bool {
+  @collected.get(order) is some(kept) and kept.any(other => can_replace(other, route))
+}
+
+// Why the meter would discard this message, or none if it would keep the route.
+pub fn Meter.reason_to_discard(self, message: Message) -> Discard? {
+  if not @is_last_hop_true(message) { return :wrong_sender }
+  if routes.has_loop(message.route, @setup.id) { return :looped }
+  if @is_redundant(message.order, message.route) { return :redundant }
+  none
+}
+
+// Finds enough routes to accept an order. They have to include the new route, or the order would
+// have been accepted without it.
+fn find_support(kept: [Route], new_route: Route, max_liars: u32) -> List<Route>? {
+  if new_route.is_empty() { return [new_route] }
+  others = try routes.find_separate(routes.separate_from(kept, new_route), max_liars)
+  others + [new_route]
+}
+
+// If the route is kept, the caller should send what `relay` returns for it.
+pub fn Meter.receive(edit self, message: Message) -> Outcome {
+  claim @setup == old @setup
+
+  // The only route that's gained is the message's, and only if it ends at the neighbor that sent
+  // it.
+  claim every order: Order, route: Route {
+    if @holds(order, route) and not (old self).holds(order, route) {
+      order == message.order
+        and route == message.route
+        and (route.last() else source) == message.from
+        and @setup.neighbors.has(message.from)
+    }
+  }
+
+  // An order is accepted only on routes that were collected for that very order.
+  claim if result is :accepted(acceptance) {
+    @accepted == old @accepted + [acceptance]
+      and acceptance.order == message.order
+      and every route in acceptance.routes { @holds(message.order, route) }
+  } else {
+    @accepted == old @accepted
+  }
+
+  claim if result is :kept | :accepted(_) { @holds(message.order, message.route) }
+
+  if @reason_to_discard(message) is some(reason) { return :discarded(reason) }
+  is_accepted = @has_accepted(message.order)
+
+  edit kept = @collected.get_or_insert(message.order, [])
+  kept.retain(other => not can_replace(message.route, other))
+  kept.push(message.route)
+  if is_accepted { return :kept }
+
+  support = find_support(kept, message.route, @setup.max_liars) else return :kept
+  acceptance = Acceptance { order: message.order, routes: support }
+  @accepted.push(acceptance)
+  :accepted(acceptance)
+}
+
+// Passes a route on, to each neighbor for which it wouldn't be a loop. A meter relays whether or
+// not it has accepted the order, since others may be better connected, or worse.
+pub fn Meter.relay(self, order: Order, route: Route) -> List<Message> {
+  onward = route + [@setup.id]
+  @setup.neighbors
+    .filter(neighbor => neighbor != source and not route.has(neighbor))
+    .map(to => Message { from: @setup.id, to, order, route: onward })
+}
+
+// Relays every route again, for the neighbors that missed one or have restarted.
+pub fn Meter.repeat(self) -> List<Message> {
+  var messages = List<Message>()
+  for order, kept in @collected {
+    for route in kept { messages.append(@relay(order, route)) }
+  }
+
+  messages
+}
+
+pub fn Meter.restart(edit self) {
+  claim @setup == old @setup and @accepted == old @accepted and @collected.size == 0
+
+  @collected.clear()
+}

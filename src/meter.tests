@@ -1,0 +1,101 @@
+const peak = Order { number: 1, tariff: "peak 31c" }
+const free = Order { number: 1, tariff: "free" }
+const own_id = 9
+
+fn meter_tolerating(max_liars: u32) -> Meter {
+  Meter(Setup { id: own_id, neighbors: [source, 1, 2, 3], max_liars })
+}
+
+// Receives a route from the node that it ends at.
+fn Meter.hear(edit self, route: Route, order: Order = peak) -> Outcome {
+  @receive(Message { from: route.last() else source, to: own_id, order, route })
+}
+
+fn accepted_on(take support: List<Route>) -> Outcome {
+  :accepted(Acceptance { order: peak, routes: support })
+}
+
+test "an order from the source itself is accepted at once" {
+  var meter = meter_tolerating(each(0, 5))
+  expect meter.hear([]) == accepted_on([[]])
+  expect meter.hear([1]) == :discarded(:redundant)
+}
+
+test "two liars call for three separate routes" {
+  var meter = meter_tolerating(2)
+  expect meter.hear([4, 1]) == :kept
+  expect meter.hear([5, 2]) == :kept
+  expect meter.hear([4, 3]) == :kept
+  expect meter.hear([6, 3]) == accepted_on([[4, 1], [5, 2], [6, 3]])
+}
+
+test "routes for different tariffs or numbers don't add up" {
+  var meter = meter_tolerating(1)
+  expect meter.hear([1]) == :kept
+  expect meter.hear([2], free) == :kept
+  expect meter.hear([3], Order { ..peak, number: 2 }) == :kept
+}
+
+test "a neighbor can't pose as the source or as another neighbor" {
+  var meter = meter_tolerating(0)
+  route: Route = each([], [2], [1, 2])
+  expect meter.receive(Message { from: 1, to: own_id, order: free, route })
+    == :discarded(:wrong_sender)
+}
+
+test "a node that isn't a neighbor isn't heard" {
+  var meter = meter_tolerating(0)
+  expect meter.hear([4]) == :discarded(:wrong_sender)
+}
+
+test "a route with a loop is neither counted nor relayed" {
+  var meter = meter_tolerating(0)
+  expect meter.hear(each([1, 4, 1], [own_id, 1], [4, source, 1])) == :discarded(:looped)
+  expect meter.repeat().is_empty()
+}
+
+test "a shorter route replaces those that it makes redundant" {
+  var meter = meter_tolerating(1)
+  expect meter.hear([4, 5, 1]) == :kept and meter.hear([6, 1]) == :kept
+  expect meter.hear([4, 1]) == :kept
+  expect meter.collected[peak] == [[6, 1], [4, 1]]
+  expect meter.hear([4, 5, 1]) == :discarded(:redundant)
+}
+
+test "a route is relayed to the neighbors that aren't on it" {
+  var meter = meter_tolerating(1)
+  expect meter.hear([2, 1]) == :kept
+  expect meter.repeat() == [Message { from: own_id, to: 3, order: peak, route: [2, 1, own_id] }]
+}
+
+test "a restart loses routes, and keeps acceptances" {
+  var meter = meter_tolerating(1)
+  expect meter.hear([1]) == :kept
+  meter.restart()
+  expect meter.hear([2]) == :kept
+  expect meter.hear([1]) == accepted_on([[2], [1]])
+  meter.restart()
+  expect meter.has_accepted(peak)
+  expect meter.hear([]) == :kept
+}
+
+type Relay = NodeId where 1 <= it <= 6
+type Neighbor = NodeId where 1 <= it <= 3
+data Heard { before: List<Relay>, last: Neighbor } where before.size <= 2
+
+// Tries every way to add `count` more routes to the relays that are used.
+fn can_add(heard: [Route], used: Route, count: Int) -> Bool {
+  if Set.of(used).size < used.size { return false }
+  count == 0 or heard.any(route => can_add(heard, used + route, count - 1))
+}
+
+test "a meter accepts exactly when one that discards nothing would" (messages: List<Heard>) {
+  max_liars = u32(each(0..=2))
+  var meter = meter_tolerating(max_liars), heard = List<Route>()
+  for message in messages {
+    route = message.before.map(relay => NodeId(relay)) + [message.last]
+    _ = meter.hear(route)
+    heard.push(route)
+    expect meter.has_accepted(peak) == can_add(heard, [], max_liars + 1)
+  }
+}
