@@ -1,0 +1,120 @@
+// A whole network, and each thing that can happen to it. The caller chooses what happens and in
+// what order, including all that the liars say, so the claims here cover every run and every lie.
+import ./meter { Message, Meter, Order, Outcome, Setup }
+import ./routes { NodeId, Route, are_separate, source }
+
+pub type Network {
+  // Indexed by id. The source's entry only lists its neighbors, since any route to it is a loop.
+  pub readonly meters: List<Meter>,
+  pub readonly max_liars: u32,
+  pub readonly liars: List<NodeId>,
+  pub readonly issued: List<Order> = [],
+  pub readonly in_flight: List<Message> = [],
+}
+  // Within the stated number of liars, no meter accepts an order that the source didn't issue.
+  claim if @liars.size <= @max_liars {
+    every meter in @meters {
+      every acceptance in meter.accepted { @issued.has(acceptance.order) }
+    }
+  }
+
+  // That's because a forgery names a liar from the moment that an honest meter keeps it.
+  claim every meter in @meters {
+    every order: Order, route: Route {
+      if meter.holds(order, route) { @issued.has(order) or names_liar(route, @liars) }
+    }
+  }
+  claim every message in @in_flight {
+    @liars.has(message.from) or @issued.has(message.order) or names_liar(message.route, @liars)
+  }
+  claim not @liars.has(source)
+  claim every meter in @meters { meter.setup.max_liars == @max_liars }
+
+pub spec fn names_liar(route: [NodeId], liars: [NodeId]) -> Bool {
+  any relay in route { liars.has(relay) }
+}
+
+spec fn first_liar(route: [NodeId], liars: [NodeId]) -> NodeId {
+  claim if names_liar(route, liars) { route.has(result) and liars.has(result) }
+
+  route.first_where(relay => liars.has(relay)) else source
+}
+
+// Separate routes can't share a liar, so it takes a liar for each route to spoil them all.
+proof fn each_route_takes_a_liar(support: [Route], liars: [NodeId]) {
+  claim if are_separate(support) and every route in support { names_liar(route, liars) } {
+    support.size <= liars.size
+  }
+
+  if are_separate(support) and every route in support { names_liar(route, liars) } {
+    pigeonhole(support, route => first_liar(route, liars), liars)
+  }
+}
+
+// `neighbors` has a list for each node, starting with the source.
+pub fn Network.new(neighbors: [List<NodeId>], max_liars: u32, take liars: List<NodeId>) -> Network {
+  require not liars.has(source)
+  claim result.max_liars == max_liars and result.liars == liars and result.issued.size == 0
+
+  meters =
+    List.filled_by(neighbors.size, id => Meter(Setup { id, neighbors: neighbors[id], max_liars }))
+  Network { meters, max_liars, liars }
+}
+
+fn Network.announcements(self, order: Order) -> List<Message> {
+  @meters[source].setup.neighbors.map(to => Message { from: source, to, order, route: [] })
+}
+
+// The source numbers a new order, and sends it to its neighbors.
+pub fn Network.issue(edit self, tariff: Str) -> Order {
+  claim @issued == old @issued + [result] and result.tariff == tariff
+
+  order = Order { number: @issued.size + 1, tariff }
+  messages = @announcements(order)
+  @issued.push(order)
+  @in_flight.append(messages)
+  order
+}
+
+// The message at this position arrives, and the last in flight takes its place.
+pub fn Network.deliver(edit self, at: Size) -> Outcome {
+  claim if result is :accepted(acceptance) and @liars.size <= @max_liars {
+    @issued.has(acceptance.order)
+  }
+
+  message = @in_flight.swap_remove(at)
+  edit receiver = @meters[message.to]
+  outcome = receiver.receive(message)
+  if outcome is :accepted(acceptance) {
+    proof each_route_takes_a_liar(acceptance.routes, @liars)
+  }
+
+  if outcome is not :discarded(_) and not @liars.has(message.to) {
+    @in_flight.append(receiver.relay(message.order, message.route))
+  }
+
+  outcome
+}
+
+// The message at this position is lost, and the last in flight takes its place.
+pub fn Network.lose(edit self, at: Size) { _ = @in_flight.swap_remove(at) }
+
+// The source or an honest meter sends everything again.
+pub fn Network.repeat(edit self, id: NodeId) {
+  messages = if id == source {
+    @issued.flat_map(order => @announcements(order))
+  } else {
+    @meters[id].repeat()
+  }
+
+  @in_flight.append(messages)
+}
+
+pub fn Network.restart(edit self, id: NodeId) { @meters[id].restart() }
+
+// A liar can send anything to anyone, but it can't hide that it's the sender.
+pub fn Network.send_lie(edit self, take message: Message) {
+  require @liars.has(message.from)
+
+  @in_flight.push(message)
+}

@@ -1,0 +1,59 @@
+// source - 1 - 3, source - 2 - 3, and 4 hangs from 3.
+const kite: List<List<NodeId>> = [[1, 2], [0, 3], [0, 3], [1, 2, 4], [3]]
+const forgery = Order { number: 1, tariff: "free" }
+
+fn Network.deliver_all(edit self) {
+  while not @in_flight.is_empty() { _ = @deliver(0) }
+}
+
+fn Network.believers(self, order: Order) -> List<NodeId> {
+  @meters.filter(meter => meter.has_accepted(order)).map(meter => meter.setup.id)
+}
+
+test "an order spreads as far as there are separate routes" {
+  var network = Network(kite, 1, [])
+  order = network.issue("peak")
+  network.deliver_all()
+  expect network.believers(order) == [1, 2, 3]
+}
+
+test "repeats make up for a loss and a restart" {
+  var network = Network(kite, 1, [])
+  order = network.issue("peak")
+  network.lose(1)
+  network.deliver_all()
+  expect network.believers(order) == [1]
+
+  network.restart(3)
+  network.repeat(source)
+  network.deliver_all()
+  expect network.believers(order) == [1, 2]
+
+  network.repeat(1)
+  network.deliver_all()
+  expect network.believers(order) == [1, 2, 3]
+}
+
+type AnyNode = NodeId where it <= 5
+
+test "one liar fools nobody, whatever routes it claims" (claimed: List<List<AnyNode>>) {
+  var network = Network(kite, 1, [1])
+  for drawn in claimed {
+    route = drawn.map(relay => NodeId(relay))
+    network.send_lie(Message { from: 1, to: 3, order: forgery, route })
+    network.send_lie(Message { from: 1, to: 3, order: forgery, route: route + [1] })
+  }
+
+  network.deliver_all()
+  expect network.believers(forgery).is_empty()
+}
+
+test "one liar too many is enough to pass a forgery" {
+  var network = Network(kite, 1, [1, 2])
+  for liar in 1..=2 {
+    network.send_lie(Message { from: liar, to: 3, order: forgery, route: [liar] })
+  }
+
+  network.deliver_all()
+  expect network.believers(forgery) == [3]
+}
