@@ -1,0 +1,94 @@
+// Reads the text that describes a network and what happens to it. README.md gives the format.
+import ./routes { NodeId }
+
+pub type Action = issue(tariff: Text)
+
+pub data Cue { tick: u32, action: Action }
+
+pub data Scenario {
+  names: List<Text> = [],  // This and `neighbors` are indexed by id, so the source is first.
+  neighbors: List<List<NodeId>> = [],
+  max_liars: u32 = 0,
+  script: List<Cue> = [],  // Sorted by tick, and in the text's order within a tick.
+}
+
+pub data Invalid { reason: Text, line_number: Int? = none }
+
+pub fn parse(text: Str) -> Scenario {
+  var scenario = Scenario {}, settings_seen = Set<Text>()
+  for index, line in text.lines() {
+    words = line.words().list()
+    keyword = words.first() else continue
+    if keyword.starts_with("#") { continue }
+    if keyword is "source" | "tolerate" and not settings_seen.add(keyword) {
+      fail Invalid { reason: "`{keyword}` is given twice", line_number: index + 1 }
+    }
+
+    scenario.add_statement(words) catch e { fail Invalid { ..e, line_number: index + 1 } }
+  }
+
+  for keyword in ["source", "tolerate"] {
+    if not settings_seen.has(keyword) { fail Invalid { reason: "there's no `{keyword}` line" } }
+  }
+
+  scenario.script.sort_by(cue => cue.tick)
+  scenario
+}
+
+fn Scenario.add_statement(edit self, words: [Str]) {
+  match words {
+    ["source", name] => _ = @find_or_add_node(name)
+    _ if @names.is_empty() => fail Invalid { reason: "expected `source NAME` first" }
+    ["tolerate", count] => @max_liars = parse_number(count)
+    ["link", name, _, ..] => for other in words[2..] { @add_link(name, other) }
+    ["at", tick, "order", _, ..] => @add_cue(tick, :issue(parse_tariff(words[3..])))
+    else => fail Invalid { reason: "expected {expected_form(words[0])}" }
+  }
+}
+
+table expected_form(keyword: Str) -> Str {
+  "tolerate" => "`tolerate COUNT`"
+  "link"     => "`link NAME NEIGHBOR...`"
+  "at"       => "`at TICK order TARIFF`"
+  else       => "`tolerate`, `link` or `at`"
+}
+
+fn Scenario.find_or_add_node(edit self, name: Str) -> NodeId {
+  if @names.find(name) is some(id) { return id }
+  if not name.bytes.all(byte => byte.is_letter() or byte.is_digit() or byte is '-' | '_') {
+    fail Invalid { reason: "`{name}` isn't a name: use ASCII letters, digits, - and _" }
+  }
+
+  @names.push(name)
+  @neighbors.push([])
+  @names.size - 1
+}
+
+fn Scenario.add_link(edit self, name: Str, other_name: Str) {
+  if name == other_name {
+    fail Invalid { reason: "`{name}` can't be its own neighbor" }
+  }
+
+  id = @find_or_add_node(name)
+  other = @find_or_add_node(other_name)
+  @neighbors[id].push_unique(other)
+  @neighbors[other].push_unique(id)
+}
+
+fn Scenario.add_cue(edit self, tick: Str, take action: Action) {
+  @script.push(Cue { tick: parse_number(tick), action })
+}
+
+fn parse_number(word: Str) -> u32 {
+  if word.to_u64() is some(wide) and u32.of(wide) is some(number) { return number }
+  fail Invalid { reason: "`{word}` isn't a number from 0 to {u32.max_value()}" }
+}
+
+fn parse_tariff(words: [Str]) -> Text {
+  tariff = words.join(" ")
+  if tariff.chars.any(char => char.is_unsafe_to_print()) {
+    fail Invalid { reason: "the tariff has a control character" }
+  }
+
+  tariff
+}

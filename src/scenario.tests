@@ -1,0 +1,51 @@
+// Why a scenario is refused if this is its third line.
+fn complaint(line: Str) -> Text {
+  _ = parse("source depot\nlink depot ash\n{line}\n") catch e {
+    expect e.line_number == 3
+    return e.reason
+  }
+
+  "none"
+}
+
+test "links go both ways, once, and the script is sorted" {
+  scenario = parse("""
+    # A triangle.
+    source depot
+    tolerate 1
+
+    link depot ash birch
+      link birch ash depot
+    at 7 order night  rate
+    at 2 order day #2
+    at 7 order last
+    """)
+  expect scenario == Scenario {
+    names: ["depot", "ash", "birch"],
+    neighbors: [[1, 2], [0, 2], [0, 1]],
+    max_liars: 1,
+    script: [
+      Cue { tick: 2, action: :issue("day #2") },
+      Cue { tick: 7, action: :issue("night rate") },
+      Cue { tick: 7, action: :issue("last") },
+    ],
+  }
+}
+
+test "the source and the number of liars have to be stated" {
+  expect parse("") fails Invalid { reason: "there's no `source` line", .. }
+  expect parse("source depot") fails Invalid { reason: "there's no `tolerate` line", .. }
+  expect parse("link a b") fails Invalid { reason: "expected `source NAME` first", .. }
+}
+
+test "a bad line is explained" {
+  expect complaint("source ash") == "`source` is given twice"
+  expect complaint("tolerate -1") == "`-1` isn't a number from 0 to 4294967295"
+  expect complaint("at 4294967296 order x") == "`4294967296` isn't a number from 0 to 4294967295"
+  expect complaint("link ash") == "expected `link NAME NEIGHBOR...`"
+  expect complaint("link ash ash") == "`ash` can't be its own neighbor"
+  expect complaint("link ash elm # far") == "`#` isn't a name: use ASCII letters, digits, - and _"
+  expect complaint("at 0 order \u{1b}[2J") == "the tariff has a control character"
+  expect complaint("at 0 order").starts_with("expected `at TICK order TARIFF`")
+  expect complaint("hello").starts_with("expected `tolerate`, `link`")
+}
