@@ -1,0 +1,76 @@
+// Plays a scenario on a radio that delays and reorders messages. A seed fixes the whole run.
+import random
+import ./meter { Acceptance, Message, Order }
+import ./network { Network }
+import ./routes { NodeId }
+import ./scenario { Action, Scenario }
+
+const ticks_between_repeats = 10
+const arrival_chance_per_tick = 0.5
+
+pub type Event = issued(Order) | accepted(meter: NodeId, Acceptance)
+
+pub data Entry { tick: Int, event: Event }
+
+pub type Simulation {
+  pub readonly network: Network,
+  pub readonly history: List<Entry> = [],
+  pub readonly tick: Int = 0,
+  rng: random.Rng,
+}
+
+// Runs until the script has ended and no meter has anything left to learn.
+pub fn run(scenario: Scenario, seed: u64) -> Simulation {
+  var simulation = Simulation {
+    network: Network(scenario.neighbors, scenario.max_liars, []),
+    rng: random.new(seed),
+  }
+
+  for cue in scenario.script {
+    simulation.run_until_settled(deadline: cue.tick)
+    simulation.tick = cue.tick  // Nothing can change between settling and the next cue.
+    simulation.perform(cue.action)
+  }
+
+  simulation.run_until_settled(deadline: none)
+  simulation
+}
+
+fn Simulation.perform(edit self, action: Action) {
+  match action {
+    :issue(tariff) => @record(:issued(@network.issue(tariff)))
+  }
+}
+
+// The network has settled when every node has repeated all that it has, and none of that is news.
+fn Simulation.run_until_settled(edit self, deadline: Int?) {
+  while deadline != @tick {
+    @tick += 1
+    @carry_messages()
+    if @tick % ticks_between_repeats != 0 { continue }
+
+    for id in 0..@network.meters.size { @network.repeat(id) }
+    if not @network.in_flight.any(message => @is_news(message)) {
+      while not @network.in_flight.is_empty() { @carry_messages() }
+      return
+    }
+  }
+}
+
+fn Simulation.is_news(self, message: Message) -> Bool {
+  @network.meters[message.to].reason_to_discard(message) is none
+}
+
+// Goes backward, so that a message that's relayed in this tick waits for the next.
+fn Simulation.carry_messages(edit self) {
+  for at in reverse 0..@network.in_flight.size {
+    if @rng.chance(arrival_chance_per_tick) { @deliver(at) }
+  }
+}
+
+fn Simulation.deliver(edit self, at: Size) {
+  receiver = @network.in_flight[at].to
+  if @network.deliver(at) is :accepted(acceptance) { @record(:accepted(receiver, acceptance)) }
+}
+
+fn Simulation.record(edit self, take event: Event) { @history.push(Entry { tick: @tick, event }) }
