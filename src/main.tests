@@ -25,9 +25,9 @@ test "each acceptance is shown with its routes" with scenarios {
              depot > ash
         3  birch accepts order 1 "peak 31c"
              depot > birch
-        4  cedar accepts order 1 "peak 31c"
-             depot > birch > cedar
+        8  cedar accepts order 1 "peak 31c"
              depot > ash > cedar
+             depot > birch > cedar
 
     Settled at tick 10.
 

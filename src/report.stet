@@ -23,6 +23,8 @@ fn describe_event(event: Event, names: [Text]) -> Text {
   match event {
     :issued(order) => "{names[source]} issues {describe_order(order)}"
     :accepted(meter, acceptance) => "{names[meter]} accepts {describe_order(acceptance.order)}"
+    :went_down(meter) => "{names[meter]} goes down, and forgets its routes"
+    :came_back(meter) => "{names[meter]} is back"
   }
 }
 

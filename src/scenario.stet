@@ -1,14 +1,18 @@
 // Reads the text that describes a network and what happens to it. README.md gives the format.
-import ./routes { NodeId }
+import ./routes { NodeId, source }
 
-pub type Action = issue(tariff: Text)
+// A network that lost every message would never settle.
+pub type LossPercent = Int where 0 <= it <= 99
 
-pub data Cue { tick: u32, action: Action }
+pub type Action = issue(tariff: Text) | begin_outage(NodeId) | end_outage(NodeId)
+
+pub data Cue { tick: Size, action: Action }
 
 pub data Scenario {
   names: List<Text> = [],  // This and `neighbors` are indexed by id, so the source is first.
   neighbors: List<List<NodeId>> = [],
   max_liars: u32 = 0,
+  loss_percent: LossPercent = 0,
   script: List<Cue> = [],  // Sorted by tick, and in the text's order within a tick.
 }
 
@@ -20,7 +24,7 @@ pub fn parse(text: Str) -> Scenario {
     words = line.words().list()
     keyword = words.first() else continue
     if keyword.starts_with("#") { continue }
-    if keyword is "source" | "tolerate" and not settings_seen.add(keyword) {
+    if keyword is "source" | "tolerate" | "loss" and not settings_seen.add(keyword) {
       fail Invalid { reason: "`{keyword}` is given twice", line_number: index + 1 }
     }
 
@@ -40,17 +44,20 @@ fn Scenario.add_statement(edit self, words: [Str]) {
     ["source", name] => _ = @find_or_add_node(name)
     _ if @names.is_empty() => fail Invalid { reason: "expected `source NAME` first" }
     ["tolerate", count] => @max_liars = parse_number(count)
+    ["loss", percent] => @loss_percent = parse_loss(percent)
     ["link", name, _, ..] => for other in words[2..] { @add_link(name, other) }
     ["at", tick, "order", _, ..] => @add_cue(tick, :issue(parse_tariff(words[3..])))
+    ["at", tick, "restart", name, "for", ticks] => @add_restart(tick, name, ticks)
     else => fail Invalid { reason: "expected {expected_form(words[0])}" }
   }
 }
 
 table expected_form(keyword: Str) -> Str {
   "tolerate" => "`tolerate COUNT`"
+  "loss"     => "`loss PERCENT`"
   "link"     => "`link NAME NEIGHBOR...`"
-  "at"       => "`at TICK order TARIFF`"
-  else       => "`tolerate`, `link` or `at`"
+  "at"       => "`at TICK order TARIFF` or `at TICK restart METER for TICKS`"
+  else       => "`tolerate`, `link`, `loss` or `at`"
 }
 
 fn Scenario.find_or_add_node(edit self, name: Str) -> NodeId {
@@ -62,6 +69,15 @@ fn Scenario.find_or_add_node(edit self, name: Str) -> NodeId {
   @names.push(name)
   @neighbors.push([])
   @names.size - 1
+}
+
+fn Scenario.find_meter(self, name: Str) -> NodeId {
+  id = @names.find(name) else fail Invalid { reason: "`{name}` isn't in any link above" }
+  if id == source {
+    fail Invalid { reason: "`{name}` is the source, not a meter" }
+  }
+
+  id
 }
 
 fn Scenario.add_link(edit self, name: Str, other_name: Str) {
@@ -77,6 +93,18 @@ fn Scenario.add_link(edit self, name: Str, other_name: Str) {
 
 fn Scenario.add_cue(edit self, tick: Str, take action: Action) {
   @script.push(Cue { tick: parse_number(tick), action })
+}
+
+fn Scenario.add_restart(edit self, tick: Str, name: Str, ticks_off: Str) {
+  id = @find_meter(name)
+  end: Size = parse_number(tick) + parse_number(ticks_off)
+  @add_cue(tick, :begin_outage(id))
+  @script.push(Cue { tick: end, action: :end_outage(id) })
+}
+
+fn parse_loss(word: Str) -> LossPercent {
+  if word.to_int() is some(number) and LossPercent.of(number) is some(percent) { return percent }
+  fail Invalid { reason: "`{word}` isn't a number from 0 to 99" }
 }
 
 fn parse_number(word: Str) -> u32 {

@@ -49,3 +49,18 @@ test "a bad line is explained" {
   expect complaint("at 0 order").starts_with("expected `at TICK order TARIFF`")
   expect complaint("hello").starts_with("expected `tolerate`, `link`")
 }
+
+test "a restart is an outage that ends" {
+  scenario = parse("source s\ntolerate 0\nloss 99\nlink s a\nat 4294967295 restart a for 1")
+  expect scenario.loss_percent == 99
+  expect scenario.script == [
+    Cue { tick: 4294967295, action: :begin_outage(1) },
+    Cue { tick: 4294967296, action: :end_outage(1) },
+  ]
+}
+
+test "a bad loss or restart is explained" {
+  expect complaint("loss 100") == "`100` isn't a number from 0 to 99"
+  expect complaint("at 1 restart elm for 2") == "`elm` isn't in any link above"
+  expect complaint("at 1 restart depot for 2") == "`depot` is the source, not a meter"
+}

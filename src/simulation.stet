@@ -1,14 +1,18 @@
-// Plays a scenario on a radio that delays and reorders messages. A seed fixes the whole run.
+// Plays a scenario on a radio that delays, reorders and loses messages. A seed fixes the whole run.
 import random
 import ./meter { Acceptance, Message, Order }
 import ./network { Network }
 import ./routes { NodeId }
-import ./scenario { Action, Scenario }
+import ./scenario { Action, LossPercent, Scenario }
 
 const ticks_between_repeats = 10
 const arrival_chance_per_tick = 0.5
 
-pub type Event = issued(Order) | accepted(meter: NodeId, Acceptance)
+pub type Event =
+  | issued(Order)
+  | accepted(meter: NodeId, Acceptance)
+  | went_down(meter: NodeId)
+  | came_back(meter: NodeId)
 
 pub data Entry { tick: Int, event: Event }
 
@@ -16,6 +20,8 @@ pub type Simulation {
   pub readonly network: Network,
   pub readonly history: List<Entry> = [],
   pub readonly tick: Int = 0,
+  outages: List<NodeId> = [],  // The meters that are down, once for each restart under way.
+  loss_percent: LossPercent,
   rng: random.Rng,
 }
 
@@ -23,6 +29,7 @@ pub type Simulation {
 pub fn run(scenario: Scenario, seed: u64) -> Simulation {
   var simulation = Simulation {
     network: Network(scenario.neighbors, scenario.max_liars, []),
+    loss_percent: scenario.loss_percent,
     rng: random.new(seed),
   }
 
@@ -39,6 +46,15 @@ pub fn run(scenario: Scenario, seed: u64) -> Simulation {
 fn Simulation.perform(edit self, action: Action) {
   match action {
     :issue(tariff) => @record(:issued(@network.issue(tariff)))
+    :begin_outage(id) => {
+      if not @outages.has(id) { @record(:went_down(id)) }
+      @outages.push(id)
+      @network.restart(id)
+    }
+    :end_outage(id) => {
+      _ = @outages.remove(@outages.find(id) else panic("an outage begins before it ends"))
+      if not @outages.has(id) { @record(:came_back(id)) }
+    }
   }
 }
 
@@ -58,13 +74,15 @@ fn Simulation.run_until_settled(edit self, deadline: Int?) {
 }
 
 fn Simulation.is_news(self, message: Message) -> Bool {
-  @network.meters[message.to].reason_to_discard(message) is none
+  not @outages.has(message.to) and @network.meters[message.to].reason_to_discard(message) is none
 }
 
 // Goes backward, so that a message that's relayed in this tick waits for the next.
 fn Simulation.carry_messages(edit self) {
   for at in reverse 0..@network.in_flight.size {
-    if @rng.chance(arrival_chance_per_tick) { @deliver(at) }
+    if not @rng.chance(arrival_chance_per_tick) { continue }
+    is_lost = @outages.has(@network.in_flight[at].to) or @rng.below(100) < @loss_percent
+    if is_lost { @network.lose(at) } else { @deliver(at) }
   }
 }
 
