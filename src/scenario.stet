@@ -1,4 +1,6 @@
 // Reads the text that describes a network and what happens to it. README.md gives the format.
+import ./liar { Liar, Lie }
+import ./meter { Order }
 import ./routes { NodeId, source }
 
 // A network that lost every message would never settle.
@@ -12,6 +14,7 @@ pub data Scenario {
   names: List<Text> = [],  // This and `neighbors` are indexed by id, so the source is first.
   neighbors: List<List<NodeId>> = [],
   max_liars: u32 = 0,
+  liars: List<Liar> = [],
   loss_percent: LossPercent = 0,
   script: List<Cue> = [],  // Sorted by tick, and in the text's order within a tick.
 }
@@ -46,6 +49,12 @@ fn Scenario.add_statement(edit self, words: [Str]) {
     ["tolerate", count] => @max_liars = parse_number(count)
     ["loss", percent] => @loss_percent = parse_loss(percent)
     ["link", name, _, ..] => for other in words[2..] { @add_link(name, other) }
+    ["liar", name, "silent"] => @add_liar(name, :silent)
+    ["liar", name, "alters", _, ..] => @add_liar(name, :alters(parse_tariff(words[3..])))
+    ["liar", name, "invents", number, _, ..] => {
+      order = Order { number: parse_number(number), tariff: parse_tariff(words[4..]) }
+      @add_liar(name, :invents(order))
+    }
     ["at", tick, "order", _, ..] => @add_cue(tick, :issue(parse_tariff(words[3..])))
     ["at", tick, "restart", name, "for", ticks] => @add_restart(tick, name, ticks)
     else => fail Invalid { reason: "expected {expected_form(words[0])}" }
@@ -56,8 +65,9 @@ table expected_form(keyword: Str) -> Str {
   "tolerate" => "`tolerate COUNT`"
   "loss"     => "`loss PERCENT`"
   "link"     => "`link NAME NEIGHBOR...`"
+  "liar"     => "`liar METER`, then `silent`, `alters TARIFF` or `invents NUMBER TARIFF`"
   "at"       => "`at TICK order TARIFF` or `at TICK restart METER for TICKS`"
-  else       => "`tolerate`, `link`, `loss` or `at`"
+  else       => "`tolerate`, `link`, `loss`, `liar` or `at`"
 }
 
 fn Scenario.find_or_add_node(edit self, name: Str) -> NodeId {
@@ -89,6 +99,12 @@ fn Scenario.add_link(edit self, name: Str, other_name: Str) {
   other = @find_or_add_node(other_name)
   @neighbors[id].push_unique(other)
   @neighbors[other].push_unique(id)
+}
+
+fn Scenario.add_liar(edit self, name: Str, take lie: Lie) {
+  id = @find_meter(name)
+  if @liars.any(liar => liar.id == id) { fail Invalid { reason: "`{name}` is already a liar" } }
+  @liars.push(Liar { id, lie })
 }
 
 fn Scenario.add_cue(edit self, tick: Str, take action: Action) {

@@ -64,3 +64,21 @@ test "a bad loss or restart is explained" {
   expect complaint("at 1 restart elm for 2") == "`elm` isn't in any link above"
   expect complaint("at 1 restart depot for 2") == "`depot` is the source, not a meter"
 }
+
+test "each liar has one way of lying" {
+  text = """
+    source s
+    tolerate 1
+    link s a b c
+    liar a silent
+    liar b alters peak 1c
+    liar c invents 9 free power
+    """
+  expect parse(text).liars == [
+    Liar { id: 1, lie: :silent },
+    Liar { id: 2, lie: :alters("peak 1c") },
+    Liar { id: 3, lie: :invents(Order { number: 9, tariff: "free power" }) },
+  ]
+  expect parse("{text}\nliar b silent") fails Invalid { reason: "`b` is already a liar", .. }
+  expect complaint("liar depot silent") == "`depot` is the source, not a meter"
+}

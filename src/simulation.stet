@@ -1,5 +1,6 @@
 // Plays a scenario on a radio that delays, reorders and loses messages. A seed fixes the whole run.
 import random
+import ./liar { Liar }
 import ./meter { Acceptance, Message, Order }
 import ./network { Network }
 import ./routes { NodeId }
@@ -20,6 +21,7 @@ pub type Simulation {
   pub readonly network: Network,
   pub readonly history: List<Entry> = [],
   pub readonly tick: Int = 0,
+  liars: List<Liar>,
   outages: List<NodeId> = [],  // The meters that are down, once for each restart under way.
   loss_percent: LossPercent,
   rng: random.Rng,
@@ -28,11 +30,13 @@ pub type Simulation {
 // Runs until the script has ended and no meter has anything left to learn.
 pub fn run(scenario: Scenario, seed: u64) -> Simulation {
   var simulation = Simulation {
-    network: Network(scenario.neighbors, scenario.max_liars, []),
+    network: Network(scenario.neighbors, scenario.max_liars, scenario.liars.map(liar => liar.id)),
+    liars: scenario.liars,
     loss_percent: scenario.loss_percent,
     rng: random.new(seed),
   }
 
+  simulation.repeat_all()  // This gives invented orders a head start.
   for cue in scenario.script {
     simulation.run_until_settled(deadline: cue.tick)
     simulation.tick = cue.tick  // Nothing can change between settling and the next cue.
@@ -65,10 +69,22 @@ fn Simulation.run_until_settled(edit self, deadline: Int?) {
     @carry_messages()
     if @tick % ticks_between_repeats != 0 { continue }
 
-    for id in 0..@network.meters.size { @network.repeat(id) }
+    @repeat_all()
     if not @network.in_flight.any(message => @is_news(message)) {
       while not @network.in_flight.is_empty() { @carry_messages() }
       return
+    }
+  }
+}
+
+fn Simulation.repeat_all(edit self) {
+  for id in 0..@network.meters.size {
+    if @outages.has(id) { continue }
+    if @liar_at(id) is some(liar) {
+      @send_lies(liar.tamper(@network.meters[id].repeat()))
+      @send_lies(liar.inventions(@network.meters[id].setup.neighbors, @network.meters.size))
+    } else {
+      @network.repeat(id)
     }
   }
 }
@@ -87,8 +103,20 @@ fn Simulation.carry_messages(edit self) {
 }
 
 fn Simulation.deliver(edit self, at: Size) {
-  receiver = @network.in_flight[at].to
-  if @network.deliver(at) is :accepted(acceptance) { @record(:accepted(receiver, acceptance)) }
+  message = @network.in_flight[at]
+  outcome = @network.deliver(at)
+  if outcome is :discarded(_) { return }
+  if @liar_at(message.to) is some(liar) {
+    @send_lies(liar.tamper(@network.meters[liar.id].relay(message.order, message.route)))
+  } else if outcome is :accepted(acceptance) {
+    @record(:accepted(message.to, acceptance))
+  }
+}
+
+fn Simulation.liar_at(self, id: NodeId) -> Liar? { @liars.first_where(liar => liar.id == id) }
+
+fn Simulation.send_lies(edit self, take messages: List<Message>) {
+  for message in take messages { @network.send_lie(message) }
 }
 
 fn Simulation.record(edit self, take event: Event) { @history.push(Entry { tick: @tick, event }) }

@@ -37,3 +37,15 @@ test "a restarted meter doesn't accept an order again" (seed: u64) {
 test "a long quiet wait costs nothing, and the same tariff can be ordered again" {
   expect play("at 0 order peak\nat 4294967295 order peak", 1).acceptance_ticks(cedar).size == 2
 }
+
+test "a liar on one of only two paths blocks an order, and passes none of its own" (seed: u64) {
+  lie = each("silent", "alters free")
+  expect play("liar ash {lie}\nat 0 order peak", seed).acceptance_ticks(cedar).is_empty()
+}
+
+test "an invented order fools a meter only if too many liars tell it" (seed: u64) {
+  one = "liar ash invents 1 free\n"
+  expect play(one, seed).acceptance_ticks(cedar).is_empty()
+  expect play("{one}liar birch invents 1 cheap", seed).acceptance_ticks(cedar).is_empty()
+  expect play("{one}liar birch invents 1 free", seed).acceptance_ticks(cedar).size == 1
+}
