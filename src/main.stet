@@ -37,5 +37,5 @@ fn main() -> u8 {
     return io.report(3, "meters: output was lost: {e}")
   }
 
-  0
+  if finished.has_accepted_forgery() { 1 } else { 0 }
 }

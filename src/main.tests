@@ -29,7 +29,9 @@ test "each acceptance is shown with its routes" with scenarios {
              depot > ash > cedar
              depot > birch > cedar
 
+    Real order 1 "peak 31c": accepted by 3 of 3 honest meters.
     Settled at tick 10.
+    Messages: 4 kept, 8 redundant, 0 with a loop, 0 with a false last hop, 0 lost.
 
     """
   with_tool(() => {
@@ -47,5 +49,28 @@ test "a scenario that can't be used is refused" with scenarios {
       == refusal("line 6: `tolerate` is given twice")
     scenarios.write_file("binary", [0xff])
     expect run_command("binary") == refusal("the scenario isn't UTF-8")
+  })
+}
+
+test "the summary says who is short of routes" with scenarios {
+  with_tool(() => {
+    result = run_command("-", input: "{square}link elm cedar\nliar ash alters free")
+    expect result.exit_code == 0
+    expect result.stdout.contains("""
+      Real order 1 "peak 31c": accepted by 1 of 3 honest meters.
+        With only 1 of 2 separate routes: cedar, elm
+      Forged order 1 "free": accepted by 0 of 3 honest meters.
+        With only 1 of 2 separate routes: birch, cedar, elm
+      """)
+  })
+}
+
+test "a forgery by too many liars is marked, and exits with 1" with scenarios {
+  with_tool(() => {
+    result = run_command("-", input: "{square}liar ash alters free\nliar birch alters free")
+    expect result.exit_code == 1
+    expect result.stdout.contains(`cedar accepts order 1 "free" - FORGED`)
+    expect result.stdout.contains("With no route: cedar\n")
+    expect result.stdout.contains("This network has 2 liars, but its meters tolerate only 1.\n")
   })
 }

@@ -47,6 +47,14 @@ pub fn Meter.has_accepted(self, order: Order) -> Bool {
   @accepted.any(acceptance => acceptance.order == order)
 }
 
+// The most routes for this order that share no relay.
+pub fn Meter.count_separate(self, order: Order) -> Size {
+  kept = @collected.get(order) else return 0
+  var count = 0
+  while routes.find_separate(kept, count + 1) is not none { count += 1 }
+  count
+}
+
 // The last hop is the only part of a route that a meter can verify.
 fn Meter.is_last_hop_true(self, message: Message) -> Bool {
   @setup.neighbors.has(message.from) and (message.route.last() else source) == message.from

@@ -26,6 +26,7 @@ test "two liars call for three separate routes" {
   expect meter.hear([4, 1]) == :kept
   expect meter.hear([5, 2]) == :kept
   expect meter.hear([4, 3]) == :kept
+  expect meter.count_separate(peak) == 2 and meter.count_separate(free) == 0
   expect meter.hear([6, 3]) == accepted_on([[4, 1], [5, 2], [6, 3]])
 }
 

@@ -1,28 +1,45 @@
 // Puts a finished simulation into words.
-import ./meter { Order }
+import ./meter { Meter, Order }
+import ./network { Network }
 import ./routes { NodeId, Route, source }
-import ./simulation { Event, Simulation }
+import ./simulation { Entry, Event, Simulation, Traffic }
 
 const tick_width = 5
 
 pub fn describe(simulation: Simulation, names: [Text]) -> Text {
+  network = simulation.network
   var text = ""
-  for entry in simulation.history {
-    tick = "{entry.tick}".pad_start(tick_width)
-    text += "{tick}  {describe_event(entry.event, names)}\n"
-    if entry.event is :accepted(meter, acceptance) {
-      indent = " ".repeat(tick.size + 4)
-      for route in acceptance.routes { text += "{indent}{describe_route(route, meter, names)}\n" }
-    }
+  for entry in simulation.history { text += describe_entry(entry, names) }
+  if not text.is_empty() { text += "\n" }
+
+  if network.liars.size > network.max_liars {
+    liars = network.liars.size.with_noun("liar")
+    text += "This network has {liars}, but its meters tolerate only {network.max_liars}.\n"
   }
 
-  text + "\nSettled at tick {simulation.tick}.\n"
+  honest = simulation.honest_meters()
+  for order in known_orders(network, honest) { text += summarize(order, network, honest, names) }
+  text + "Settled at tick {simulation.tick}.\n{describe_traffic(simulation.traffic)}\n"
+}
+
+fn describe_entry(entry: Entry, names: [Text]) -> Text {
+  tick = "{entry.tick}".pad_start(tick_width)
+  var text = "{tick}  {describe_event(entry.event, names)}\n"
+  if entry.event is :accepted(meter, acceptance, _) {
+    indent = " ".repeat(tick.size + 4)
+    for route in acceptance.routes { text += "{indent}{describe_route(route, meter, names)}\n" }
+  }
+
+  text
 }
 
 fn describe_event(event: Event, names: [Text]) -> Text {
   match event {
     :issued(order) => "{names[source]} issues {describe_order(order)}"
-    :accepted(meter, acceptance) => "{names[meter]} accepts {describe_order(acceptance.order)}"
+    :accepted(meter, acceptance, is_forged) => {
+      mark = if is_forged { " - FORGED" } else { "" }
+      "{names[meter]} accepts {describe_order(acceptance.order)}{mark}"
+    }
     :went_down(meter) => "{names[meter]} goes down, and forgets its routes"
     :came_back(meter) => "{names[meter]} is back"
   }
@@ -34,4 +51,41 @@ fn describe_route(route: Route, receiver: NodeId, names: [Text]) -> Text {
   var text = names[source]
   for relay in route { text += " > {names[relay]}" }
   text + " > {names[receiver]}"
+}
+
+// The real orders, and then the forged ones that an honest meter knows of.
+fn known_orders(network: Network, honest: [Meter]) -> Set<Order> {
+  var orders = Set.of(network.issued)
+  for meter in honest {
+    orders.extend(meter.collected.keys())
+    for acceptance in meter.accepted { orders.add(acceptance.order) }
+  }
+
+  orders
+}
+
+// Says how many honest meters accepted the order, and how near the others came.
+fn summarize(order: Order, network: Network, honest: [Meter], names: [Text]) -> Text {
+  var doubters_by_count = Map<Size, List<Text>>()
+  for meter in honest {
+    if meter.has_accepted(order) { continue }
+    doubters_by_count.get_or_insert(meter.count_separate(order), []).push(names[meter.setup.id])
+  }
+
+  kind = if network.issued.has(order) { "Real" } else { "Forged" }
+  believers = honest.count(meter => meter.has_accepted(order))
+  var text = "{kind} {describe_order(order)}: "
+    + "accepted by {believers} of {honest.size.with_noun("honest meter")}.\n"
+  needed = Int(network.max_liars) + 1
+  for count in reverse doubters_by_count.keys().sorted() {
+    evidence = if count == 0 { "no route" } else { "only {count} of {needed} separate routes" }
+    text += "  With {evidence}: {doubters_by_count[count].join(", ")}\n"
+  }
+
+  text
+}
+
+fn describe_traffic(traffic: Traffic) -> Text {
+  "Messages: {traffic.kept} kept, {traffic.redundant} redundant, {traffic.looped} with a loop, "
+    + "{traffic.wrong_sender} with a false last hop, {traffic.lost} lost."
 }

@@ -1,7 +1,7 @@
 // Plays a scenario on a radio that delays, reorders and loses messages. A seed fixes the whole run.
 import random
 import ./liar { Liar }
-import ./meter { Acceptance, Message, Order }
+import ./meter { Acceptance, Message, Meter, Order, Outcome }
 import ./network { Network }
 import ./routes { NodeId }
 import ./scenario { Action, LossPercent, Scenario }
@@ -11,15 +11,34 @@ const arrival_chance_per_tick = 0.5
 
 pub type Event =
   | issued(Order)
-  | accepted(meter: NodeId, Acceptance)
+  | accepted(meter: NodeId, Acceptance, is_forged: Bool)
   | went_down(meter: NodeId)
   | came_back(meter: NodeId)
 
 pub data Entry { tick: Int, event: Event }
 
+// How many messages met each fate.
+pub data Traffic {
+  lost: Int = 0,
+  wrong_sender: Int = 0,
+  looped: Int = 0,
+  redundant: Int = 0,
+  kept: Int = 0,
+}
+
+fn Traffic.count(edit self, outcome: Outcome) {
+  match outcome {
+    :discarded(:wrong_sender) => @wrong_sender += 1
+    :discarded(:looped) => @looped += 1
+    :discarded(:redundant) => @redundant += 1
+    :kept | :accepted(_) => @kept += 1
+  }
+}
+
 pub type Simulation {
   pub readonly network: Network,
   pub readonly history: List<Entry> = [],
+  pub readonly traffic: Traffic = Traffic {},
   pub readonly tick: Int = 0,
   liars: List<Liar>,
   outages: List<NodeId> = [],  // The meters that are down, once for each restart under way.
@@ -45,6 +64,14 @@ pub fn run(scenario: Scenario, seed: u64) -> Simulation {
 
   simulation.run_until_settled(deadline: none)
   simulation
+}
+
+pub fn Simulation.has_accepted_forgery(self) -> Bool {
+  @history.any(entry => entry.event is :accepted(_, _, true))
+}
+
+pub fn Simulation.honest_meters(self) -> List<Meter> {
+  @network.meters[1..].filter(meter => not @network.liars.has(meter.setup.id))
 }
 
 fn Simulation.perform(edit self, action: Action) {
@@ -98,18 +125,25 @@ fn Simulation.carry_messages(edit self) {
   for at in reverse 0..@network.in_flight.size {
     if not @rng.chance(arrival_chance_per_tick) { continue }
     is_lost = @outages.has(@network.in_flight[at].to) or @rng.below(100) < @loss_percent
-    if is_lost { @network.lose(at) } else { @deliver(at) }
+    if is_lost { @lose(at) } else { @deliver(at) }
   }
+}
+
+fn Simulation.lose(edit self, at: Size) {
+  @network.lose(at)
+  @traffic.lost += 1
 }
 
 fn Simulation.deliver(edit self, at: Size) {
   message = @network.in_flight[at]
   outcome = @network.deliver(at)
+  @traffic.count(outcome)
   if outcome is :discarded(_) { return }
   if @liar_at(message.to) is some(liar) {
     @send_lies(liar.tamper(@network.meters[liar.id].relay(message.order, message.route)))
   } else if outcome is :accepted(acceptance) {
-    @record(:accepted(message.to, acceptance))
+    is_forged = not @network.issued.has(acceptance.order)
+    @record(:accepted(message.to, acceptance, is_forged))
   }
 }
 

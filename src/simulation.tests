@@ -11,7 +11,7 @@ fn play(script: Str, seed: u64) -> Simulation { run(scenario.parse(square + scri
 
 fn Simulation.acceptance_ticks(self, id: NodeId) -> List<Int> {
   @history
-    .filter(entry => entry.event is :accepted(meter, _) and meter == id)
+    .filter(entry => entry.event is :accepted(meter, _, _) and meter == id)
     .map(entry => entry.tick)
 }
 
@@ -48,4 +48,9 @@ test "an invented order fools a meter only if too many liars tell it" (seed: u64
   expect play(one, seed).acceptance_ticks(cedar).is_empty()
   expect play("{one}liar birch invents 1 cheap", seed).acceptance_ticks(cedar).is_empty()
   expect play("{one}liar birch invents 1 free", seed).acceptance_ticks(cedar).size == 1
+}
+
+test "an order that's accepted before it's issued is a forgery" {
+  script = "liar ash invents 1 peak\nliar birch invents 1 peak\nat 500 order peak"
+  expect play(script, 1).has_accepted_forgery()
 }
