@@ -1,0 +1,94 @@
+// Plays random networks, and judges each run by its map alone, with none of the meters' code.
+import graph
+import random
+import ./meter { Order }
+import ./routes { NodeId, Route }
+import ./scenario { Scenario }
+import ./simulation { Simulation }
+
+const lies: List<Text> = ["silent", "alters free", "alters free", "invents 1 free"]
+
+// Has loss, restarts, two orders, and no more liars than it tolerates.
+fn random_scenario(seed: u64) -> Scenario {
+  var rng = random.new(seed)
+  meter_count = 2 + rng.below(9)
+  max_liars = rng.below(min(4, meter_count))
+  link_percent = 10 + rng.below(50)
+  var text = "source m0\ntolerate {max_liars}\nloss {rng.below(60)}\n"
+  for id in 1..=meter_count {
+    text += "link m{id} m{rng.below(id)}\n"
+    for other in 0..id {
+      if rng.below(100) < link_percent { text += "link m{id} m{other}\n" }
+    }
+
+    if rng.below(3) == 0 {
+      text += "at {rng.below(40)} restart m{id} for {rng.below(20)}\n"
+    }
+  }
+
+  for id in rng.sample(List.filled_by(meter_count, at => at + 1), rng.below(max_liars + 1)) {
+    text += "liar m{id} {lies[rng.below(lies.size)]}\n"
+  }
+
+  scenario.parse("{text}at 0 order peak\nat {rng.below(30)} order night\n")
+}
+
+// The most paths from the source to `target` that share no relay and avoid the given ones. It's a
+// maximum flow, in which each node is an edge of capacity 1 from 2 * id to 2 * id + 1.
+fn separate_paths(map: Scenario, target: NodeId, avoided: [NodeId]) -> Int {
+  var edges = List<(Int, Int)>()
+  for id, neighbors in map.neighbors {
+    if not avoided.has(id) { edges.push((2 * id, 2 * id + 1)) }
+    for neighbor in neighbors { edges.push((2 * id + 1, 2 * neighbor)) }
+  }
+
+  flows = graph.Network.from_edges(2 * map.names.size, edges) else panic("links join known nodes")
+  flows.max_flow(1, 2 * target, List.filled(edges.size, u32(1))).total
+}
+
+fn is_real_path(map: Scenario, route: Route, receiver: NodeId) -> Bool {
+  var previous: NodeId = 0
+  for node in route + [receiver] {
+    if not map.neighbors[previous].has(node) { return false }
+    previous = node
+  }
+
+  true
+}
+
+fn check_acceptances(map: Scenario, finished: Simulation) {
+  var seen = Set<(NodeId, Order)>()
+  for entry in finished.history {
+    :accepted(id, acceptance, is_forged) = entry.event else continue
+    order = acceptance.order
+    expect not is_forged and (order.number, order.tariff[..]) is (1, "peak") | (2, "night")
+    expect seen.add((id, order))
+    expect acceptance.routes == [[]] or acceptance.routes.size == map.max_liars + 1
+
+    var visited = Set.of([0, id])
+    for route in acceptance.routes {
+      expect is_real_path(map, route, id)
+      for relay in route { expect visited.add(relay) }
+    }
+  }
+}
+
+fn check_reach(map: Scenario, finished: Simulation) {
+  // An inventor relays real orders faithfully.
+  blockers = map.liars.filter(liar => liar.lie is not :invents(_)).map(liar => liar.id)
+  for id in 1..map.names.size {
+    if map.liars.any(liar => liar.id == id) { continue }
+    is_in_reach = map.neighbors[0].has(id) or separate_paths(map, id, blockers) > map.max_liars
+    shown = finished.history.count(entry => entry.event is :accepted(meter, _, _) and meter == id)
+    expect shown == if is_in_reach { 2 } else { 0 }
+  }
+}
+
+test "just the real orders are accepted, by just the meters that have enough paths" (seed: u64) {
+  for offset in 0..5 {
+    map = random_scenario(seed +% u64(offset))
+    finished = simulation.run(map, seed)
+    check_acceptances(map, finished)
+    check_reach(map, finished)
+  }
+}
