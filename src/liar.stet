@@ -26,10 +26,10 @@ pub fn Liar.inventions(self, neighbors: [NodeId], node_count: Size) -> List<Mess
 // The liar poses as the source and as each other meter, claims to have heard the order from each
 // of them, and pads a route with a loop.
 fn Liar.false_routes(self, node_count: Size) -> List<Route> {
-  var claimed: List<Route> = [[], [@id], [@id, @id]]
+  var claimed: List<List<NodeId>> = [[], [@id], [@id, @id]]
   for other in 1..node_count {
     if other != @id { claimed.append([[other], [other, @id]]) }
   }
 
-  claimed
+  claimed.map(relays => Route(relays))
 }

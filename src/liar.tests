@@ -1,4 +1,10 @@
-const real = Message { from: 2, to: 3, order: Order { number: 4, tariff: "peak" }, route: [1, 2] }
+const real = Message {
+  from: 2,
+  to: 3,
+  order: Order { number: 4, tariff: "peak" },
+  route: Route([1, 2]),
+}
+
 const free = Order { number: 4, tariff: "free" }
 
 test "each kind of liar relays in its own way" {
@@ -11,5 +17,5 @@ test "only an inventor sends an order of its own, by many false routes" {
   expect Liar { id: 2, lie: :alters("free") }.inventions([1], 3).is_empty()
   sent = Liar { id: 2, lie: :invents(free) }.inventions([1], 3)
   expect sent.all(message => message.from == 2 and message.to == 1 and message.order == free)
-  expect sent.map(message => message.route) == [[], [2], [2, 2], [1], [1, 2]]
+  expect sent.map(message => message.route.relays) == [[], [2], [2, 2], [1], [1, 2]]
 }

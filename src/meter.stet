@@ -1,5 +1,5 @@
 // The rules that each meter follows. A meter knows nothing of the network but its own neighbors.
-import ./routes { NodeId, Route, are_separate, can_replace, is_loop_free, source }
+import ./routes { NodeId, Route, are_separate, is_loop_free, source }
 
 // Evidence is collected for each order as a whole, so an altered copy is another order.
 pub data Order { number: Size, tariff: Text }
@@ -25,16 +25,16 @@ pub type Meter {
   pub readonly accepted: List<Acceptance> = [],
 }
   claim every _, kept in @collected {
-    every route in kept { is_loop_free(route, @setup.id) }
+    every route in kept { is_loop_free(route.relays, @setup.id) }
   }
   claim every acceptance in @accepted { is_enough(acceptance.routes, @setup) }
   claim @accepted.all_distinct(acceptance => acceptance.order)
 
 // The order was heard directly, or by one more separate route than there may be liars.
 pub spec fn is_enough(support: [Route], setup: Setup) -> Bool {
-  is_direct = support.size == 1 and support[0].size == 0
+  is_direct = support.size == 1 and support[0].relays.size == 0
   (is_direct or (support.size == setup.max_liars + 1 and are_separate(support)))
-    and every route in support { is_loop_free(route, setup.id) }
+    and every route in support { is_loop_free(route.relays, setup.id) }
 }
 
 pub spec fn Meter.holds(self, order: Order, route: Route) -> Bool {
@@ -57,17 +57,17 @@ pub fn Meter.count_separate(self, order: Order) -> Size {
 
 // The last hop is the only part of a route that a meter can verify.
 fn Meter.is_last_hop_true(self, message: Message) -> Bool {
-  @setup.neighbors.has(message.from) and (message.route.last() else source) == message.from
+  @setup.neighbors.has(message.from) and message.route.last_hop() == message.from
 }
 
 fn Meter.is_redundant(self, order: Order, route: Route) -> Bool {
-  @collected.get(order) is some(kept) and kept.any(other => can_replace(other, route))
+  @collected.get(order) is some(kept) and kept.any(other => other.can_replace(route))
 }
 
 // Why the meter would discard this message, or none if it would keep the route.
 pub fn Meter.reason_to_discard(self, message: Message) -> Discard? {
   if not @is_last_hop_true(message) { return :wrong_sender }
-  if routes.has_loop(message.route, @setup.id) { return :looped }
+  if routes.has_loop(message.route.relays, @setup.id) { return :looped }
   if @is_redundant(message.order, message.route) { return :redundant }
   none
 }
@@ -75,7 +75,7 @@ pub fn Meter.reason_to_discard(self, message: Message) -> Discard? {
 // Finds enough routes to accept an order. They have to include the new route, or the order would
 // have been accepted without it.
 fn find_support(kept: [Route], new_route: Route, max_liars: u32) -> List<Route>? {
-  if new_route.is_empty() { return [new_route] }
+  if new_route.relays.is_empty() { return [new_route] }
   others = try routes.find_separate(routes.separate_from(kept, new_route), max_liars)
   others + [new_route]
 }
@@ -90,7 +90,7 @@ pub fn Meter.receive(edit self, message: Message) -> Outcome {
     if @holds(order, route) and not (old self).holds(order, route) {
       order == message.order
         and route == message.route
-        and (route.last() else source) == message.from
+        and (route.relays.last() else source) == message.from
         and @setup.neighbors.has(message.from)
     }
   }
@@ -110,7 +110,7 @@ pub fn Meter.receive(edit self, message: Message) -> Outcome {
   is_accepted = @has_accepted(message.order)
 
   edit kept = @collected.get_or_insert(message.order, [])
-  kept.retain(other => not can_replace(message.route, other))
+  kept.retain(other => not message.route.can_replace(other))
   kept.push(message.route)
   if is_accepted { return :kept }
 
@@ -123,9 +123,9 @@ pub fn Meter.receive(edit self, message: Message) -> Outcome {
 // Passes a route on, to each neighbor for which it wouldn't be a loop. A meter relays whether or
 // not it has accepted the order, since others may be better connected, or worse.
 pub fn Meter.relay(self, order: Order, route: Route) -> List<Message> {
-  onward = route + [@setup.id]
+  onward = Route(route.relays + [@setup.id])
   @setup.neighbors
-    .filter(neighbor => neighbor != source and not route.has(neighbor))
+    .filter(neighbor => neighbor != source and not route.relays.has(neighbor))
     .map(to => Message { from: @setup.id, to, order, route: onward })
 }
 

@@ -7,12 +7,12 @@ fn meter_tolerating(max_liars: u32) -> Meter {
 }
 
 // Receives a route from the node that it ends at.
-fn Meter.hear(edit self, route: Route, order: Order = peak) -> Outcome {
-  @receive(Message { from: route.last() else source, to: own_id, order, route })
+fn Meter.hear(edit self, relays: [NodeId], order: Order = peak) -> Outcome {
+  @receive(Message { from: relays.last() else source, to: own_id, order, route: Route(relays) })
 }
 
-fn accepted_on(take support: List<Route>) -> Outcome {
-  :accepted(Acceptance { order: peak, routes: support })
+fn accepted_on(support: [List<NodeId>]) -> Outcome {
+  :accepted(Acceptance { order: peak, routes: support.map(relays => Route(relays)) })
 }
 
 test "an order from the source itself is accepted at once" {
@@ -39,7 +39,7 @@ test "routes for different tariffs or numbers don't add up" {
 
 test "a neighbor can't pose as the source or as another neighbor" {
   var meter = meter_tolerating(0)
-  route: Route = each([], [2], [1, 2])
+  route = Route(each([], [2], [1, 2]))
   expect meter.receive(Message { from: 1, to: own_id, order: free, route })
     == :discarded(:wrong_sender)
 }
@@ -59,14 +59,15 @@ test "a shorter route replaces those that it makes redundant" {
   var meter = meter_tolerating(1)
   expect meter.hear([4, 5, 1]) == :kept and meter.hear([6, 1]) == :kept
   expect meter.hear([4, 1]) == :kept
-  expect meter.collected[peak] == [[6, 1], [4, 1]]
+  expect meter.collected[peak] == [Route([6, 1]), Route([4, 1])]
   expect meter.hear([4, 5, 1]) == :discarded(:redundant)
 }
 
 test "a route is relayed to the neighbors that aren't on it" {
   var meter = meter_tolerating(1)
   expect meter.hear([2, 1]) == :kept
-  expect meter.repeat() == [Message { from: own_id, to: 3, order: peak, route: [2, 1, own_id] }]
+  expect meter.repeat()
+    == [Message { from: own_id, to: 3, order: peak, route: Route([2, 1, own_id]) }]
 }
 
 test "a restart loses routes, and keeps acceptances" {
@@ -85,14 +86,14 @@ type Neighbor = NodeId where 1 <= it <= 3
 data Heard { before: List<Relay>, last: Neighbor } where before.size <= 2
 
 // Tries every way to add `count` more routes to the relays that are used.
-fn can_add(heard: [Route], used: Route, count: Int) -> Bool {
+fn can_add(heard: [List<NodeId>], used: List<NodeId>, count: Int) -> Bool {
   if Set.of(used).size < used.size { return false }
   count == 0 or heard.any(route => can_add(heard, used + route, count - 1))
 }
 
 test "a meter accepts exactly when one that discards nothing would" (messages: List<Heard>) {
   max_liars = u32(each(0..=2))
-  var meter = meter_tolerating(max_liars), heard = List<Route>()
+  var meter = meter_tolerating(max_liars), heard = List<List<NodeId>>()
   for message in messages {
     route = message.before.map(relay => NodeId(relay)) + [message.last]
     _ = meter.hear(route)

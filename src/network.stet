@@ -30,14 +30,14 @@ pub type Network {
   claim not @liars.has(source)
   claim every meter in @meters { meter.setup.max_liars == @max_liars }
 
-pub spec fn names_liar(route: [NodeId], liars: [NodeId]) -> Bool {
-  any relay in route { liars.has(relay) }
+pub spec fn names_liar(route: Route, liars: [NodeId]) -> Bool {
+  any relay in route.relays { liars.has(relay) }
 }
 
-spec fn first_liar(route: [NodeId], liars: [NodeId]) -> NodeId {
-  claim if names_liar(route, liars) { route.has(result) and liars.has(result) }
+spec fn first_liar(route: Route, liars: [NodeId]) -> NodeId {
+  claim if names_liar(route, liars) { route.relays.has(result) and liars.has(result) }
 
-  route.first_where(relay => liars.has(relay)) else source
+  route.relays.first_where(relay => liars.has(relay)) else source
 }
 
 // Separate routes can't share a liar, so it takes a liar for each route to spoil them all.
@@ -62,7 +62,7 @@ pub fn Network.new(neighbors: [List<NodeId>], max_liars: u32, take liars: List<N
 }
 
 fn Network.announcements(self, order: Order) -> List<Message> {
-  @meters[source].setup.neighbors.map(to => Message { from: source, to, order, route: [] })
+  @meters[source].setup.neighbors.map(to => Message { from: source, to, order, route: Route([]) })
 }
 
 // The source numbers a new order, and sends it to its neighbors.

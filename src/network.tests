@@ -39,9 +39,9 @@ type AnyNode = NodeId where it <= 5
 test "one liar fools nobody, whatever routes it claims" (claimed: List<List<AnyNode>>) {
   var network = Network(kite, 1, [1])
   for drawn in claimed {
-    route = drawn.map(relay => NodeId(relay))
-    network.send_lie(Message { from: 1, to: 3, order: forgery, route })
-    network.send_lie(Message { from: 1, to: 3, order: forgery, route: route + [1] })
+    relays = drawn.map(relay => NodeId(relay))
+    network.send_lie(Message { from: 1, to: 3, order: forgery, route: Route(relays) })
+    network.send_lie(Message { from: 1, to: 3, order: forgery, route: Route(relays + [1]) })
   }
 
   network.deliver_all()
@@ -51,7 +51,7 @@ test "one liar fools nobody, whatever routes it claims" (claimed: List<List<AnyN
 test "one liar too many is enough to pass a forgery" {
   var network = Network(kite, 1, [1, 2])
   for liar in 1..=2 {
-    network.send_lie(Message { from: liar, to: 3, order: forgery, route: [liar] })
+    network.send_lie(Message { from: liar, to: 3, order: forgery, route: Route([liar]) })
   }
 
   network.deliver_all()

@@ -49,7 +49,7 @@ fn describe_order(order: Order) -> Text { "order {order.number} \"{order.tariff}
 
 fn describe_route(route: Route, receiver: NodeId, names: [Text]) -> Text {
   var text = names[source]
-  for relay in route { text += " > {names[relay]}" }
+  for relay in route.relays { text += " > {names[relay]}" }
   text + " > {names[receiver]}"
 }
 

@@ -7,7 +7,45 @@ pub const source: NodeId = 0
 
 // The relays that an order passed, in order. The source and the receiver aren't listed, so the
 // route of an order that's heard directly is empty.
-pub type Route = List<NodeId>
+pub type Route {
+  pub readonly relays: List<NodeId>,
+  fingerprint: u64,  // Settles most comparisons without a look at the relays.
+}
+  claim @fingerprint == fingerprint_of(@relays)
+
+// Relays whose ids differ by 64 share a bit.
+fn bit_of(relay: NodeId) -> u64 { u64(1) << (relay % 64) }
+
+spec fn fingerprint_of(relays: [NodeId]) -> u64 {
+  claim every relay in relays { (result & bit_of(relay)) != 0 }
+
+  last = relays.last() else return 0
+  fingerprint_of(relays[..relays.size - 1]) | bit_of(last)
+}
+
+proof fn fewer_relays_set_fewer_bits(few: [NodeId], many: [NodeId]) {
+  claim if every relay in few { many.has(relay) } {
+    (fingerprint_of(few) & ~fingerprint_of(many)) == 0
+  }
+
+  if few.size > 0 { fewer_relays_set_fewer_bits(few[..few.size - 1], many) }
+}
+
+pub fn Route.new(take relays: List<NodeId>) -> Route {
+  claim result.relays == relays
+
+  var fingerprint: u64 = 0
+  for at, relay in relays {
+    invariant fingerprint == fingerprint_of(relays[..at])
+
+    fingerprint |= bit_of(relay)
+  }
+
+  Route { relays, fingerprint }
+}
+
+// The node that the receiver should have heard the order from.
+pub fn Route.last_hop(self) -> NodeId { @relays.last() else source }
 
 // No node comes twice on the whole way from the source to the receiver.
 pub spec fn is_loop_free(route: [NodeId], receiver: NodeId) -> Bool {
@@ -21,7 +59,7 @@ pub spec fn is_loop_free(route: [NodeId], receiver: NodeId) -> Bool {
 pub spec fn are_separate(routes: [Route]) -> Bool {
   every i in 0..routes.size {
     every j in 0..i {
-      every relay in routes[i] { not routes[j].has(relay) }
+      every relay in routes[i].relays { not routes[j].relays.has(relay) }
     }
   }
 }
@@ -36,17 +74,24 @@ pub fn has_loop(route: [NodeId], receiver: NodeId) -> Bool {
   receiver == source
 }
 
-// Whether `other` uses every relay of `route`. If so, `other` is redundant beside it, since
-// whatever is separate from `other` is separate from `route` too.
-pub fn can_replace(route: [NodeId], other: [NodeId]) -> Bool {
-  claim result == every relay in route { other.has(relay) }
+// Whether `other` uses every relay of this route. If so, `other` is redundant beside it, since
+// whatever is separate from `other` is separate from this one too.
+pub fn Route.can_replace(self, other: Route) -> Bool {
+  claim result == every relay in @relays { other.relays.has(relay) }
 
-  route.all(relay => other.has(relay))
+  proof fewer_relays_set_fewer_bits(@relays, other.relays)
+  (@fingerprint & ~other.fingerprint) == 0 and @relays.all(relay => other.relays.has(relay))
+}
+
+pub fn Route.is_separate_from(self, other: Route) -> Bool {
+  claim result == every relay in @relays { not other.relays.has(relay) }
+
+  @relays.all(relay => (other.fingerprint & bit_of(relay)) == 0 or not other.relays.has(relay))
 }
 
 // The routes that share no relay with `chosen`.
-pub fn separate_from(routes: [Route], chosen: [NodeId]) -> List<Route> {
-  routes.filter(route => not chosen.any(relay => route.has(relay)))
+pub fn separate_from(routes: [Route], chosen: Route) -> List<Route> {
+  routes.filter(route => chosen.is_separate_from(route))
 }
 
 // Finds `count` of the routes that share no relay, if there are that many. It has to backtrack,

@@ -3,6 +3,12 @@ type Relay = NodeId where 1 <= it <= 7
 type ShortRoute = List<Relay> where it.size <= 3
 type FewRoutes = List<ShortRoute> where it.size <= 8
 
+fn routes_of(lists: [List<NodeId>]) -> List<Route> { lists.map(relays => Route(relays)) }
+
+fn can_replace(relays: [NodeId], other: [NodeId]) -> Bool {
+  Route(relays).can_replace(Route(other))
+}
+
 expect not has_loop([], 3) and not has_loop([1, 2], 3)
 
 test "a route loops if it repeats a relay, the source or the receiver" {
@@ -17,14 +23,19 @@ test "a route replaces one that has all of its relays, in any order" {
   expect not can_replace([1, 2], [2]) and not can_replace([1], [2, 3])
 }
 
+test "relays that share a bit of the fingerprint are told apart" {
+  expect not can_replace([1], [65])
+  expect Route([1]).is_separate_from(Route([65]))
+}
+
 test "the search isn't trapped by a short route that crosses the others" {
-  routes: List<Route> = [[1, 2], [1, 3, 4], [5, 6, 2]]
+  routes = routes_of([[1, 2], [1, 3, 4], [5, 6, 2]])
   expect find_separate(routes, 2) == copy routes[1..]
   expect find_separate(routes, 3) is none
 }
 
 test "routes that cross in pairs aren't separate, though no relay is on them all" {
-  expect find_separate([[1, 2], [2, 3], [3, 1]], 2) is none
+  expect find_separate(routes_of([[1, 2], [2, 3], [3, 1]]), 2) is none
 }
 
 // Tries every subset of the routes.
@@ -35,7 +46,7 @@ fn most_separate_by_brute_force(routes: [Route]) -> Int {
     for at, route in routes {
       if (subset >> at) % 2 == 0 { continue }
       size += 1
-      for relay in Set.of(route) { uses.increment(relay) }
+      for relay in Set.of(route.relays) { uses.increment(relay) }
     }
 
     if uses.values().all(times => times == 1) { most = max(most, size) }
@@ -45,7 +56,7 @@ fn most_separate_by_brute_force(routes: [Route]) -> Int {
 }
 
 test "the search finds separate routes whenever there are enough" (drawn: FewRoutes) {
-  routes = drawn.map(route => route.map(relay => NodeId(relay)))
+  routes = drawn.map(route => Route(route.map(relay => NodeId(relay))))
   most = most_separate_by_brute_force(routes)
   for count in 0..=routes.size + 1 {
     expect (find_separate(routes, count) is not none) == (count <= most)

@@ -48,7 +48,7 @@ fn separate_paths(map: Scenario, target: NodeId, avoided: [NodeId]) -> Int {
 
 fn is_real_path(map: Scenario, route: Route, receiver: NodeId) -> Bool {
   var previous: NodeId = 0
-  for node in route + [receiver] {
+  for node in route.relays + [receiver] {
     if not map.neighbors[previous].has(node) { return false }
     previous = node
   }
@@ -63,12 +63,12 @@ fn check_acceptances(map: Scenario, finished: Simulation) {
     order = acceptance.order
     expect not is_forged and (order.number, order.tariff[..]) is (1, "peak") | (2, "night")
     expect seen.add((id, order))
-    expect acceptance.routes == [[]] or acceptance.routes.size == map.max_liars + 1
+    expect acceptance.routes == [Route([])] or acceptance.routes.size == map.max_liars + 1
 
     var visited = Set.of([0, id])
     for route in acceptance.routes {
       expect is_real_path(map, route, id)
-      for relay in route { expect visited.add(relay) }
+      for relay in route.relays { expect visited.add(relay) }
     }
   }
 }
