@@ -41,6 +41,19 @@ pub spec fn Meter.holds(self, order: Order, route: Route) -> Bool {
   @collected.get(order) is some(kept) and kept.has(route)
 }
 
+pub spec fn Meter.holds_replacement(self, order: Order, route: Route) -> Bool {
+  @collected.get(order) is some(kept) and any other in kept {
+    every relay in other.relays { route.relays.has(relay) }
+  }
+}
+
+// The message is a route that the meter holds, with the meter added at its end.
+pub spec fn Meter.has_grounds_for(self, message: Message) -> Bool {
+  any route: Route {
+    @holds(message.order, route) and message.route.relays == route.relays + [@setup.id]
+  }
+}
+
 pub fn Meter.new(take setup: Setup) -> Meter { Meter { setup } }
 
 pub fn Meter.has_accepted(self, order: Order) -> Bool {
@@ -75,6 +88,10 @@ pub fn Meter.reason_to_discard(self, message: Message) -> Discard? {
 // Finds enough routes to accept an order. They have to include the new route, or the order would
 // have been accepted without it.
 fn find_support(kept: [Route], new_route: Route, max_liars: u32) -> List<Route>? {
+  claim if result is some(support) {
+    every route in support { route == new_route or kept.has(route) }
+  }
+
   if new_route.relays.is_empty() { return [new_route] }
   others = try routes.find_separate(routes.separate_from(kept, new_route), max_liars)
   others + [new_route]
@@ -106,6 +123,13 @@ pub fn Meter.receive(edit self, message: Message) -> Outcome {
 
   claim if result is :kept | :accepted(_) { @holds(message.order, message.route) }
 
+  // A route is only dropped as redundant for one that has no other relays.
+  claim every order: Order, route: Route {
+    if (old self).holds(order, route) { @holds_replacement(order, route) }
+  }
+
+  claim if result is :discarded(:redundant) { @holds_replacement(message.order, message.route) }
+
   if @reason_to_discard(message) is some(reason) { return :discarded(reason) }
   is_accepted = @has_accepted(message.order)
 
@@ -123,6 +147,10 @@ pub fn Meter.receive(edit self, message: Message) -> Outcome {
 // Passes a route on, to each neighbor for which it wouldn't be a loop. A meter relays whether or
 // not it has accepted the order, since others may be better connected, or worse.
 pub fn Meter.relay(self, order: Order, route: Route) -> List<Message> {
+  claim every message in result {
+    message.order == order and message.route.relays == route.relays + [@setup.id]
+  }
+
   onward = Route(route.relays + [@setup.id])
   @setup.neighbors
     .filter(neighbor => neighbor != source and not route.relays.has(neighbor))
@@ -131,6 +159,8 @@ pub fn Meter.relay(self, order: Order, route: Route) -> List<Message> {
 
 // Relays every route again, for the neighbors that missed one or have restarted.
 pub fn Meter.repeat(self) -> List<Message> {
+  claim every message in result { @has_grounds_for(message) }
+
   var messages = List<Message>()
   for order, kept in @collected {
     for route in kept { messages.append(@relay(order, route)) }

@@ -45,9 +45,25 @@ pub type Simulation {
   loss_percent: LossPercent,
   rng: random.Rng,
 }
+  claim @network.liars.size == @liars.size
+  claim if @liars.size <= @network.max_liars {
+    every entry in @history { is_genuine(entry.event, @network.issued) }
+  }
+
+pub spec fn is_genuine(event: Event, issued: [Order]) -> Bool {
+  if event is :accepted(_, acceptance, is_forged) {
+    not is_forged and issued.has(acceptance.order)
+  } else {
+    true
+  }
+}
 
 // Runs until the script has ended and no meter has anything left to learn.
 pub fn run(scenario: Scenario, seed: u64) -> Simulation {
+  claim if scenario.liars.size <= scenario.max_liars {
+    every entry in result.history { is_genuine(entry.event, result.network.issued) }
+  }
+
   var simulation = Simulation {
     network: Network(scenario.neighbors, scenario.max_liars, scenario.liars.map(liar => liar.id)),
     liars: scenario.liars,
@@ -150,7 +166,12 @@ fn Simulation.deliver(edit self, at: Size) {
 fn Simulation.liar_at(self, id: NodeId) -> Liar? { @liars.first_where(liar => liar.id == id) }
 
 fn Simulation.send_lies(edit self, take messages: List<Message>) {
+  // allow(slow-guard): there are few liars.
   for message in take messages { @network.send_lie(message) }
 }
 
-fn Simulation.record(edit self, take event: Event) { @history.push(Entry { tick: @tick, event }) }
+fn Simulation.record(edit self, take event: Event) {
+  proved require if @liars.size <= @network.max_liars { is_genuine(event, @network.issued) }
+
+  @history.push(Entry { tick: @tick, event })
+}
