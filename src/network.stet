@@ -1,7 +1,7 @@
 // A whole network, and each thing that can happen to it. The caller chooses what happens and in
 // what order, including all that the liars say, so the claims here cover every run and every lie.
 import ./meter { Message, Meter, Order, Outcome, Setup }
-import ./routes { NodeId, Route, are_separate, source }
+import ./routes { NodeId, Route, source }
 
 pub type Network {
   // Indexed by id. The source's entry only lists its neighbors, since any route to it is a loop.
@@ -21,35 +21,14 @@ pub type Network {
   // That's because a forgery names a liar from the moment that an honest meter keeps it.
   claim every meter in @meters {
     every order: Order, route: Route {
-      if meter.holds(order, route) { @issued.has(order) or names_liar(route, @liars) }
+      if meter.holds(order, route) { @issued.has(order) or route.passes_any(@liars) }
     }
   }
   claim every message in @in_flight {
-    @liars.has(message.from) or @issued.has(message.order) or names_liar(message.route, @liars)
+    @liars.has(message.from) or @issued.has(message.order) or message.route.passes_any(@liars)
   }
   claim not @liars.has(source)
   claim every meter in @meters { meter.setup.max_liars == @max_liars }
-
-pub spec fn names_liar(route: Route, liars: [NodeId]) -> Bool {
-  any relay in route.relays { liars.has(relay) }
-}
-
-spec fn first_liar(route: Route, liars: [NodeId]) -> NodeId {
-  claim if names_liar(route, liars) { route.relays.has(result) and liars.has(result) }
-
-  route.relays.first_where(relay => liars.has(relay)) else source
-}
-
-// Separate routes can't share a liar, so it takes a liar for each route to spoil them all.
-proof fn each_route_takes_a_liar(support: [Route], liars: [NodeId]) {
-  claim if are_separate(support) and every route in support { names_liar(route, liars) } {
-    support.size <= liars.size
-  }
-
-  if are_separate(support) and every route in support { names_liar(route, liars) } {
-    pigeonhole(support, route => first_liar(route, liars), liars)
-  }
-}
 
 // `neighbors` has a list for each node, starting with the source.
 pub fn Network.new(neighbors: [List<NodeId>], max_liars: u32, take liars: List<NodeId>) -> Network {
@@ -86,7 +65,7 @@ pub fn Network.deliver(edit self, at: Size) -> Outcome {
   edit receiver = @meters[message.to]
   outcome = receiver.receive(message)
   if outcome is :accepted(acceptance) {
-    proof each_route_takes_a_liar(acceptance.routes, @liars)
+    proof routes.each_route_takes_a_blocker(acceptance.routes, @liars)
   }
 
   if outcome is not :discarded(_) and not @liars.has(message.to) {

@@ -64,6 +64,28 @@ pub spec fn are_separate(routes: [Route]) -> Bool {
   }
 }
 
+pub spec fn Route.passes_any(self, nodes: [NodeId]) -> Bool {
+  any relay in @relays { nodes.has(relay) }
+}
+
+spec fn Route.first_among(self, nodes: [NodeId]) -> NodeId {
+  claim if @passes_any(nodes) { @relays.has(result) and nodes.has(result) }
+
+  @relays.first_where(relay => nodes.has(relay)) else source
+}
+
+// It takes as many nodes as there are separate routes to have one on each. This is why a few liars
+// can't be on all the routes of an acceptance.
+pub proof fn each_route_takes_a_blocker(routes: [Route], blockers: [NodeId]) {
+  claim if are_separate(routes) and every route in routes { route.passes_any(blockers) } {
+    routes.size <= blockers.size
+  }
+
+  if are_separate(routes) and every route in routes { route.passes_any(blockers) } {
+    pigeonhole(routes, route => route.first_among(blockers), blockers)
+  }
+}
+
 pub fn has_loop(route: [NodeId], receiver: NodeId) -> Bool {
   claim result == not is_loop_free(route, receiver)
 
@@ -94,6 +116,34 @@ pub fn separate_from(routes: [Route], chosen: Route) -> List<Route> {
   routes.filter(route => chosen.is_separate_from(route))
 }
 
+fn busiest_unblocked_relay(routes: [Route], blockers: [NodeId]) -> NodeId? {
+  var uses = Map<NodeId, Int>()
+  for route in routes {
+    if route.is_blocked_by(blockers) { continue }
+    for relay in route.relays { uses.increment(relay) }
+  }
+
+  uses.entry_list().max_by(entry => entry.value)?.key
+}
+
+fn Route.is_blocked_by(self, blockers: [NodeId]) -> Bool {
+  @relays.any(relay => blockers.has(relay))
+}
+
+// Looks for at most `limit` relays such that every route has one. It's greedy, so it may miss them.
+fn find_blockers(routes: [Route], limit: Size) -> List<NodeId>? {
+  claim if result is some(found) {
+    found.size <= limit and every route in routes { route.passes_any(found) }
+  }
+
+  var blockers = List<NodeId>()
+  while blockers.size < limit and busiest_unblocked_relay(routes, blockers) is some(relay) {
+    blockers.push(relay)
+  }
+
+  if routes.all(route => route.is_blocked_by(blockers)) { blockers } else { none }
+}
+
 // Finds `count` of the routes that share no relay, if there are that many. It has to backtrack,
 // since one short route may cross two that are separate from each other.
 pub fn find_separate(routes: [Route], count: Size) -> List<Route>? {
@@ -102,6 +152,9 @@ pub fn find_separate(routes: [Route], count: Size) -> List<Route>? {
   }
 
   if count == 0 { return [] }
+
+  // Without this, a few liars could stall a meter by each claiming many routes.
+  if find_blockers(routes, count - 1) is not none { return none }
   for at, route in routes {
     others = find_separate(separate_from(routes[..at], route), count - 1) else continue
     return others + [route]

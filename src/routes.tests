@@ -62,3 +62,9 @@ test "the search finds separate routes whenever there are enough" (drawn: FewRou
     expect (find_separate(routes, count) is not none) == (count <= most)
   }
 }
+
+test "ten liars with forty routes each don't stall the search" {
+  routes = List.filled_by(400, at => Route([11 + at, 1 + at % 10]))
+  expect find_separate(routes, 11) is none
+  expect find_separate(routes, 10) is not none
+}
