@@ -1,5 +1,7 @@
 // Routes, and how they compare: which have loops, which are redundant and which are separate.
 
+part proofs/routes
+
 // Names the source or a meter.
 pub type NodeId = Size
 
@@ -21,14 +23,6 @@ spec fn fingerprint_of(relays: [NodeId]) -> u64 {
 
   last = relays.last() else return 0
   fingerprint_of(relays[..relays.size - 1]) | bit_of(last)
-}
-
-proof fn fewer_relays_set_fewer_bits(few: [NodeId], many: [NodeId]) {
-  claim if every relay in few { many.has(relay) } {
-    (fingerprint_of(few) & ~fingerprint_of(many)) == 0
-  }
-
-  if few.size > 0 { fewer_relays_set_fewer_bits(few[..few.size - 1], many) }
 }
 
 pub fn Route.new(take relays: List<NodeId>) -> Route {
@@ -55,35 +49,19 @@ pub spec fn is_loop_free(route: [NodeId], receiver: NodeId) -> Bool {
     and route.all_distinct(relay => relay)
 }
 
+pub spec fn shares_no_relay(route: Route, other: Route) -> Bool {
+  every relay in route.relays { not other.relays.has(relay) }
+}
+
 // No relay is on two of the routes.
 pub spec fn are_separate(routes: [Route]) -> Bool {
   every i in 0..routes.size {
-    every j in 0..i {
-      every relay in routes[i].relays { not routes[j].relays.has(relay) }
-    }
+    every j in 0..i { shares_no_relay(routes[i], routes[j]) }
   }
 }
 
 pub spec fn Route.passes_any(self, nodes: [NodeId]) -> Bool {
   any relay in @relays { nodes.has(relay) }
-}
-
-spec fn Route.first_among(self, nodes: [NodeId]) -> NodeId {
-  claim if @passes_any(nodes) { @relays.has(result) and nodes.has(result) }
-
-  @relays.first_where(relay => nodes.has(relay)) else source
-}
-
-// It takes as many nodes as there are separate routes to have one on each. This is why a few liars
-// can't be on all the routes of an acceptance.
-pub proof fn each_route_takes_a_blocker(routes: [Route], blockers: [NodeId]) {
-  claim if are_separate(routes) and every route in routes { route.passes_any(blockers) } {
-    routes.size <= blockers.size
-  }
-
-  if are_separate(routes) and every route in routes { route.passes_any(blockers) } {
-    pigeonhole(routes, route => route.first_among(blockers), blockers)
-  }
 }
 
 pub fn has_loop(route: [NodeId], receiver: NodeId) -> Bool {
@@ -106,13 +84,17 @@ pub fn Route.can_replace(self, other: Route) -> Bool {
 }
 
 pub fn Route.is_separate_from(self, other: Route) -> Bool {
-  claim result == every relay in @relays { not other.relays.has(relay) }
+  claim result == shares_no_relay(self, other)
 
   @relays.all(relay => (other.fingerprint & bit_of(relay)) == 0 or not other.relays.has(relay))
 }
 
 // The routes that share no relay with `chosen`.
 pub fn separate_from(routes: [Route], chosen: Route) -> List<Route> {
+  claim every route: Route {
+    result.has(route) == (routes.has(route) and shares_no_relay(chosen, route))
+  }
+
   routes.filter(route => chosen.is_separate_from(route))
 }
 
@@ -144,6 +126,18 @@ fn find_blockers(routes: [Route], limit: Size) -> List<NodeId>? {
   if routes.all(route => route.is_blocked_by(blockers)) { blockers } else { none }
 }
 
+// No `count` of the routes are separate. The direct route is left out, since it's separate from
+// itself, and could be picked many times.
+pub spec fn has_too_few(routes: [Route], count: Int) -> Bool {
+  every picked: List<Route> {
+    if is_pick(picked, routes) { picked.size < count }
+  }
+}
+
+pub spec fn is_pick(picked: [Route], routes: [Route]) -> Bool {
+  are_separate(picked) and every route in picked { routes.has(route) and route.relays.size > 0 }
+}
+
 // Finds `count` of the routes that share no relay, if there are that many. It has to backtrack,
 // since one short route may cross two that are separate from each other.
 pub fn find_separate(routes: [Route], count: Size) -> List<Route>? {
@@ -151,13 +145,22 @@ pub fn find_separate(routes: [Route], count: Size) -> List<Route>? {
     found.size == count and are_separate(found) and every route in found { routes.has(route) }
   }
 
+  claim if result is none { has_too_few(routes, count) }
+
   if count == 0 { return [] }
 
   // Without this, a few liars could stall a meter by each claiming many routes.
-  if find_blockers(routes, count - 1) is not none { return none }
+  if find_blockers(routes, count - 1) is some(blockers) {
+    proof too_few_if_blocked(routes, blockers, count)
+    return none
+  }
+
   for at, route in routes {
-    others = find_separate(separate_from(routes[..at], route), count - 1) else continue
-    return others + [route]
+    invariant has_too_few(routes[..at], count)
+
+    candidates = separate_from(routes[..at], route)
+    if find_separate(candidates, count - 1) is some(others) { return others + [route] }
+    proof still_too_few(routes, at, candidates, count)
   }
 
   none
