@@ -1,5 +1,5 @@
 // The rules that each meter follows. A meter knows nothing of the network but its own neighbors.
-import ./routes { NodeId, Route, are_separate, is_loop_free, source }
+import ./routes { NodeId, Route, are_separate, has_too_few, is_loop_free, source }
 
 // Evidence is collected for each order as a whole, so an altered copy is another order.
 pub data Order { number: Size, tariff: Text }
@@ -30,6 +30,11 @@ pub type Meter {
   claim every acceptance in @accepted { is_enough(acceptance.routes, @setup) }
   claim @accepted.all_distinct(acceptance => acceptance.order)
 
+  // A meter never holds enough routes for an order without having accepted it.
+  claim every order, kept in @collected {
+    @accepted.any(acceptance => acceptance.order == order) or falls_short(kept, @setup.max_liars)
+  }
+
 // The order was heard directly, or by one more separate route than there may be liars.
 pub spec fn is_enough(support: [Route], setup: Setup) -> Bool {
   is_direct = support.size == 1 and support[0].relays.size == 0
@@ -37,8 +42,19 @@ pub spec fn is_enough(support: [Route], setup: Setup) -> Bool {
     and every route in support { is_loop_free(route.relays, setup.id) }
 }
 
+pub spec fn falls_short(kept: [Route], max_liars: u32) -> Bool {
+  has_too_few(kept, max_liars + 1) and every route in kept { route.relays.size > 0 }
+}
+
 pub spec fn Meter.holds(self, order: Order, route: Route) -> Bool {
   @collected.get(order) is some(kept) and kept.has(route)
+}
+
+// The route has no loop, and ends at the neighbor that sent it.
+pub spec fn is_admissible(message: Message, setup: Setup) -> Bool {
+  (message.route.relays.last() else source) == message.from
+    and setup.neighbors.has(message.from)
+    and is_loop_free(message.route.relays, setup.id)
 }
 
 pub spec fn Meter.holds_replacement(self, order: Order, route: Route) -> Bool {
@@ -92,8 +108,14 @@ fn find_support(kept: [Route], new_route: Route, max_liars: u32) -> List<Route>?
     every route in support { route == new_route or kept.has(route) }
   }
 
+  claim if result is none and falls_short(kept, max_liars) {
+    falls_short(kept + [new_route], max_liars)
+  }
+
   if new_route.relays.is_empty() { return [new_route] }
-  others = try routes.find_separate(routes.separate_from(kept, new_route), max_liars)
+  candidates = routes.separate_from(kept, new_route)
+  proof routes.still_too_few(kept, new_route, candidates, max_liars + 1)
+  others = try routes.find_separate(candidates, max_liars)
   others + [new_route]
 }
 
@@ -105,10 +127,7 @@ pub fn Meter.receive(edit self, message: Message) -> Outcome {
   // it.
   claim every order: Order, route: Route {
     if @holds(order, route) and not (old self).holds(order, route) {
-      order == message.order
-        and route == message.route
-        and (route.relays.last() else source) == message.from
-        and @setup.neighbors.has(message.from)
+      order == message.order and route == message.route and is_admissible(message, @setup)
     }
   }
 
@@ -128,17 +147,19 @@ pub fn Meter.receive(edit self, message: Message) -> Outcome {
     if (old self).holds(order, route) { @holds_replacement(order, route) }
   }
 
-  claim if result is :discarded(:redundant) { @holds_replacement(message.order, message.route) }
+  claim if is_admissible(message, @setup) { @holds_replacement(message.order, message.route) }
 
   if @reason_to_discard(message) is some(reason) { return :discarded(reason) }
   is_accepted = @has_accepted(message.order)
 
   edit kept = @collected.get_or_insert(message.order, [])
+  spec before = kept
   kept.retain(other => not message.route.can_replace(other))
+  proof routes.fewer_are_too_few(kept, before, @setup.max_liars + 1)
+  found = if is_accepted { none } else { find_support(kept, message.route, @setup.max_liars) }
   kept.push(message.route)
-  if is_accepted { return :kept }
 
-  support = find_support(kept, message.route, @setup.max_liars) else return :kept
+  support = found else return :kept
   acceptance = Acceptance { order: message.order, routes: support }
   @accepted.push(acceptance)
   :accepted(acceptance)

@@ -160,7 +160,8 @@ pub fn find_separate(routes: [Route], count: Size) -> List<Route>? {
 
     candidates = separate_from(routes[..at], route)
     if find_separate(candidates, count - 1) is some(others) { return others + [route] }
-    proof still_too_few(routes, at, candidates, count)
+    proof still_too_few(routes[..at], route, candidates, count)
+    prove routes[..at + 1] == routes[..at] + [route]
   }
 
   none

@@ -38,24 +38,37 @@ proof fn too_few_if_blocked(routes: [Route], blockers: [NodeId], count: Int) {
   }
 }
 
-// A pick either leaves out the route at `at`, or takes the rest from the candidates.
-proof fn still_too_few(routes: [Route], at: Int, candidates: [Route], count: Int) {
-  require 0 <= at < routes.size
-  require has_too_few(routes[..at], count), has_too_few(candidates, count - 1)
-  require every route in routes[..at] {
-    if shares_no_relay(routes[at], route) { candidates.has(route) }
-  }
-
-  claim has_too_few(routes[..at + 1], count)
+pub proof fn fewer_are_too_few(few: [Route], many: [Route], count: Int) {
+  require count > 0, every route in few { many.has(route) }
+  claim if many.size == 0 or has_too_few(many, count) { has_too_few(few, count) }
 
   prove every picked: List<Route> {
-    if is_pick(picked, routes[..at + 1]) { picked.size < count }
-  } by {
-    if picked.find(routes[at]) is some(place) {
-      rest_is_separate(picked, place)
-      prove is_pick(picked.without(place), candidates)
-    } else {
-      prove is_pick(picked, routes[..at])
+    if is_pick(picked, few) {
+      is_pick(picked, many) and (picked.size == 0 or many.has(picked[0]))
+    }
+  }
+}
+
+// A pick either leaves out the added route, or takes the rest from the candidates.
+pub proof fn still_too_few(routes: [Route], added: Route, candidates: [Route], count: Int) {
+  require every route in routes {
+    if shares_no_relay(added, route) { candidates.has(route) }
+  }
+
+  claim if has_too_few(routes, count) and has_too_few(candidates, count - 1) {
+    has_too_few(routes + [added], count)
+  }
+
+  if has_too_few(routes, count) and has_too_few(candidates, count - 1) {
+    prove every picked: List<Route> {
+      if is_pick(picked, routes + [added]) { picked.size < count }
+    } by {
+      if picked.find(added) is some(place) {
+        rest_is_separate(picked, place)
+        prove is_pick(picked.without(place), candidates)
+      } else {
+        prove is_pick(picked, routes)
+      }
     }
   }
 }
