@@ -18,3 +18,23 @@
 6. A real order reaches every honest meter that has enough separate honest paths to the source,
    despite loss, restarts and liars.
 7. A meter accepts an order once, and a restart doesn't undo that.
+
+## Other rules
+- A route is redundant if it has every relay of another route that's held for the same order.
+- Each pair of a number and a tariff is judged by itself, so liars help each other only by telling
+  the same lie. Orders may be accepted in any sequence, and none cancels another.
+- A message in flight arrives, or is lost, with a chance of one half in each tick.
+- Every 10 ticks, the source repeats all of its orders, and each meter relays all of its routes
+  again. That's how losses and restarts are made up for.
+- A network has settled when a round of repeats has nothing new for any meter that's up. The run
+  then skips to its next `at` event, or ends. Repeats that are skipped aren't counted as messages.
+- Events at the same tick happen in the order of their lines.
+- A message that reaches a meter that's down is lost. If restarts overlap, the meter is down until
+  the last of them ends.
+- What a liar accepts isn't shown, and liars aren't counted in the summary of an order.
+- An order that's accepted before the source issues it is marked as forged, even if the source
+  issues the same one later. The summary then calls it real.
+- A name has ASCII letters, digits, `-` and `_`. A meter has to be in a `link` line before a `liar`
+  or `restart` line names it, and has one way of lying at most.
+- A tariff is the rest of its line, with one space between words and no control characters. Numbers
+  in a scenario have to fit in 32 bits.
