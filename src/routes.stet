@@ -29,11 +29,7 @@ pub fn Route.new(take relays: List<NodeId>) -> Route {
   claim result.relays == relays
 
   var fingerprint: u64 = 0
-  for at, relay in relays {
-    invariant fingerprint == fingerprint_of(relays[..at])
-
-    fingerprint |= bit_of(relay)
-  }
+  for relay in relays { fingerprint |= bit_of(relay) }
 
   Route { relays, fingerprint }
 }
@@ -156,12 +152,12 @@ pub fn find_separate(routes: [Route], count: Size) -> List<Route>? {
   }
 
   for at, route in routes {
+    // Each set of routes is tried when the loop reaches the last of them.
     invariant has_too_few(routes[..at], count)
 
     candidates = separate_from(routes[..at], route)
     if find_separate(candidates, count - 1) is some(others) { return others + [route] }
     proof still_too_few(routes[..at], route, candidates, count)
-    prove routes[..at + 1] == routes[..at] + [route]
   }
 
   none

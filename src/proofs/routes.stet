@@ -41,12 +41,6 @@ proof fn too_few_if_blocked(routes: [Route], blockers: [NodeId], count: Int) {
 pub proof fn fewer_are_too_few(few: [Route], many: [Route], count: Int) {
   require count > 0, every route in few { many.has(route) }
   claim if many.size == 0 or has_too_few(many, count) { has_too_few(few, count) }
-
-  prove every picked: List<Route> {
-    if is_pick(picked, few) {
-      is_pick(picked, many) and (picked.size == 0 or many.has(picked[0]))
-    }
-  }
 }
 
 // A pick either leaves out the added route, or takes the rest from the candidates.
@@ -66,8 +60,6 @@ pub proof fn still_too_few(routes: [Route], added: Route, candidates: [Route], c
       if picked.find(added) is some(place) {
         rest_is_separate(picked, place)
         prove is_pick(picked.without(place), candidates)
-      } else {
-        prove is_pick(picked, routes)
       }
     }
   }
