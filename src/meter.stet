@@ -123,8 +123,7 @@ fn find_support(kept: [Route], new_route: Route, max_liars: u32) -> List<Route>?
 pub fn Meter.receive(edit self, message: Message) -> Outcome {
   claim @setup == old @setup
 
-  // The only route that's gained is the message's, and only if it ends at the neighbor that sent
-  // it.
+  // The only route that's gained is the message's, and only if it's admissible.
   claim every order: Order, route: Route {
     if @holds(order, route) and not (old self).holds(order, route) {
       order == message.order and route == message.route and is_admissible(message, @setup)
@@ -142,7 +141,7 @@ pub fn Meter.receive(edit self, message: Message) -> Outcome {
 
   claim if result is :kept | :accepted(_) { @holds(message.order, message.route) }
 
-  // A route is only dropped as redundant for one that has no other relays.
+  // An admissible route is dropped only in favor of one whose relays are all on it.
   claim every order: Order, route: Route {
     if (old self).holds(order, route) { @holds_replacement(order, route) }
   }

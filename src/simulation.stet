@@ -64,6 +64,10 @@ pub fn run(scenario: Scenario, seed: u64) -> Simulation {
     every entry in result.history { is_genuine(entry.event, result.network.issued) }
   }
 
+  claim every order in result.network.issued {
+    any cue in scenario.script { cue.action == :issue(order.tariff) }
+  }
+
   var simulation = Simulation {
     network: Network(scenario.neighbors, scenario.max_liars, scenario.liars.map(liar => liar.id)),
     liars: scenario.liars,
