@@ -28,12 +28,28 @@ pub type Network {
     @liars.has(message.from) or @issued.has(message.order) or message.route.passes_any(@liars)
   }
   claim not @liars.has(source)
-  claim every meter in @meters { meter.setup.max_liars == @max_liars }
+  claim every id, meter in @meters { meter.setup.id == id and meter.setup.max_liars == @max_liars }
+
+  // Nothing that happens, not even a restart, undoes an acceptance or changes who the meters are.
+  claim every method { @carries_on_from(old self) }
+
+pub spec fn Network.carries_on_from(self, earlier: Network) -> Bool {
+  @max_liars == earlier.max_liars
+    and @liars == earlier.liars
+    and @meters.size == earlier.meters.size
+    and every id, meter in earlier.meters {
+      @meters[id].setup == meter.setup and meter.accepted.is_prefix_of(@meters[id].accepted)
+    }
+}
 
 // `neighbors` has a list for each node, starting with the source.
 pub fn Network.new(neighbors: [List<NodeId>], max_liars: u32, take liars: List<NodeId>) -> Network {
   require not liars.has(source)
   claim result.max_liars == max_liars and result.liars == liars and result.issued.size == 0
+  claim result.meters.size == neighbors.size and result.in_flight.size == 0
+  claim every id, meter in result.meters {
+    meter.setup.neighbors == neighbors[id] and meter.accepted.size == 0
+  }
 
   meters =
     List.filled_by(neighbors.size, id => Meter(Setup { id, neighbors: neighbors[id], max_liars }))
@@ -59,6 +75,16 @@ pub fn Network.issue(edit self, tariff: Str) -> Order {
 pub fn Network.deliver(edit self, at: Size) -> Outcome {
   claim if result is :accepted(acceptance) and @liars.size <= @max_liars {
     @issued.has(acceptance.order)
+  }
+
+  // The result tells of every acceptance that there is.
+  claim every id, meter in old @meters {
+    @meters[id].accepted
+      == if id == (old @in_flight)[at].to and result is :accepted(acceptance) {
+        meter.accepted + [acceptance]
+      } else {
+        meter.accepted
+      }
   }
 
   message = @in_flight.swap_remove(at)
@@ -89,7 +115,13 @@ pub fn Network.repeat(edit self, id: NodeId) {
   @in_flight.append(messages)
 }
 
-pub fn Network.restart(edit self, id: NodeId) { @meters[id].restart() }
+pub fn Network.restart(edit self, id: NodeId) {
+  claim id < @meters.size and @meters[id].collected.size == 0
+  claim @meters[id].accepted == (old @meters)[id].accepted
+  claim every other, meter in old @meters { other == id or identical(@meters[other], meter) }
+
+  @meters[id].restart()
+}
 
 // A liar can send anything to anyone, but it can't hide that it's the sender.
 pub fn Network.send_lie(edit self, take message: Message) {

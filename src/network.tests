@@ -57,3 +57,12 @@ test "one liar too many is enough to pass a forgery" {
   network.deliver_all()
   expect network.believers(forgery) == [3]
 }
+
+test "a restart takes one meter's routes, and nobody's acceptances" {
+  var network = Network(kite, 1, [])
+  order = network.issue("peak")
+  network.deliver_all()
+  network.restart(3)
+  expect network.meters.map(meter => meter.count_separate(order)) == [0, 1, 1, 0, 1]
+  expect network.believers(order) == [1, 2, 3]
+}

@@ -1,7 +1,7 @@
 // Plays a scenario on a radio that delays, reorders and loses messages. A seed fixes the whole run.
 import random
 import ./liar { Liar }
-import ./meter { Acceptance, Message, Meter, Order, Outcome }
+import ./meter { Acceptance, Message, Meter, Order, Outcome, Setup, is_enough }
 import ./network { Network }
 import ./routes { NodeId }
 import ./scenario { Action, LossPercent, Scenario }
@@ -45,10 +45,27 @@ pub type Simulation {
   loss_percent: LossPercent,
   rng: random.Rng,
 }
-  claim @network.liars.size == @liars.size
+  claim @network.liars == @liars.map(liar => liar.id)
   claim if @liars.size <= @network.max_liars {
     every entry in @history { is_genuine(entry.event, @network.issued) }
   }
+
+  // The history has each acceptance of an honest meter, once and in order, and no others.
+  claim every id, meter in @network.meters {
+    acceptances_by(id, @history) == if @network.liars.has(id) { [] } else { meter.accepted }
+  }
+  claim every entry in @history {
+    if entry.event is :accepted(id, _, _) { id < @network.meters.size }
+  }
+  claim every method { @network.carries_on_from((old self).network) }
+
+pub spec fn acceptances_by(id: Int, history: [Entry]) -> [Acceptance] {
+  history.flat_map(entry => if entry.event is :accepted(meter, acceptance, _) and meter == id {
+    [acceptance]
+  } else {
+    []
+  })
+}
 
 pub spec fn is_genuine(event: Event, issued: [Order]) -> Bool {
   if event is :accepted(_, acceptance, is_forged) {
@@ -66,6 +83,17 @@ pub fn run(scenario: Scenario, seed: u64) -> Simulation {
 
   claim every order in result.network.issued {
     any cue in scenario.script { cue.action == :issue(order.tariff) }
+  }
+
+  // No meter accepts an order twice, however often it restarts, or on too few routes.
+  claim every id in 0..scenario.neighbors.size {
+    acceptances_by(id, result.history).all_distinct(acceptance => acceptance.order)
+  }
+
+  claim every id, neighbors in scenario.neighbors {
+    every acceptance in acceptances_by(id, result.history) {
+      is_enough(acceptance.routes, Setup { id, neighbors, max_liars: scenario.max_liars })
+    }
   }
 
   var simulation = Simulation {
@@ -96,15 +124,18 @@ pub fn Simulation.honest_meters(self) -> List<Meter> {
 
 fn Simulation.perform(edit self, action: Action) {
   match action {
-    :issue(tariff) => @record(:issued(@network.issue(tariff)))
+    :issue(tariff) => {
+      order = @network.issue(tariff)
+      @history.push(Entry { tick: @tick, event: :issued(order) })
+    }
     :begin_outage(id) => {
-      if not @outages.has(id) { @record(:went_down(id)) }
+      if not @outages.has(id) { @history.push(Entry { tick: @tick, event: :went_down(id) }) }
       @outages.push(id)
       @network.restart(id)
     }
     :end_outage(id) => {
       _ = @outages.remove(@outages.find(id) else panic("an outage begins before it ends"))
-      if not @outages.has(id) { @record(:came_back(id)) }
+      if not @outages.has(id) { @history.push(Entry { tick: @tick, event: :came_back(id) }) }
     }
   }
 }
@@ -127,7 +158,7 @@ fn Simulation.run_until_settled(edit self, deadline: Int?) {
 fn Simulation.repeat_all(edit self) {
   for id in 0..@network.meters.size {
     if @outages.has(id) { continue }
-    if @liar_at(id) is some(liar) {
+    if find_liar(@liars, id) is some(liar) {
       @send_lies(liar.tamper(@network.meters[id].repeat()))
       @send_lies(liar.inventions(@network.meters[id].setup.neighbors, @network.meters.size))
     } else {
@@ -159,23 +190,17 @@ fn Simulation.deliver(edit self, at: Size) {
   outcome = @network.deliver(at)
   @traffic.count(outcome)
   if outcome is :discarded(_) { return }
-  if @liar_at(message.to) is some(liar) {
+  if find_liar(@liars, message.to) is some(liar) {
     @send_lies(liar.tamper(@network.meters[liar.id].relay(message.order, message.route)))
   } else if outcome is :accepted(acceptance) {
     is_forged = not @network.issued.has(acceptance.order)
-    @record(:accepted(message.to, acceptance, is_forged))
+    @history.push(Entry { tick: @tick, event: :accepted(message.to, acceptance, is_forged) })
   }
 }
 
-fn Simulation.liar_at(self, id: NodeId) -> Liar? { @liars.first_where(liar => liar.id == id) }
+fn find_liar(liars: [Liar], id: NodeId) -> Liar? { liars.first_where(liar => liar.id == id) }
 
 fn Simulation.send_lies(edit self, take messages: List<Message>) {
   // allow(slow-guard): there are few liars.
   for message in take messages { @network.send_lie(message) }
-}
-
-fn Simulation.record(edit self, take event: Event) {
-  proved require if @liars.size <= @network.max_liars { is_genuine(event, @network.issued) }
-
-  @history.push(Entry { tick: @tick, event })
 }
