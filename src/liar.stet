@@ -8,6 +8,10 @@ pub data Liar { id: NodeId, lie: Lie }
 
 // What the liar sends in place of what an honest meter would relay.
 pub fn Liar.tamper(self, take honest: List<Message>) -> List<Message> {
+  claim every message in result {
+    any original in honest { original.from == message.from }
+  }
+
   match @lie {
     :silent => []
     :alters(tariff) =>
@@ -18,6 +22,8 @@ pub fn Liar.tamper(self, take honest: List<Message>) -> List<Message> {
 
 // What the liar sends without having heard anything.
 pub fn Liar.inventions(self, neighbors: [NodeId], node_count: Size) -> List<Message> {
+  claim every message in result { message.from == @id }
+
   :invents(order) = @lie else return []
   @false_routes(node_count)
     .flat_map(route => neighbors.map(to => Message { from: @id, to, order, route }))

@@ -168,7 +168,9 @@ pub fn Meter.receive(edit self, message: Message) -> Outcome {
 // not it has accepted the order, since others may be better connected, or worse.
 pub fn Meter.relay(self, order: Order, route: Route) -> List<Message> {
   claim every message in result {
-    message.order == order and message.route.relays == route.relays + [@setup.id]
+    message.from == @setup.id
+      and message.order == order
+      and message.route.relays == route.relays + [@setup.id]
   }
 
   onward = Route(route.relays + [@setup.id])
@@ -179,7 +181,7 @@ pub fn Meter.relay(self, order: Order, route: Route) -> List<Message> {
 
 // Relays every route again, for the neighbors that missed one or have restarted.
 pub fn Meter.repeat(self) -> List<Message> {
-  claim every message in result { @has_grounds_for(message) }
+  claim every message in result { message.from == @setup.id and @has_grounds_for(message) }
 
   var messages = List<Message>()
   for order, kept in @collected {

@@ -42,6 +42,13 @@ pub spec fn Network.carries_on_from(self, earlier: Network) -> Bool {
     }
 }
 
+// The meter has accepted nothing more, and has no more messages in flight than it had.
+pub spec fn Network.is_idle_since(self, earlier: Network, id: NodeId) -> Bool {
+  @meters.get(id)?.accepted == earlier.meters.get(id)?.accepted
+    and @in_flight.count(message => message.from == id)
+      <= earlier.in_flight.count(message => message.from == id)
+}
+
 // `neighbors` has a list for each node, starting with the source.
 pub fn Network.new(neighbors: [List<NodeId>], max_liars: u32, take liars: List<NodeId>) -> Network {
   require not liars.has(source)

@@ -3,7 +3,7 @@ import random
 import ./liar { Liar }
 import ./meter { Acceptance, Message, Meter, Order, Outcome, Setup, is_enough }
 import ./network { Network }
-import ./routes { NodeId }
+import ./routes { NodeId, source }
 import ./scenario { Action, LossPercent, Scenario }
 
 const ticks_between_repeats = 10
@@ -58,6 +58,16 @@ pub type Simulation {
     if entry.event is :accepted(id, _, _) { id < @network.meters.size }
   }
   claim every method { @network.carries_on_from((old self).network) }
+
+  // A meter that's down has forgotten its routes, and it neither accepts nor sends anything.
+  claim every id in @outages {
+    id < @network.meters.size and @network.meters[id].collected.size == 0
+  }
+  claim every method {
+    every id in old @outages {
+      id == source or @network.is_idle_since((old self).network, id)
+    }
+  }
 
 pub spec fn acceptances_by(id: Int, history: [Entry]) -> [Acceptance] {
   history.flat_map(entry => if entry.event is :accepted(meter, acceptance, _) and meter == id {
@@ -123,6 +133,14 @@ pub fn Simulation.honest_meters(self) -> List<Meter> {
 }
 
 fn Simulation.perform(edit self, action: Action) {
+  // A meter is down for as long as more of its restarts have begun than have ended.
+  claim every id: NodeId {
+    @outages.count_of(id)
+      == (old @outages).count_of(id)
+        + Int(action == :begin_outage(id))
+        - Int(action == :end_outage(id))
+  }
+
   match action {
     :issue(tariff) => {
       order = @network.issue(tariff)
@@ -186,6 +204,8 @@ fn Simulation.lose(edit self, at: Size) {
 }
 
 fn Simulation.deliver(edit self, at: Size) {
+  proved require at < @network.in_flight.size and not @outages.has(@network.in_flight[at].to)
+
   message = @network.in_flight[at]
   outcome = @network.deliver(at)
   @traffic.count(outcome)
@@ -201,6 +221,8 @@ fn Simulation.deliver(edit self, at: Size) {
 fn find_liar(liars: [Liar], id: NodeId) -> Liar? { liars.first_where(liar => liar.id == id) }
 
 fn Simulation.send_lies(edit self, take messages: List<Message>) {
+  proved require every message in messages { not @outages.has(message.from) }
+
   // allow(slow-guard): there are few liars.
   for message in take messages { @network.send_lie(message) }
 }

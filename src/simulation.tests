@@ -54,3 +54,28 @@ test "an order that's accepted before it's issued is a forgery" {
   script = "liar ash invents 1 peak\nliar birch invents 1 peak\nat 500 order peak"
   expect play(script, 1).has_accepted_forgery()
 }
+
+test "a route from before a restart doesn't count after it" (seed: u64) {
+  // Ash is gone before birch is back, so only its memory of ash's route can convince cedar early.
+  script = "at 0 restart birch for 300\nat 0 order peak\nat 100 restart ash for 900\n"
+  expect play(script, seed).acceptance_ticks(cedar) is [early] and 300 < early < 1000
+
+  restarted = play("{script}at 200 restart cedar for 0", seed)
+  expect restarted.acceptance_ticks(cedar) is [late] and late > 1000
+}
+
+test "a liar that's down tells no lies" (seed: u64) {
+  // Cedar is down at first, so that it misses what ash sent before tick 0.
+  // An inventor also relays the real order.
+  (lie, count) = each(("invents 1 free", 2), ("alters free", 1))
+  liars = "liar ash {lie}\nliar birch {lie}\n"
+  script = "at 0 restart ash for 1000\nat 0 restart cedar for 100\nat 0 order peak"
+  ticks = play(liars + script, seed).acceptance_ticks(cedar)
+  expect ticks.size == count and ticks.all(tick => tick > 1000)
+}
+
+test "a message for a meter that's down is lost" {
+  finished = play("at 0 restart ash for 5000\nat 0 restart birch for 5000\nat 0 order peak", 1)
+  expect finished.traffic.lost >= 4
+  expect play("at 0 order peak", 1).traffic.lost == 0
+}
