@@ -24,6 +24,15 @@ fn report_invalid(invalid: Invalid) -> u8 {
 }
 
 fn main() -> u8 {
+  // Exit code 1 means that an honest meter was fooled, and 0 that none was.
+  claim if result == 1 {
+    last simulation.run returned run and run.has_accepted_forgery()
+  }
+
+  claim if result == 0 {
+    every simulation.run returned run { not run.has_accepted_forgery() }
+  }
+
   options = cli.read<Options>("meters") catch e { return cli.report(e) }
   chosen = read_scenario(options.scenario) catch e {
     return match e {

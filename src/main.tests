@@ -74,3 +74,22 @@ test "a forgery by too many liars is marked, and exits with 1" with scenarios {
     expect result.stdout.contains("This network has 2 liars, but its meters tolerate only 1.\n")
   })
 }
+
+test "an order that's accepted too early stays marked, though the summary calls it real"
+    with scenarios {
+  with_tool(() => {
+    liars = "liar ash invents 2 night\nliar birch invents 2 night\n"
+    result = run_command("-", input: "{square}{liars}at 500 order night")
+    expect result.exit_code == 1
+    expect result.stdout.count("FORGED") == 1
+    expect result.stdout.contains(`cedar accepts order 2 "night" - FORGED`)
+    expect result.stdout.contains(`Real order 2 "night": accepted by 1 of 1 honest meter.`)
+  })
+}
+
+test "too many liars who fool nobody don't change the exit code" with scenarios {
+  with_tool(() => {
+    result = run_command("-", input: "{square}liar ash alters free\nliar birch alters cheap")
+    expect result.exit_code == 0 and not result.stdout.contains("FORGED")
+  })
+}

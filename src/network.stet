@@ -29,6 +29,7 @@ pub type Network {
   }
   claim not @liars.has(source)
   claim every id, meter in @meters { meter.setup.id == id and meter.setup.max_liars == @max_liars }
+  claim every at, order in @issued { order.number == at + 1 }
 
   // Nothing that happens, not even a restart, undoes an acceptance or changes who the meters are.
   claim every method { @carries_on_from(old self) }

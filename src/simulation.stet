@@ -4,7 +4,7 @@ import ./liar { Liar }
 import ./meter { Acceptance, Message, Meter, Order, Outcome, Setup, is_enough }
 import ./network { Network }
 import ./routes { NodeId, source }
-import ./scenario { Action, LossPercent, Scenario }
+import ./scenario { Action, Cue, LossPercent, Scenario }
 
 const ticks_between_repeats = 10
 const arrival_chance_per_tick = 0.5
@@ -50,6 +50,10 @@ pub type Simulation {
     every entry in @history { is_genuine(entry.event, @network.issued) }
   }
 
+  // The history has each order that was issued, and marks an acceptance that came before its order.
+  claim issued_in(@history) == @network.issued
+  claim marks_forgeries(@history)
+
   // The history has each acceptance of an honest meter, once and in order, and no others.
   claim every id, meter in @network.meters {
     acceptances_by(id, @history) == if @network.liars.has(id) { [] } else { meter.accepted }
@@ -58,6 +62,9 @@ pub type Simulation {
     if entry.event is :accepted(id, _, _) { id < @network.meters.size }
   }
   claim every method { @network.carries_on_from((old self).network) }
+  claim every method except [perform] {
+    @network.issued == (old self).network.issued and @outages == old @outages
+  }
 
   // A meter that's down has forgotten its routes, and it neither accepts nor sends anything.
   claim every id in @outages {
@@ -77,12 +84,40 @@ pub spec fn acceptances_by(id: Int, history: [Entry]) -> [Acceptance] {
   })
 }
 
+pub spec fn issued_in(history: [Entry]) -> [Order] {
+  history.flat_map(entry => if entry.event is :issued(order) { [order] } else { [] })
+}
+
+// The entry at this position is the acceptance of an order that hadn't been issued by then.
+pub spec fn is_forgery_at(history: [Entry], at: Int) -> Bool {
+  0 <= at < history.size
+    and history[at].event is :accepted(_, acceptance, _)
+    and not issued_in(history[..at]).has(acceptance.order)
+}
+
+pub spec fn marks_forgeries(history: [Entry]) -> Bool {
+  every at, entry in history {
+    if entry.event is :accepted(_, _, is_forged) { is_forged == is_forgery_at(history, at) }
+  }
+}
+
 pub spec fn is_genuine(event: Event, issued: [Order]) -> Bool {
   if event is :accepted(_, acceptance, is_forged) {
     not is_forged and issued.has(acceptance.order)
   } else {
     true
   }
+}
+
+pub spec fn is_built_from(network: Network, scenario: Scenario) -> Bool {
+  network.max_liars == scenario.max_liars
+    and network.liars == scenario.liars.map(liar => liar.id)
+    and network.meters.size == scenario.neighbors.size
+    and every id, meter in network.meters { meter.setup.neighbors == scenario.neighbors[id] }
+}
+
+pub spec fn tariffs_in(script: [Cue]) -> [Text] {
+  script.flat_map(cue => if cue.action is :issue(tariff) { [tariff] } else { [] })
 }
 
 // Runs until the script has ended and no meter has anything left to learn.
@@ -106,6 +141,10 @@ pub fn run(scenario: Scenario, seed: u64) -> Simulation {
     }
   }
 
+  // The scenario's own network is played, and each of its orders is issued.
+  claim is_built_from(result.network, scenario)
+  claim result.network.issued.map(order => order.tariff) == tariffs_in(scenario.script)
+
   var simulation = Simulation {
     network: Network(scenario.neighbors, scenario.max_liars, scenario.liars.map(liar => liar.id)),
     liars: scenario.liars,
@@ -114,7 +153,11 @@ pub fn run(scenario: Scenario, seed: u64) -> Simulation {
   }
 
   simulation.repeat_all()  // This gives invented orders a head start.
-  for cue in scenario.script {
+  for at, cue in scenario.script {
+    invariant is_built_from(simulation.network, scenario)
+    invariant simulation.network.issued.map(order => order.tariff)
+      == tariffs_in(scenario.script[..at])
+
     simulation.run_until_settled(deadline: cue.tick)
     simulation.tick = cue.tick  // Nothing can change between settling and the next cue.
     simulation.perform(cue.action)
@@ -125,6 +168,9 @@ pub fn run(scenario: Scenario, seed: u64) -> Simulation {
 }
 
 pub fn Simulation.has_accepted_forgery(self) -> Bool {
+  claim result == any at in 0..@history.size { is_forgery_at(@history, at) }
+  claim if @network.liars.size <= @network.max_liars { not result }
+
   @history.any(entry => entry.event is :accepted(_, _, true))
 }
 
@@ -133,6 +179,13 @@ pub fn Simulation.honest_meters(self) -> List<Meter> {
 }
 
 fn Simulation.perform(edit self, action: Action) {
+  claim if action is :issue(tariff) {
+    @network.issued.map(order => order.tariff)
+      == (old self).network.issued.map(order => order.tariff) + [tariff]
+  } else {
+    @network.issued == (old self).network.issued
+  }
+
   // A meter is down for as long as more of its restarts have begun than have ended.
   claim every id: NodeId {
     @outages.count_of(id)
