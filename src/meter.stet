@@ -1,5 +1,7 @@
 // The rules that each meter follows. A meter knows nothing of the network but its own neighbors.
-import ./routes { NodeId, Route, are_separate, has_too_few, is_loop_free, source }
+import ./routes {
+  NodeId, Route, are_separate, has_separate, has_too_few, is_loop_free, is_most_separate, source,
+}
 
 // Evidence is collected for each order as a whole, so an altered copy is another order.
 pub data Order { number: Size, tariff: Text }
@@ -78,9 +80,30 @@ pub fn Meter.has_accepted(self, order: Order) -> Bool {
 
 // The most routes for this order that share no relay.
 pub fn Meter.count_separate(self, order: Order) -> Size {
+  claim if @collected.get(order) is some(kept) {
+    is_most_separate(result, kept)
+  } else {
+    result == 0
+  }
+
+  // A meter that's in doubt has fewer than it needs, and none only if it has no route at all.
+  claim if not @has_accepted(order) { result <= @setup.max_liars }
+  claim every route: Route {
+    if @holds(order, route) and not @has_accepted(order) { result > 0 }
+  } by {
+    if @collected.get(order) is some(kept) and @holds(order, route) and not @has_accepted(order) {
+      prove routes.is_pick([route], kept)
+    }
+  }
+
   kept = @collected.get(order) else return 0
   var count = 0
-  while routes.find_separate(kept, count + 1) is not none { count += 1 }
+  while routes.find_separate(kept, count + 1) is not none {
+    invariant has_separate(kept, count)
+
+    count += 1
+  }
+
   count
 }
 

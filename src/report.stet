@@ -1,7 +1,7 @@
 // Puts a finished simulation into words.
 import ./meter { Meter, Order }
 import ./network { Network }
-import ./routes { NodeId, Route, source }
+import ./routes { NodeId, Route, is_most_separate, source }
 import ./simulation { Entry, Event, Simulation, Traffic }
 
 const tick_width = 5
@@ -64,22 +64,48 @@ fn known_orders(network: Network, honest: [Meter]) -> Set<Order> {
   orders
 }
 
-// Says how many honest meters accepted the order, and how near the others came.
-fn summarize(order: Order, network: Network, honest: [Meter], names: [Text]) -> Text {
-  var doubters_by_count = Map<Size, List<Text>>()
-  for meter in honest {
-    if meter.has_accepted(order) { continue }
-    doubters_by_count.get_or_insert(meter.count_separate(order), []).push(names[meter.setup.id])
+// The meters that haven't accepted the order, by how many separate routes they hold for it.
+fn group_doubters(order: Order, meters: [Meter]) -> Map<Size, List<NodeId>> {
+  claim every count, ids in result {
+    every id in ids {
+      any meter in meters { meter.setup.id == id and doubts_with(meter, order, count) }
+    }
   }
 
+  claim every meter in meters {
+    meter.has_accepted(order) or any _, ids in result { ids.has(meter.setup.id) }
+  }
+
+  var doubters = Map<Size, List<NodeId>>()
+  for meter in meters {
+    if meter.has_accepted(order) { continue }
+    doubters.get_or_insert(meter.count_separate(order), []).push(meter.setup.id)
+  }
+
+  doubters
+}
+
+spec fn doubts_with(meter: Meter, order: Order, count: Int) -> Bool {
+  not meter.has_accepted(order)
+    and count <= meter.setup.max_liars
+    and if meter.collected.get(order) is some(kept) {
+      is_most_separate(count, kept)
+    } else {
+      count == 0
+    }
+}
+
+// Says how many honest meters accepted the order, and how near the others came.
+fn summarize(order: Order, network: Network, honest: [Meter], names: [Text]) -> Text {
   kind = if network.issued.has(order) { "Real" } else { "Forged" }
   believers = honest.count(meter => meter.has_accepted(order))
   var text = "{kind} {describe_order(order)}: "
     + "accepted by {believers} of {honest.size.with_noun("honest meter")}.\n"
   needed = Int(network.max_liars) + 1
-  for count in reverse doubters_by_count.keys().sorted() {
+  doubters = group_doubters(order, honest)
+  for count in reverse doubters.keys().sorted() {
     evidence = if count == 0 { "no route" } else { "only {count} of {needed} separate routes" }
-    text += "  With {evidence}: {doubters_by_count[count].join(", ")}\n"
+    text += "  With {evidence}: {doubters[count].map(id => names[id]).join(", ")}\n"
   }
 
   text

@@ -134,6 +134,17 @@ pub spec fn is_pick(picked: [Route], routes: [Route]) -> Bool {
   are_separate(picked) and every route in picked { routes.has(route) and route.relays.size > 0 }
 }
 
+// Some `count` of the routes are separate.
+pub spec fn has_separate(routes: [Route], count: Int) -> Bool {
+  count == 0 or any picked: List<Route> {
+    picked.size == count and are_separate(picked) and every route in picked { routes.has(route) }
+  }
+}
+
+pub spec fn is_most_separate(count: Int, routes: [Route]) -> Bool {
+  has_separate(routes, count) and has_too_few(routes, count + 1)
+}
+
 // Finds `count` of the routes that share no relay, if there are that many. It has to backtrack,
 // since one short route may cross two that are separate from each other.
 pub fn find_separate(routes: [Route], count: Size) -> List<Route>? {
