@@ -1,5 +1,6 @@
 // These tests run the real main on a simulated machine.
 import server/scenarios { CommandResult, run_command }
+import ./model
 
 const square = """
   source depot
@@ -92,4 +93,13 @@ test "too many liars who fool nobody don't change the exit code" with scenarios 
     result = run_command("-", input: "{square}liar ash alters free\nliar birch alters cheap")
     expect result.exit_code == 0 and not result.stdout.contains("FORGED")
   })
+}
+
+test "the summary of a random run is the model's" (seed: u64) with scenarios {
+  with_tool(
+    () => for offset in 0..5 {
+      plan = model.random_plan(seed +% u64(offset))
+      plan.check_summary(run_command("- --seed {seed}", input: plan.scenario()).stdout)
+    }
+  )
 }
