@@ -95,11 +95,13 @@ test "too many liars who fool nobody don't change the exit code" with scenarios 
   })
 }
 
-test "the summary of a random run is the model's" (seed: u64) with scenarios {
-  with_tool(
-    () => for offset in 0..5 {
+test "a random run's report and exit code are the model's" (seed: u64) with scenarios {
+  with_tool(() => {
+    for offset in 0..5 {
       plan = model.random_plan(seed +% u64(offset))
-      plan.check_summary(run_command("- --seed {seed}", input: plan.scenario()).stdout)
+      result = run_command("- --seed {seed}", input: plan.scenario())
+      plan.check_summary(result.stdout)
+      expect result.exit_code == plan.check_timeline(result.stdout)
     }
-  )
+  })
 }

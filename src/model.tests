@@ -35,7 +35,7 @@ pub fn random_plan(seed: u64) -> Plan {
   var rng = random.new(seed)
   size = 3 + rng.below(6)
   link_percent = 10 + rng.below(60)
-  liar_percent = rng.below(60)
+  liar_percent = 10 + rng.below(60)
   var neighbors = List.filled(size, List<Int>()), roles: List<Role> = [:honest]
   var restarts = List<Restart>()
   for id in 1..size {
@@ -167,4 +167,114 @@ pub fn Plan.check_summary(self, report: Str) {
   expect parts[0] == start
   expect parts[1..].map(part => "Forged {part}").sorted()
     == forged.map(order => @summary_of(heard, order)).sorted()
+}
+
+// The timeline's lines that the scenario fixes, which are all but the acceptances.
+fn Plan.scripted_lines(self) -> List<Text> {
+  var lines = List<Text>(), under_way = List.filled(@roles.size, 0)
+  for tick in 0..100 {
+    start = "{tick}".pad_start(5)
+    for restart in @restarts {
+      edit count = under_way[restart.id]
+      if tick == restart.tick {
+        if count == 0 {
+          lines.push("{start}  m{restart.id} goes down, and forgets its routes")
+        }
+
+        count += 1
+      }
+
+      if tick == restart.tick + restart.ticks {
+        count -= 1
+        if count == 0 { lines.push("{start}  m{restart.id} is back") }
+      }
+    }
+
+    if tick == 0 { lines.push("{start}  m0 issues {real_orders[0].label()}") }
+    if tick == @second_order_tick { lines.push("{start}  m0 issues {real_orders[1].label()}") }
+  }
+
+  lines
+}
+
+fn number_in(word: Str) -> Int {
+  word.trim_prefix("m").to_int() else panic("not a number: {word}")
+}
+
+fn order_in(number: Str, tariff: Str) -> Order {
+  Order { number: number_in(number), tariff: tariff.trim_chars("\"") }
+}
+
+// The routes that are printed below an acceptance are enough, and the meter could have heard them.
+fn Plan.check_routes(self, heard: [Hearing], id: Int, order: Order, lines: [Str]) {
+  var visited = Set.of([0, id])
+  for line in lines {
+    nodes = line.trim().split_text(" > ").map(number_in)
+    expect nodes[0] == 0 and nodes.last() == id and @neighbors[id].has(nodes[nodes.size - 2])
+
+    relays = nodes[1..nodes.size - 1]
+    for relay in relays { expect visited.add(relay) }
+    expect heard.any(
+      one => one.id == id and one.order == order and one.relays.all(relay => relays.has(relay))
+    )
+  }
+
+  is_direct = lines.size == 1 and visited.size == 2
+  expect is_direct or lines.size == @max_liars + 1
+}
+
+// Returns the exit code that the timeline calls for.
+pub fn Plan.check_timeline(self, report: Str) -> Int {
+  heard = @hearings()
+  lines = report.cut_text("\n\n").0.lines()
+  var scripted = List<Text>(), issued = Set<Order>(), down = Set<Text>()
+  var accepted = Set<(Int, Order)>(), last_tick = 0, exit_code = 0
+  for at, line in lines {
+    if line.contains(" > ") { continue }
+    words = line.words().list()
+    expect number_in(words[0]) >= last_tick
+    last_tick = number_in(words[0])
+    if words[2] != "accepts" { scripted.push(line) }
+
+    match words[1..] {
+      ["m0", "issues", "order", number, tariff] => _ = issued.add(order_in(number, tariff))
+      [name, "goes", "down,", ..] => _ = down.add(name)
+      [name, "is", "back"] => _ = down.swap_remove(name)
+      [name, "accepts", "order", number, tariff, ..] => {
+        (id, order) = (number_in(name), order_in(number, tariff))
+        expect not down.has(name) and accepted.add((id, order))
+        expect words[6..].join(" ") == if issued.has(order) { "" } else { "- FORGED" }
+        if not issued.has(order) { exit_code = 1 }
+
+        below = lines[at + 1..]
+        count = below.find_where(next => not next.contains(" > ")) else below.size
+        @check_routes(heard, id, order, below[..count])
+      }
+      else => panic("not a line of a timeline: {line}")
+    }
+  }
+
+  expect scripted == @scripted_lines()
+  expect accepted == @acceptances(heard)
+  exit_code
+}
+
+fn Plan.acceptances(self, heard: [Hearing]) -> Set<(Int, Order)> {
+  Set.of(
+    heard
+      .map(one => (one.id, one.order))
+      .filter(((id, order)) => @shortfall(heard, id, order) is none)
+  )
+}
+
+test "random plans have fooled meters, and doubters with each count of routes" {
+  var fooled = 0, counts = Set<Int>()
+  for seed in 0..100 {
+    plan = random_plan(u64(seed))
+    heard = plan.hearings()
+    if plan.acceptances(heard).any(((_, order)) => not real_orders.has(order)) { fooled += 1 }
+    for one in heard { counts.add(plan.shortfall(heard, one.id, one.order) else 0) }
+  }
+
+  expect fooled >= 10 and counts.has_all(Set.of([1, 2, 3]))
 }
