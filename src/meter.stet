@@ -59,9 +59,10 @@ pub spec fn is_admissible(message: Message, setup: Setup) -> Bool {
     and is_loop_free(message.route.relays, setup.id)
 }
 
-pub spec fn Meter.holds_replacement(self, order: Order, route: Route) -> Bool {
+// The meter holds a route that has no relays but these.
+pub spec fn Meter.holds_replacement(self, order: Order, relays: [NodeId]) -> Bool {
   @collected.get(order) is some(kept) and any other in kept {
-    every relay in other.relays { route.relays.has(relay) }
+    every relay in other.relays { relays.has(relay) }
   }
 }
 
@@ -142,6 +143,20 @@ fn find_support(kept: [Route], new_route: Route, max_liars: u32) -> List<Route>?
   others + [new_route]
 }
 
+// Discarding costs nothing: where some routes would be enough, so are their replacements.
+pub proof fn replacements_are_enough(meter: Meter, order: Order, support: List<Route>) {
+  require is_enough(support, meter.setup)
+  require every route in support { meter.holds_replacement(order, route.relays) }
+  claim meter.has_accepted(order)
+
+  prove meter.holds_replacement(order, support[0].relays)
+
+  if meter.collected.get(order) is some(kept) and not meter.has_accepted(order) {
+    prove falls_short(kept, meter.setup.max_liars)
+    routes.replacements_are_a_pick(support, kept)
+  }
+}
+
 // If the route is kept, the caller should send what `relay` returns for it.
 pub fn Meter.receive(edit self, message: Message) -> Outcome {
   claim @setup == old @setup
@@ -166,10 +181,16 @@ pub fn Meter.receive(edit self, message: Message) -> Outcome {
 
   // An admissible route is dropped only in favor of one whose relays are all on it.
   claim every order: Order, route: Route {
-    if (old self).holds(order, route) { @holds_replacement(order, route) }
+    if (old self).holds(order, route) { @holds_replacement(order, route.relays) }
   }
 
-  claim if is_admissible(message, @setup) { @holds_replacement(message.order, message.route) }
+  claim every order: Order, relays: List<NodeId> {
+    if (old self).holds_replacement(order, relays) { @holds_replacement(order, relays) }
+  }
+
+  claim if is_admissible(message, @setup) {
+    @holds_replacement(message.order, message.route.relays)
+  }
 
   if @reason_to_discard(message) is some(reason) { return :discarded(reason) }
   is_accepted = @has_accepted(message.order)

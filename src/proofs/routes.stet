@@ -70,3 +70,33 @@ proof fn rest_is_separate(picked: [Route], place: Int) {
   claim are_separate(picked.without(place))
   claim every route in picked.without(place) { shares_no_relay(picked[place], route) }
 }
+
+spec fn Route.is_within(self, other: Route) -> Bool {
+  every relay in @relays { other.relays.has(relay) }
+}
+
+spec fn Route.replacement_in(self, kept: [Route]) -> Route {
+  claim if any other in kept { other.is_within(self) } {
+    kept.has(result) and result.is_within(self)
+  }
+
+  kept.first_where(other => other.is_within(self)) else self
+}
+
+// Routes that are separate have replacements that are separate too.
+pub proof fn replacements_are_a_pick(routes: List<Route>, kept: [Route]) {
+  require are_separate(routes), every other in kept { other.relays.size > 0 }
+  require every route in routes {
+    any other in kept {
+      every relay in other.relays { route.relays.has(relay) }
+    }
+  }
+
+  claim not has_too_few(kept, routes.size)
+  claim every route in routes { route.relays.size > 0 }
+
+  picked = routes.map(route => route.replacement_in(kept))
+  prove every at, route in routes { kept.has(picked[at]) and picked[at].is_within(route) }
+  prove every at, route in routes { route.relays.has(picked[at].relays[0]) }
+  prove is_pick(picked, kept)
+}
