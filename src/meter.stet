@@ -73,6 +73,29 @@ pub spec fn Meter.has_grounds_for(self, message: Message) -> Bool {
   }
 }
 
+// One of the messages takes the order to this node by these relays.
+pub spec fn offers(messages: [Message], to: NodeId, order: Order, relays: [NodeId]) -> Bool {
+  any message in messages {
+    message.to == to
+      and message.order == order
+      and message.route.relays == relays
+      and message.from == (relays.last() else source)
+  }
+}
+
+// The messages take the route on to each neighbor for which it wouldn't be a loop.
+pub spec fn Meter.passes_on(self, messages: [Message], order: Order, route: Route) -> Bool {
+  every to in @setup.neighbors {
+    to == source or route.relays.has(to) or offers(messages, to, order, route.relays + [@setup.id])
+  }
+}
+
+pub spec fn Meter.passes_on_all(self, messages: [Message]) -> Bool {
+  every order, kept in @collected {
+    every route in kept { @passes_on(messages, order, route) }
+  }
+}
+
 pub fn Meter.new(take setup: Setup) -> Meter { Meter { setup } }
 
 pub fn Meter.has_accepted(self, order: Order) -> Bool {
@@ -217,6 +240,8 @@ pub fn Meter.relay(self, order: Order, route: Route) -> List<Message> {
       and message.route.relays == route.relays + [@setup.id]
   }
 
+  claim @passes_on(result, order, route)
+
   onward = Route(route.relays + [@setup.id])
   @setup.neighbors
     .filter(neighbor => neighbor != source and not route.relays.has(neighbor))
@@ -226,6 +251,7 @@ pub fn Meter.relay(self, order: Order, route: Route) -> List<Message> {
 // Relays every route again, for the neighbors that missed one or have restarted.
 pub fn Meter.repeat(self) -> List<Message> {
   claim every message in result { message.from == @setup.id and @has_grounds_for(message) }
+  claim @passes_on_all(result)
 
   var messages = List<Message>()
   for order, kept in @collected {

@@ -1,6 +1,6 @@
 // A whole network, and each thing that can happen to it. The caller chooses what happens and in
 // what order, including all that the liars say, so the claims here cover every run and every lie.
-import ./meter { Message, Meter, Order, Outcome, Setup }
+import ./meter { Message, Meter, Order, Outcome, Setup, offers }
 import ./routes { NodeId, Route, source }
 
 pub type Network {
@@ -48,6 +48,15 @@ pub spec fn Network.is_idle_since(self, earlier: Network, id: NodeId) -> Bool {
   @meters.get(id)?.accepted == earlier.meters.get(id)?.accepted
     and @in_flight.count(message => message.from == id)
       <= earlier.in_flight.count(message => message.from == id)
+}
+
+// All that this node has to tell its neighbors is in flight.
+pub spec fn Network.has_repeated(self, id: NodeId) -> Bool {
+  if id >= @meters.size { return false }
+  if id != source { return @meters[id].passes_on_all(@in_flight) }
+  every order in @issued {
+    every to in @meters[source].setup.neighbors { offers(@in_flight, to, order, []) }
+  }
 }
 
 // `neighbors` has a list for each node, starting with the source.
@@ -114,6 +123,8 @@ pub fn Network.lose(edit self, at: Size) { _ = @in_flight.swap_remove(at) }
 
 // The source or an honest meter sends everything again.
 pub fn Network.repeat(edit self, id: NodeId) {
+  claim if id < @meters.size { @has_repeated(id) }
+
   messages = if id == source {
     @issued.flat_map(order => @announcements(order))
   } else {

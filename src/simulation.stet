@@ -227,6 +227,10 @@ fn Simulation.run_until_settled(edit self, deadline: Int?) {
 }
 
 fn Simulation.repeat_all(edit self) {
+  claim every id in 0..@network.meters.size {
+    @outages.has(id) or @network.liars.has(id) or @network.has_repeated(id)
+  }
+
   for id in 0..@network.meters.size {
     if @outages.has(id) { continue }
     if find_liar(@liars, id) is some(liar) {
