@@ -1,7 +1,9 @@
 // A whole network, and each thing that can happen to it. The caller chooses what happens and in
 // what order, including all that the liars say, so the claims here cover every run and every lie.
-import ./meter { Message, Meter, Order, Outcome, Setup, offers }
-import ./routes { NodeId, Route, source }
+import ./meter { Message, Meter, Order, Outcome, Setup, is_admissible, is_enough, offers }
+import ./routes { NodeId, Route, is_loop_free, source }
+
+part proofs/network
 
 pub type Network {
   // Indexed by id. The source's entry only lists its neighbors, since any route to it is a loop.
@@ -56,6 +58,54 @@ pub spec fn Network.has_repeated(self, id: NodeId) -> Bool {
   if id != source { return @meters[id].passes_on_all(@in_flight) }
   every order in @issued {
     every to in @meters[source].setup.neighbors { offers(@in_flight, to, order, []) }
+  }
+}
+
+// No message in flight would tell a meter that's up anything new.
+pub spec fn Network.has_no_news(self, down: [NodeId]) -> Bool {
+  every message in @in_flight {
+    if message.to < @meters.size
+        and not down.has(message.to)
+        and is_admissible(message, @meters[message.to].setup) {
+      @meters[message.to].holds_replacement(message.order, message.route.relays)
+    }
+  }
+}
+
+// The nodes are each other's neighbors, and both are honest and up.
+pub spec fn Network.is_sound_link(self, from: NodeId, to: NodeId, down: [NodeId]) -> Bool {
+  from < @meters.size
+    and to < @meters.size
+    and @meters[from].setup.neighbors.has(to)
+    and @meters[to].setup.neighbors.has(from)
+    and not @liars.has(from)
+    and not @liars.has(to)
+    and not down.has(from)
+    and not down.has(to)
+}
+
+// Sound links lead from the source, through these relays, to the receiver.
+pub spec fn Network.is_sound_path(
+  self,
+  relays: [NodeId],
+  receiver: NodeId,
+  down: [NodeId],
+) -> Bool {
+  @is_sound_link(relays.last() else source, receiver, down) and every at, relay in relays {
+    @is_sound_link(if at == 0 { source } else { relays[at - 1] }, relay, down)
+  }
+}
+
+// Each real order has been accepted by each meter that has enough sound paths to the source.
+pub spec fn Network.has_reached_all(self, down: [NodeId]) -> Bool {
+  every id in 0..@meters.size {
+    every order: Order, paths: List<Route> {
+      if @issued.has(order)
+          and is_enough(paths, @meters[id].setup)
+          and every path in paths { @is_sound_path(path.relays, id, down) } {
+        @meters[id].has_accepted(order)
+      }
+    }
   }
 }
 

@@ -21,9 +21,22 @@ pub data Scenario {
 
 pub data Invalid { reason: Text, line_number: Int? = none }
 
+pub spec fn restarts_under_way(script: [Cue], id: NodeId) -> Int {
+  script.count(cue => cue.action == :begin_outage(id))
+    - script.count(cue => cue.action == :end_outage(id))
+}
+
+pub spec fn ends_each_restart(script: [Cue]) -> Bool {
+  every id: NodeId { restarts_under_way(script, id) == 0 }
+}
+
 pub fn parse(text: Str) -> Scenario {
+  claim if succeeds { ends_each_restart(result.script) }
+
   var scenario = Scenario {}, settings_seen = Set<Text>()
   for index, line in text.lines() {
+    invariant ends_each_restart(scenario.script)
+
     words = line.words().list()
     keyword = words.first() else continue
     if keyword.starts_with("#") { continue }
@@ -43,6 +56,8 @@ pub fn parse(text: Str) -> Scenario {
 }
 
 fn Scenario.add_statement(edit self, words: [Str]) {
+  claim if succeeds and ends_each_restart(old @script) { ends_each_restart(@script) }
+
   match words {
     ["source", name] => _ = @find_or_add_node(name)
     _ if @names.is_empty() => fail Invalid { reason: "expected `source NAME` first" }

@@ -1,10 +1,10 @@
 // Plays a scenario on a radio that delays, reorders and loses messages. A seed fixes the whole run.
 import random
 import ./liar { Liar }
-import ./meter { Acceptance, Message, Meter, Order, Outcome, Setup, is_enough }
+import ./meter { Acceptance, Message, Meter, Order, Outcome, Setup, is_admissible, is_enough }
 import ./network { Network }
 import ./routes { NodeId, source }
-import ./scenario { Action, Cue, LossPercent, Scenario }
+import ./scenario { Action, Cue, LossPercent, Scenario, ends_each_restart, restarts_under_way }
 
 const ticks_between_repeats = 10
 const arrival_chance_per_tick = 0.5
@@ -145,6 +145,9 @@ pub fn run(scenario: Scenario, seed: u64) -> Simulation {
   claim is_built_from(result.network, scenario)
   claim result.network.issued.map(order => order.tariff) == tariffs_in(scenario.script)
 
+  // By the end, each real order has reached each meter that has enough honest paths.
+  claim if ends_each_restart(scenario.script) { result.network.has_reached_all([]) }
+
   var simulation = Simulation {
     network: Network(scenario.neighbors, scenario.max_liars, scenario.liars.map(liar => liar.id)),
     liars: scenario.liars,
@@ -157,12 +160,20 @@ pub fn run(scenario: Scenario, seed: u64) -> Simulation {
     invariant is_built_from(simulation.network, scenario)
     invariant simulation.network.issued.map(order => order.tariff)
       == tariffs_in(scenario.script[..at])
+    invariant every id: NodeId {
+      simulation.outages.count_of(id) == restarts_under_way(scenario.script[..at], id)
+    }
 
     simulation.run_until_settled(deadline: cue.tick)
     simulation.tick = cue.tick  // Nothing can change between settling and the next cue.
     simulation.perform(cue.action)
   }
 
+  prove if ends_each_restart(scenario.script) and simulation.outages.first() is some(id) {
+    simulation.outages.count_of(id) == 0
+  }
+
+  prove if ends_each_restart(scenario.script) { simulation.outages == [] }
   simulation.run_until_settled(deadline: none)
   simulation
 }
@@ -213,6 +224,8 @@ fn Simulation.perform(edit self, action: Action) {
 
 // The network has settled when every node has repeated all that it has, and none of that is news.
 fn Simulation.run_until_settled(edit self, deadline: Int?) {
+  claim if deadline is none { @network.has_reached_all(@outages) }
+
   while deadline != @tick {
     @tick += 1
     @carry_messages()
@@ -220,7 +233,10 @@ fn Simulation.run_until_settled(edit self, deadline: Int?) {
 
     @repeat_all()
     if not @network.in_flight.any(message => @is_news(message)) {
+      proof network.settling_reaches_all(@network, @outages)
+      spec settled = @network
       while not @network.in_flight.is_empty() { @carry_messages() }
+      proof network.reach_lasts(settled, @network, @outages)
       return
     }
   }
@@ -243,6 +259,11 @@ fn Simulation.repeat_all(edit self) {
 }
 
 fn Simulation.is_news(self, message: Message) -> Bool {
+  claim if not @outages.has(message.to)
+      and is_admissible(message, @network.meters[message.to].setup) {
+    result or @network.meters[message.to].holds_replacement(message.order, message.route.relays)
+  }
+
   not @outages.has(message.to) and @network.meters[message.to].reason_to_discard(message) is none
 }
 

@@ -1,0 +1,66 @@
+// Why real orders have reached everyone that they can, once a network has settled.
+part of network
+
+// Each honest node that's up has repeated all that it has, and none of that is news.
+pub spec fn Network.is_settled(self, down: [NodeId]) -> Bool {
+  @has_no_news(down)
+    and every id in 0..@meters.size { down.has(id) or @liars.has(id) or @has_repeated(id) }
+}
+
+// The last relay holds a replacement for the path so far, and has offered it to the receiver.
+proof fn order_follows_path(
+  network: Network,
+  down: [NodeId],
+  order: Order,
+  relays: [NodeId],
+  receiver: NodeId,
+) {
+  require network.is_settled(down), network.issued.has(order)
+  require network.is_sound_path(relays, receiver, down), is_loop_free(relays, receiver)
+  claim network.meters[receiver].holds_replacement(order, relays)
+  decreases relays.size
+
+  if relays.last() is some(last) {
+    before = relays[..relays.size - 1]
+    order_follows_path(network, down, order, before, last)
+    sender = network.meters[last]
+    if sender.collected.get(order) is some(kept)
+        and kept.first_where(route => route.relays.all(relay => before.has(relay))) is some(held) {
+      prove network.has_repeated(last)
+      prove sender.passes_on(network.in_flight, order, held)
+      prove offers(network.in_flight, receiver, order, held.relays + [last])
+      prove is_loop_free(held.relays, last)
+      prove is_loop_free(held.relays + [last], receiver)
+      prove network.meters[receiver].holds_replacement(order, held.relays + [last])
+    }
+  } else {
+    prove network.has_repeated(source)
+    prove offers(network.in_flight, receiver, order, [])
+  }
+}
+
+pub proof fn settling_reaches_all(network: Network, down: [NodeId]) {
+  require network.is_settled(down)
+  claim network.has_reached_all(down)
+
+  prove every id in 0..network.meters.size {
+    every order: Order, paths: List<Route> {
+      if network.issued.has(order)
+          and is_enough(paths, network.meters[id].setup)
+          and every path in paths { network.is_sound_path(path.relays, id, down) } {
+        network.meters[id].has_accepted(order)
+      }
+    }
+  } by {
+    prove every path in paths { network.meters[id].holds_replacement(order, path.relays) } by {
+      order_follows_path(network, down, order, path.relays, id)
+    }
+
+    meter.replacements_are_enough(network.meters[id], order, paths)
+  }
+}
+
+pub proof fn reach_lasts(earlier: Network, later: Network, down: [NodeId]) {
+  require later.carries_on_from(earlier), later.issued == earlier.issued
+  claim if earlier.has_reached_all(down) { later.has_reached_all(down) }
+}
