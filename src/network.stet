@@ -36,6 +36,9 @@ pub type Network {
   // Nothing that happens, not even a restart, undoes an acceptance or changes who the meters are.
   claim every method { @carries_on_from(old self) }
 
+  // Only a delivery or a restart changes what a meter holds.
+  claim every method except [deliver, restart] { identical(@meters, old @meters) }
+
 pub spec fn Network.carries_on_from(self, earlier: Network) -> Bool {
   @max_liars == earlier.max_liars
     and @liars == earlier.liars
@@ -144,10 +147,34 @@ pub fn Network.deliver(edit self, at: Size) -> Outcome {
     @issued.has(acceptance.order)
   }
 
+  // Nobody gains a route but the receiver, and it gains just this one, if it's admissible.
+  spec arriving = (old @in_flight)[at]
+  claim every id, meter in old @meters {
+    every order: Order, route: Route {
+      if @meters[id].holds(order, route) and not meter.holds(order, route) {
+        id == arriving.to
+          and order == arriving.order
+          and route == arriving.route
+          and is_admissible(arriving, meter.setup)
+      }
+    }
+  }
+
+  // The receiver keeps an admissible route or a replacement for it, and nobody loses one.
+  claim if is_admissible(arriving, @meters[arriving.to].setup) {
+    @meters[arriving.to].holds_replacement(arriving.order, arriving.route.relays)
+  }
+
+  claim every id, meter in old @meters {
+    every order: Order, relays: List<NodeId> {
+      if meter.holds_replacement(order, relays) { @meters[id].holds_replacement(order, relays) }
+    }
+  }
+
   // The result tells of every acceptance that there is.
   claim every id, meter in old @meters {
     @meters[id].accepted
-      == if id == (old @in_flight)[at].to and result is :accepted(acceptance) {
+      == if id == arriving.to and result is :accepted(acceptance) {
         meter.accepted + [acceptance]
       } else {
         meter.accepted
