@@ -105,3 +105,59 @@ test "a random run's report and exit code are the model's" (seed: u64) with scen
     }
   })
 }
+
+const village: [u8] = embed "../examples/village.txt"
+
+test "the village gives the report that README.md shows" with scenarios {
+  expected = """
+        0  depot issues order 1 "peak 31c"
+        2  ash accepts order 1 "peak 31c"
+             depot > ash
+        2  elm goes down, and forgets its routes
+       17  elm is back
+       31  birch accepts order 1 "peak 31c"
+             depot > birch
+       34  elm accepts order 1 "peak 31c"
+             depot > ash > elm
+             depot > birch > elm
+       36  fir accepts order 1 "peak 31c"
+             depot > ash > fir
+             depot > birch > elm > fir
+
+    Real order 1 "peak 31c": accepted by 4 of 5 honest meters.
+      With only 1 of 2 separate routes: gorse
+    Forged order 1 "peak 1c": accepted by 0 of 5 honest meters.
+      With only 1 of 2 separate routes: ash, birch, elm, fir, gorse
+    Settled at tick 40.
+    Messages: 18 kept, 66 redundant, 0 with a loop, 0 with a false last hop, 22 lost.
+
+    """
+  with_tool(() => {
+    scenarios.write_file("village", village)
+    expect run_command("village") == CommandResult { stdout: expected }
+  })
+}
+
+test "each discarded message is counted under its own reason" with scenarios {
+  // At the start and at tick 10, ash sends the source one route that isn't its own, and two loops.
+  input = "source depot\ntolerate 1\nlink depot ash\nliar ash invents 1 free"
+  with_tool(() => {
+    expect run_command("-", input: input).stdout
+      == "Settled at tick 10.\n"
+        + "Messages: 0 kept, 0 redundant, 4 with a loop, 2 with a false last hop, 0 lost.\n"
+  })
+}
+
+test "the most liars that can be tolerated don't overflow the routes needed" with scenarios {
+  input = "source depot\ntolerate 4294967295\nlink ash depot birch\nat 0 order peak"
+  with_tool(() => {
+    report = run_command("-", input: input).stdout
+    expect report.contains("With only 1 of 4294967296 separate routes: birch\n")
+  })
+}
+
+test "a bad option doesn't exit as a forgery does" with scenarios {
+  with_tool(() => {
+    expect run_command("square --seed x") == refusal("--seed has to be an integer (see --help)")
+  })
+}

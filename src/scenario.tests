@@ -47,6 +47,9 @@ test "a bad line is explained" {
   expect complaint("link ash elm # far") == "`#` isn't a name: use ASCII letters, digits, - and _"
   expect complaint("at 0 order \u{1b}[2J") == "the tariff has a control character"
   expect complaint("at 0 order").starts_with("expected `at TICK order TARIFF`")
+  expect complaint("tolerate") == "expected `tolerate COUNT`"
+  expect complaint("loss 1 2") == "expected `loss PERCENT`"
+  expect complaint("liar ash alters").starts_with("expected `liar METER`, then `silent`")
   expect complaint("hello").starts_with("expected `tolerate`, `link`")
 }
 

@@ -79,3 +79,19 @@ test "a message for a meter that's down is lost" {
   expect finished.traffic.lost >= 4
   expect play("at 0 order peak", 1).traffic.lost == 0
 }
+
+test "the radio loses the stated share of messages" {
+  percent = each(0, 20, 90)
+  var script = "loss {percent}\n"
+  for tick in 0..100 { script += "at {tick} order peak\n" }
+  traffic = play(script, 1).traffic
+  sent = traffic.lost + traffic.kept + traffic.redundant
+
+  // Among this many messages, chance alone moves the share by less than one point or so.
+  expect sent > 3000 and (traffic.lost * 100 - percent * sent).abs() < 2 * sent
+}
+
+test "a message takes two ticks on average, and one at least" {
+  delays = List.filled_by(2000, seed => play("at 0 order peak", u64(seed)).acceptance_ticks(1)[0])
+  expect delays.min() == 1 and 3800 < delays.sum() < 4200
+}

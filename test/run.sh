@@ -34,3 +34,11 @@ code=0
 "$PROGRAM" grid > out || code=$?
 test "$code" = 1
 expect_line 'This network has 2 liars, but its meters tolerate only 1.'
+
+# A report that can't be written isn't mistaken for a verdict.
+if [ -w /dev/full ]; then
+  code=0
+  printf 'source depot\ntolerate 0\n' | "$PROGRAM" - > /dev/full 2> error || code=$?
+  test "$code" = 3
+  grep -q 'output was lost' error
+fi
