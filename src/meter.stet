@@ -172,10 +172,7 @@ pub proof fn replacements_are_enough(meter: Meter, order: Order, support: List<R
   require every route in support { meter.holds_replacement(order, route.relays) }
   claim meter.has_accepted(order)
 
-  prove meter.holds_replacement(order, support[0].relays)
-
   if meter.collected.get(order) is some(kept) and not meter.has_accepted(order) {
-    prove falls_short(kept, meter.setup.max_liars)
     routes.replacements_are_a_pick(support, kept)
   }
 }

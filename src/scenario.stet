@@ -35,8 +35,6 @@ pub fn parse(text: Str) -> Scenario {
 
   var scenario = Scenario {}, settings_seen = Set<Text>()
   for index, line in text.lines() {
-    invariant ends_each_restart(scenario.script)
-
     words = line.words().list()
     keyword = words.first() else continue
     if keyword.starts_with("#") { continue }

@@ -26,16 +26,11 @@ proof fn order_follows_path(
     sender = network.meters[last]
     if sender.collected.get(order) is some(kept)
         and kept.first_where(route => route.relays.all(relay => before.has(relay))) is some(held) {
-      prove network.has_repeated(last)
       prove sender.passes_on(network.in_flight, order, held)
-      prove offers(network.in_flight, receiver, order, held.relays + [last])
       prove is_loop_free(held.relays, last)
       prove is_loop_free(held.relays + [last], receiver)
       prove network.meters[receiver].holds_replacement(order, held.relays + [last])
     }
-  } else {
-    prove network.has_repeated(source)
-    prove offers(network.in_flight, receiver, order, [])
   }
 }
 
