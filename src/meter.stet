@@ -155,6 +155,11 @@ fn find_support(kept: [Route], new_route: Route, max_liars: u32) -> List<Route>?
     every route in support { route == new_route or kept.has(route) }
   }
 
+  claim if result is some(support) {
+    (support == [new_route] and new_route.relays.size == 0)
+      or (support.size == max_liars + 1 and are_separate(support))
+  }
+
   claim if result is none and falls_short(kept, max_liars) {
     falls_short(kept + [new_route], max_liars)
   }

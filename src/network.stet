@@ -48,11 +48,15 @@ pub spec fn Network.carries_on_from(self, earlier: Network) -> Bool {
     }
 }
 
+// How many of the messages in flight are from this node.
+pub spec fn Network.sent_by(self, id: NodeId) -> Int {
+  @in_flight.count(message => message.from == id)
+}
+
 // The meter has accepted nothing more, and has no more messages in flight than it had.
 pub spec fn Network.is_idle_since(self, earlier: Network, id: NodeId) -> Bool {
   @meters.get(id)?.accepted == earlier.meters.get(id)?.accepted
-    and @in_flight.count(message => message.from == id)
-      <= earlier.in_flight.count(message => message.from == id)
+    and @sent_by(id) <= earlier.sent_by(id)
 }
 
 // All that this node has to tell its neighbors is in flight.
@@ -171,6 +175,9 @@ pub fn Network.deliver(edit self, at: Size) -> Outcome {
     }
   }
 
+  // Nobody but the receiver sends anything.
+  claim every id: NodeId { id == arriving.to or @sent_by(id) <= (old self).sent_by(id) }
+
   // The result tells of every acceptance that there is.
   claim every id, meter in old @meters {
     @meters[id].accepted
@@ -201,6 +208,7 @@ pub fn Network.lose(edit self, at: Size) { _ = @in_flight.swap_remove(at) }
 // The source or an honest meter sends everything again.
 pub fn Network.repeat(edit self, id: NodeId) {
   claim if id < @meters.size { @has_repeated(id) }
+  claim every other: NodeId { other == id or @sent_by(other) == (old self).sent_by(other) }
 
   messages = if id == source {
     @issued.flat_map(order => @announcements(order))

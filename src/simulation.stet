@@ -247,7 +247,11 @@ fn Simulation.repeat_all(edit self) {
     @outages.has(id) or @network.liars.has(id) or @network.has_repeated(id)
   }
 
+  spec before = @network
   for id in 0..@network.meters.size {
+    // The prover can find this by itself, but only by a long search.
+    invariant every down in @outages { down == source or @network.is_idle_since(before, down) }
+
     if @outages.has(id) { continue }
     if find_liar(@liars, id) is some(liar) {
       @send_lies(liar.tamper(@network.meters[id].repeat()))
