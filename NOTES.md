@@ -18,6 +18,9 @@
 6. A real order reaches every honest meter that has enough separate honest paths to the source,
    despite loss, restarts and liars.
 7. A meter accepts an order once, and a restart doesn't undo that.
+8. A meter that's down holds no routes, accepts nothing and sends nothing, even if it's a liar.
+9. The report and the exit code tell what happened: no acceptance or forgery is hidden or made up,
+   and a meter that's in doubt is listed with the most separate routes that it holds.
 
 ## Other rules
 - A route is redundant if it has every relay of another route that's held for the same order.
@@ -31,6 +34,8 @@
 - Events at the same tick happen in the order of their lines.
 - A message that reaches a meter that's down is lost. If restarts overlap, the meter is down until
   the last of them ends.
+- What a meter sent before it went down may still arrive. An inventor first sends its order before
+  the events of tick 0, so a restart at tick 0 doesn't stop that.
 - What a liar accepts isn't shown, and liars aren't counted in the summary of an order.
 - An order that's accepted before the source issues it is marked as forged, even if the source
   issues the same one later. The summary then calls it real.

@@ -32,7 +32,8 @@ Messages: 18 kept, 66 redundant, 0 with a loop, 0 with a false last hop, 22 lost
 ```
 
 `--seed N` gives another run, and `-` reads the scenario from standard input. The exit code is 1 if
-an honest meter accepted a forgery, as in examples/too-many-liars.txt, and 2 for a bad scenario.
+an honest meter accepted a forgery, as in examples/too-many-liars.txt, 2 for a bad scenario or
+option, and 3 if the report couldn't be written.
 
 ## Scenarios
 Each line is a statement, a comment that begins with `#`, or blank.
@@ -53,23 +54,47 @@ Keep networks small, since the number of routes grows exponentially. With loss a
 6 by 6 takes under a second, and 30 meters with six neighbors each take 10 to 30 seconds.
 
 ## What's proved
+The proofs assume that the source is honest, and that a receiver knows which neighbor sent a
+message. They start from a scenario that has been read, and stop before the report is put in words.
+
+On any network, whatever the liars send, and for any losses, delays and restarts:
 - Within the stated number of liars, no honest meter accepts an order that the source didn't issue.
-  That holds on any network, whatever the liars send, and for any losses, delays and restarts. It
-  assumes that the source is honest, and that a receiver knows which neighbor sent a message.
 - Each acceptance rests on the direct route, or on one more route than there may be liars, of which
   no two share a relay.
 - A route is never kept or counted if it has a loop, or doesn't end at the neighbor that sent it.
 - A meter holds every other route that it has heard since it last restarted, or else one that uses
-  no relay outside that route. If the routes that it holds are enough, it has accepted the order.
-- A meter accepts an order at most once, and a restart leaves its acceptances as they were.
+  no relay outside that route. So if the routes that it has heard are enough, it has accepted the
+  order, whichever of them it discarded.
+- A meter accepts an order at most once, and nothing undoes that, not even a restart.
+
+Of every run that ends, with any seed and any number of liars:
+- Each of the scenario's orders is issued. It's accepted by each honest meter that's linked to the
+  source, or has one more separate path through honest meters than the number of liars tolerated.
+- The timeline has each acceptance of an honest meter, just once, and no others.
+- An acceptance is marked as forged exactly if the order hadn't been issued by then. The exit code
+  is 1 only if there's such an acceptance, and 0 only if there's none.
+- A meter that's down holds no routes, accepts nothing and sends nothing, even if it's a liar.
+- The N of "only N of M separate routes" is the most separate routes that the meter holds for the
+  order, and is less than it needs. It's 0, or "no route", only if the meter holds none.
 
 ## What's only tested
-- That a real order reaches every honest meter that has enough separate paths to the source. Random
-  networks with loss, restarts and liars are compared with a maximum flow.
-- That a run ends, and without a panic. Indexes and arithmetic are checked as it runs.
-- Reading a scenario, playing it as it's written, and printing the report.
+- That a run ends, and without a panic.
+- Reading a scenario, and that its events happen at their ticks.
+- The radio's delays and losses, the counts of messages, and what each kind of liar sends. That
+  includes that real orders pass through an inventor.
+- The report's text: its names and routes, the M above, which meters and orders the summary covers,
+  and how many it says accepted.
+
+Random scenarios with loss, restarts and any number of liars are run through the command. The
+timeline, the summary and the exit code are checked against a plain model that follows every path
+(src/model.tests). Others, within the stated number of liars, are compared with a maximum flow.
+
+## What's checked as it runs
+Indexes and arithmetic, that the source isn't a liar, that only a liar sends a lie, and that a
+restart begins before it ends. If one of those failed, the program would panic.
 
 ## The code
 src/routes.stet and src/meter.stet are the rules that a meter follows. src/network.stet joins the
 meters, and has the claim about forgeries. src/simulation.stet drives it with a radio and the liars
 of src/liar.stet. src/scenario.stet reads the input, and src/report.stet writes the output.
+The claims about a whole run are on `Simulation` and `run`, and src/proofs/ has the longer proofs.
