@@ -5,6 +5,8 @@ const square = """
   link cedar ash birch
 
   """
+const one_link = "source depot\ntolerate 0\nlink depot ash\n"
+const ash = 1
 const cedar = 3
 
 fn play(script: Str, seed: u64) -> Simulation { run(scenario.parse(square + script), seed) }
@@ -94,4 +96,23 @@ test "the radio loses the stated share of messages" {
 test "a message takes two ticks on average, and one at least" {
   delays = List.filled_by(2000, seed => play("at 0 order peak", u64(seed)).acceptance_ticks(1)[0])
   expect delays.min() == 1 and 3800 < delays.sum() < 4200
+}
+
+test "a repeat that's sent as a meter comes back reaches it" {
+  // Only the first message is lost, since the next is sent at tick 10 and takes a tick at least.
+  finished = run(scenario.parse("{one_link}at 0 restart ash for 10\nat 0 order peak"), 1)
+  expect finished.acceptance_ticks(ash) is [tick] and tick < 20
+  expect finished.traffic.lost == 1
+}
+
+test "a forgery that's in flight as a meter comes back isn't missed" {
+  lone_inventor = scenario.parse("""
+    source depot
+    tolerate 0
+    link ash depot birch
+    liar ash invents 1 peak
+    at 0 restart birch for 10
+    at 20 order peak
+    """)
+  expect run(lone_inventor, 1).has_accepted_forgery()
 }
