@@ -116,3 +116,33 @@ test "a forgery that's in flight as a meter comes back isn't missed" {
     """)
   expect run(lone_inventor, 1).has_accepted_forgery()
 }
+
+// The chance that a meter which is down until `back` has heard its neighbor by `tick`, if every
+// tick is played. The neighbor sends at `first`, and in each later round of repeats.
+fn chance_of_hearing(first: Int, back: Int, tick: Int) -> F64 {
+  var missed = 1.0
+  for sent in first..tick {
+    if sent != first and sent % 10 != 0 { continue }
+    var heard = 0.0, in_flight = 1.0
+    for arrival in sent + 1..=tick {
+      in_flight /= 2.0
+      if arrival > back { heard += in_flight }
+    }
+
+    missed *= 1.0 - heard
+  }
+
+  1.0 - missed
+}
+
+test "skipping quiet ticks doesn't change when an order arrives" {
+  issued = each(0, 7, 10)
+  back = each(0, 100) + each(1..=21)
+  map = scenario.parse("{one_link}at 0 restart ash for {back}\nat {issued} order peak")
+  ticks = List.filled_by(400, seed => run(map, u64(seed)).acceptance_ticks(ash)[0])
+  for tick in back..back + 15 {
+    // Among this many runs, chance alone moves the share by 0.025 or so.
+    share = F64(ticks.count(accepted => accepted <= tick)) / F64(ticks.size)
+    expect (share - chance_of_hearing(issued, back, tick)).abs() < 0.1
+  }
+}
