@@ -30,7 +30,8 @@
 - Every 10 ticks, the source repeats all of its orders, and each meter relays all of its routes
   again. That's how losses and restarts are made up for.
 - A network has settled when a round of repeats has nothing new for any meter that's up. The run
-  then skips to its next `at` event, or ends. Repeats that are skipped aren't counted as messages.
+  then ends, or skips to the last round of repeats at or before its next `at` event. Repeats that
+  are skipped aren't counted as messages. Those in flight at the end are still carried and counted.
 - Events at the same tick happen in the order of their lines.
 - A message that reaches a meter that's down is lost. If restarts overlap, the meter is down until
   the last of them ends.

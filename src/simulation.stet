@@ -164,8 +164,7 @@ pub fn run(scenario: Scenario, seed: u64) -> Simulation {
       simulation.outages.count_of(id) == restarts_under_way(scenario.script[..at], id)
     }
 
-    simulation.run_until_settled(deadline: cue.tick)
-    simulation.tick = cue.tick  // Nothing can change between settling and the next cue.
+    simulation.run_until(cue.tick)
     simulation.perform(cue.action)
   }
 
@@ -174,7 +173,7 @@ pub fn run(scenario: Scenario, seed: u64) -> Simulation {
   }
 
   prove if ends_each_restart(scenario.script) { simulation.outages == [] }
-  simulation.run_until_settled(deadline: none)
+  simulation.run_until_settled()
   simulation
 }
 
@@ -222,24 +221,49 @@ fn Simulation.perform(edit self, action: Action) {
   }
 }
 
-// The network has settled when every node has repeated all that it has, and none of that is news.
-fn Simulation.run_until_settled(edit self, deadline: Int?) {
-  claim if deadline is none { @network.has_reached_all(@outages) }
+// Once the network has settled, its repeats are skipped. But the last round before the tick is
+// played, since it may still be in flight then, and be news after what happens.
+fn Simulation.run_until(edit self, tick: Size) {
+  before_last_round = tick - tick % ticks_between_repeats - 1
+  while @tick < tick {
+    is_settled = @play_tick()
+    if is_settled and @tick < before_last_round { @skip_repeats_until(before_last_round) }
+  }
+}
 
-  while deadline != @tick {
+fn Simulation.skip_repeats_until(edit self, tick: Int) {
+  while @tick < tick and not @network.in_flight.is_empty() {
     @tick += 1
     @carry_messages()
-    if @tick % ticks_between_repeats != 0 { continue }
-
-    @repeat_all()
-    if not @network.in_flight.any(message => @is_news(message)) {
-      proof network.settling_reaches_all(@network, @outages)
-      spec settled = @network
-      while not @network.in_flight.is_empty() { @carry_messages() }
-      proof network.reach_lasts(settled, @network, @outages)
-      return
-    }
   }
+
+  @tick = tick
+}
+
+// The clock stops when the network settles. What's still in flight is carried just to be counted.
+fn Simulation.run_until_settled(edit self) {
+  claim @network.has_reached_all(@outages)
+
+  while not @play_tick() {}
+
+  spec settled = @network
+  while not @network.in_flight.is_empty() { @carry_messages() }
+  proof network.reach_lasts(settled, @network, @outages)
+}
+
+// Returns whether the network has settled: every node has just repeated all that it has, and none
+// of that is news.
+fn Simulation.play_tick(edit self) -> Bool {
+  claim if result { @network.has_reached_all(@outages) }
+
+  @tick += 1
+  @carry_messages()
+  if @tick % ticks_between_repeats != 0 { return false }
+
+  @repeat_all()
+  if @network.in_flight.any(message => @is_news(message)) { return false }
+  proof network.settling_reaches_all(@network, @outages)
+  true
 }
 
 fn Simulation.repeat_all(edit self) {
