@@ -68,3 +68,9 @@ test "ten liars with forty routes each don't stall the search" {
   expect find_separate(routes, 11) is none
   expect find_separate(routes, 10) is not none
 }
+
+test "liars don't stall the search by naming one innocent relay on half of their routes" {
+  routes = List.filled_by(400, at => Route([if at < 200 { 11 } else { at }, 1 + at % 10]))
+  expect find_separate(routes, 11) is none
+  expect find_separate(routes, 10) is not none
+}

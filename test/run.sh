@@ -1,5 +1,6 @@
 #!/bin/sh
-# Runs the built program on a grid of 6 by 6, which has tens of thousands of routes.
+# Runs the built program on a grid of 6 by 6, which has tens of thousands of routes, and on rows of
+# meters whose routes can be combined in very many ways.
 set -eu
 
 expect_line() {
@@ -34,6 +35,19 @@ code=0
 "$PROGRAM" grid > out || code=$?
 test "$code" = 1
 expect_line 'This network has 2 liars, but its meters tolerate only 1.'
+
+# Three rows of 14 meters, each linked to all of the row before. All but one of the first row lie.
+print_rows() {
+  printf 'source depot\ntolerate 13\nat 0 order peak\n'
+  for place in $(seq 14); do echo "link depot a$place"; done
+  for place in $(seq 14); do echo "link b$place $(seq -s ' ' -f 'a%g' 14)"; done
+  for place in $(seq 14); do echo "link c$place $(seq -s ' ' -f 'b%g' 14)"; done
+  for place in $(seq 13); do echo "liar a$place alters free"; done
+}
+
+print_rows > rows
+timeout 60 "$PROGRAM" rows > out
+expect_line 'Forged order 1 "free": accepted by 0 of 29 honest meters.'
 
 # A report that can't be written isn't mistaken for a verdict.
 if [ -w /dev/full ]; then
