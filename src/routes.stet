@@ -108,11 +108,20 @@ fn Route.is_blocked_by(self, blockers: [NodeId]) -> Bool {
   @relays.any(relay => blockers.has(relay))
 }
 
-// Looks for at most `limit` relays such that every route has one. It's greedy, so it may miss them.
+// Whichever `limit` relays are chosen, some route has none of them.
+spec fn evades_any(routes: [Route], limit: Int) -> Bool {
+  every blockers: List<NodeId> {
+    if every route in routes { route.passes_any(blockers) } { blockers.size > limit }
+  }
+}
+
+// Looks for at most `limit` relays such that every route has one.
 fn find_blockers(routes: [Route], limit: Size) -> List<NodeId>? {
   claim if result is some(found) {
     found.size <= limit and every route in routes { route.passes_any(found) }
   }
+
+  claim if result is none { evades_any(routes, limit) }
 
   var blockers = List<NodeId>()
   while blockers.size < limit and busiest_unblocked_relay(routes, blockers) is some(relay) {
@@ -153,6 +162,9 @@ pub fn find_separate(routes: [Route], count: Size) -> List<Route>? {
   }
 
   claim if result is none { has_too_few(routes, count) }
+
+  // If fewer than `count` liars are on all the routes, no combination of them is tried.
+  claim evades_any(routes, count - 1) or separate_from never called
 
   if count == 0 { return [] }
 

@@ -1,3 +1,5 @@
+import random
+
 // With few relays, generated routes often overlap.
 type Relay = NodeId where 1 <= it <= 7
 type ShortRoute = List<Relay> where it.size <= 3
@@ -73,4 +75,19 @@ test "liars don't stall the search by naming one innocent relay on half of their
   routes = List.filled_by(400, at => Route([if at < 200 { 11 } else { at }, 1 + at % 10]))
   expect find_separate(routes, 11) is none
   expect find_separate(routes, 10) is not none
+}
+
+test "liars don't stall the search, whichever relays they name" (seed: u64) {
+  var rng = random.new(seed), routes = List<Route>()
+  innocents = List.filled_by(2 + rng.below(10), at => NodeId(9 + at))
+  padding = 1 + rng.below(4)
+  for at in 0..160 {
+    named = rng.sample(innocents, rng.below(3))
+    made_up = List.filled_by(padding, place => NodeId(100 + at * padding + place))
+    var relays = named + made_up + [1 + at % 8]
+    rng.shuffle(edit relays)
+    routes.push(Route(relays))
+  }
+
+  expect find_separate(routes, 9) is none
 }
