@@ -94,18 +94,30 @@ pub fn separate_from(routes: [Route], chosen: Route) -> List<Route> {
   routes.filter(route => chosen.is_separate_from(route))
 }
 
-fn busiest_unblocked_relay(routes: [Route], blockers: [NodeId]) -> NodeId? {
-  var uses = Map<NodeId, Int>()
+// Some routes that are separate. It takes each one that fits, so there may be a larger set.
+fn pick_greedily(routes: [Route]) -> List<Route> {
+  claim are_separate(result) and every route in result { routes.has(route) }
+
+  var picked = List<Route>()
   for route in routes {
-    if route.is_blocked_by(blockers) { continue }
-    for relay in route.relays { uses.increment(relay) }
+    if picked.all(other => route.is_separate_from(other)) { picked.push(route) }
   }
 
-  uses.entry_list().max_by(entry => entry.value)?.key
+  picked
 }
 
-fn Route.is_blocked_by(self, blockers: [NodeId]) -> Bool {
-  @relays.any(relay => blockers.has(relay))
+// The routes that don't pass this relay.
+fn avoiding(routes: [Route], relay: NodeId) -> List<Route> {
+  claim every route: Route {
+    result.has(route) == (routes.has(route) and not route.relays.has(relay))
+  }
+
+  routes.filter(route => not route.relays.has(relay))
+}
+
+// Whether `relay` is on each of the routes that `other` is on.
+fn blocks_as_much(relay: NodeId, other: NodeId, routes: [Route]) -> Bool {
+  routes.all(route => route.relays.has(relay) or not route.relays.has(other))
 }
 
 // Whichever `limit` relays are chosen, some route has none of them.
@@ -123,12 +135,32 @@ fn find_blockers(routes: [Route], limit: Size) -> List<NodeId>? {
 
   claim if result is none { evades_any(routes, limit) }
 
-  var blockers = List<NodeId>()
-  while blockers.size < limit and busiest_unblocked_relay(routes, blockers) is some(relay) {
-    blockers.push(relay)
+  shortest_first = routes.sorted_by(route => route.relays.size)
+  shortest = shortest_first.first() else return []
+
+  // Routes that are separate need a blocker each.
+  separate = pick_greedily(shortest_first)
+  if separate.size > limit {
+    proof separate_routes_evade(routes, separate, limit)
+    return none
   }
 
-  if routes.all(route => route.is_blocked_by(blockers)) { blockers } else { none }
+  // One of the shortest route's relays has to be a blocker, and the busiest is the likeliest.
+  relays = shortest.relays.sorted_by(relay => -routes.count(route => route.relays.has(relay)))
+  for at, relay in relays {
+    invariant every tried in relays[..at] { evades_with(routes, tried, limit) }
+
+    if relays[..at].first_where(tried => blocks_as_much(tried, relay, routes)) is some(better) {
+      proof worse_blocker_fails(routes, better, relay, limit)
+      continue
+    }
+
+    rest = avoiding(routes, relay)
+    if find_blockers(rest, limit - 1) is some(others) { return others + [relay] }
+    proof rest_evades(routes, rest, relay, limit)
+  }
+
+  none
 }
 
 // No `count` of the routes are separate. The direct route is left out, since it's separate from
@@ -168,7 +200,7 @@ pub fn find_separate(routes: [Route], count: Size) -> List<Route>? {
 
   if count == 0 { return [] }
 
-  // Without this, a few liars could stall a meter by each claiming many routes.
+  // Liars can claim so many routes that trying their combinations would stall a meter.
   if find_blockers(routes, count - 1) is some(blockers) {
     proof too_few_if_blocked(routes, blockers, count)
     return none

@@ -91,3 +91,14 @@ test "liars don't stall the search, whichever relays they name" (seed: u64) {
 
   expect find_separate(routes, 9) is none
 }
+
+test "long stretches of relays that no other route has don't stall the search" {
+  // Four groups of three routes that cross in pairs.
+  routes = List.filled_by(12, at => {
+    stretch = List.filled_by(30, place => NodeId(100 + 30 * at + place))
+    Route(stretch + [1 + at, 1 + at / 3 * 3 + (at + 1) % 3])
+  })
+
+  expect find_separate(routes, 8) is none
+  expect find_separate(routes, 4) is not none
+}

@@ -38,6 +38,61 @@ proof fn too_few_if_blocked(routes: [Route], blockers: [NodeId], count: Int) {
   }
 }
 
+proof fn separate_routes_evade(routes: [Route], separate: [Route], limit: Int) {
+  require are_separate(separate), separate.size > limit
+  require every route in separate { routes.has(route) }
+  claim evades_any(routes, limit)
+
+  prove every blockers: List<NodeId> {
+    if every route in routes { route.passes_any(blockers) } { blockers.size > limit }
+  } by {
+    each_route_takes_a_blocker(separate, blockers)
+  }
+}
+
+// Like `evades_any`, where this relay has to be among those that are chosen.
+spec fn evades_with(routes: [Route], relay: NodeId, limit: Int) -> Bool {
+  every blockers: List<NodeId> {
+    if blockers.has(relay) and every route in routes { route.passes_any(blockers) } {
+      blockers.size > limit
+    }
+  }
+}
+
+proof fn rest_evades(routes: [Route], rest: [Route], relay: NodeId, limit: Int) {
+  require evades_any(rest, limit - 1)
+  require every route in rest { routes.has(route) and not route.relays.has(relay) }
+  claim evades_with(routes, relay, limit)
+
+  prove every blockers: List<NodeId> {
+    if blockers.has(relay) and every route in routes { route.passes_any(blockers) } {
+      blockers.size > limit
+    }
+  } by {
+    if blockers.find(relay) is some(place)
+        and every route in routes { route.passes_any(blockers) } {
+      prove every route in rest { route.passes_any(blockers.without(place)) }
+    }
+  }
+}
+
+proof fn worse_blocker_fails(routes: [Route], better: NodeId, relay: NodeId, limit: Int) {
+  require evades_with(routes, better, limit), blocks_as_much(better, relay, routes)
+  claim evades_with(routes, relay, limit)
+
+  prove every blockers: List<NodeId> {
+    if blockers.has(relay) and every route in routes { route.passes_any(blockers) } {
+      blockers.size > limit
+    }
+  } by {
+    if blockers.find(relay) is some(place)
+        and every route in routes { route.passes_any(blockers) } {
+      swapped = blockers.without(place) + [better]
+      prove every route in routes { route.passes_any(swapped) }
+    }
+  }
+}
+
 pub proof fn fewer_are_too_few(few: [Route], many: [Route], count: Int) {
   require count > 0, every route in few { many.has(route) }
   claim if many.size == 0 or has_too_few(many, count) { has_too_few(few, count) }
