@@ -7,6 +7,13 @@
 - **May a meter that has accepted an order vouch for it?** That would save most of the traffic, but
   a route would no longer be the whole way that an order traveled. We assume that it may not.
 - **What if there are more liars than stated?** We run the network anyway, to show what goes wrong.
+- **Should a restart at tick 0 silence an inventor?** We assume that it has already sent its order
+  once, so a meter can be fooled at tick 3 by liars who are shown as down from tick 0.
+- **Is an order real if liars got it accepted before it was issued?** We mark that acceptance as
+  forged and exit with 1, but the summary calls the order real and counts the meter as accepting it.
+- **May a route from before an order was issued count toward it?** We assume so. An inventor that
+  guesses the next order can thus supply one of its routes, by links that don't exist.
+- **Does an order ever expire?** We assume not, so each round repeats every order there has been.
 
 ## Rules that must always hold
 1. Within the stated number of liars, no honest meter accepts a forged order.

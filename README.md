@@ -50,12 +50,15 @@ Each line is a statement, a comment that begins with `#`, or blank.
 | `at TICK order TARIFF` | The source issues an order. Orders are numbered from 1. |
 | `at TICK restart METER for TICKS` | The meter forgets its routes, and is down for that long. |
 
-Keep networks small, since the number of routes grows exponentially. With loss and a liar, a grid of
-6 by 6 takes under a second, and 30 meters with six neighbors each take 10 to 30 seconds.
+Keep networks small, since the number of routes grows exponentially. With a loss of 20% and a liar,
+a grid of 6 by 6 takes a second or two, and 30 meters with six neighbors each take up to a minute.
+So does that grid with a loss of 99%. Old orders are repeated for good, so time also grows with the
+square of their number: on 9 meters, 365 orders take 2 seconds, and 3,000 take 5 minutes.
 
 ## What's proved
 The proofs assume that the source is honest, and that a receiver knows which neighbor sent a
 message. They start from a scenario that has been read, and stop before the report is put in words.
+A route is the way that a message claims to have come, so one through a liar may be made up.
 
 On any network, whatever the liars send, and for any losses, delays and restarts:
 - Within the stated number of liars, no honest meter accepts an order that the source didn't issue.
@@ -73,17 +76,18 @@ Of every run that ends, with any seed and any number of liars:
 - The timeline has each acceptance of an honest meter, just once, and no others.
 - An acceptance is marked as forged exactly if the order hadn't been issued by then. The exit code
   is 1 only if there's such an acceptance, and 0 only if there's none.
-- A meter that's down holds no routes, accepts nothing and sends nothing, even if it's a liar.
+- A meter that's down holds no routes, accepts nothing and sends nothing, even if it's a liar. What
+  it sent earlier may still arrive.
 - The N of "only N of M separate routes" is the most separate routes that the meter holds for the
   order, and is less than it needs. It's 0, or "no route", only if the meter holds none.
 
 ## What's only tested
-- That a run ends, and without a panic.
-- Reading a scenario, and that its events happen at their ticks.
+- That a run ends, and without a panic, and that liars who claim many routes don't stall a meter.
+- Reading a scenario, that the command runs it, and that its events happen at their ticks.
 - The radio's delays and losses, the counts of messages, and what each kind of liar sends. That
   includes that real orders pass through an inventor.
-- The report's text: its names and routes, the M above, which meters and orders the summary covers,
-  and how many it says accepted.
+- The report's text: its names and routes, its lines about restarts, the M above, which meters and
+  orders the summary covers, and how many it says accepted.
 
 Random scenarios with loss, restarts and any number of liars are run through the command. The
 timeline, the summary and the exit code are checked against a plain model that follows every path
