@@ -1,19 +1,10 @@
 # Notes
 
 ## Open questions about the spec
-- **Can the source lie?** We assume one source, which is honest and never restarts. A forged order
-  is one whose number and tariff the source didn't issue together.
-- **What survives a restart?** We assume that accepted orders do, and that collected routes don't.
-- **May a meter that has accepted an order vouch for it?** That would save most of the traffic, but
-  a route would no longer be the whole way that an order traveled. We assume that it may not.
-- **What if there are more liars than stated?** We run the network anyway, to show what goes wrong.
 - **Should a restart at tick 0 silence an inventor?** We assume that it has already sent its order
   once, so a meter can be fooled at tick 3 by liars who are shown as down from tick 0.
 - **Is an order real if liars got it accepted before it was issued?** We mark that acceptance as
   forged and exit with 1, but the summary calls the order real and counts the meter as accepting it.
-- **May a route from before an order was issued count toward it?** We assume so. An inventor that
-  guesses the next order can thus supply one of its routes, by links that don't exist.
-- **Does an order ever expire?** We assume not, so each round repeats every order there has been.
 
 ## Rules that must always hold
 1. Within the stated number of liars, no honest meter accepts a forged order.
@@ -30,6 +21,15 @@
    and a meter that's in doubt is listed with the most separate routes that it holds.
 
 ## Other rules
+- There's one source, which is honest and never restarts. A forged order is one whose number and
+  tariff the source didn't issue together.
+- Accepted orders survive a restart, and collected routes don't.
+- A network with more liars than it tolerates still runs, to show what goes wrong.
+- A route that's heard before its order was issued counts, since a meter can't tell. So an inventor
+  that guesses the next order can supply one of its routes, by links that don't exist.
+- A meter doesn't vouch for an order that it has accepted, so a route always claims to be the whole
+  way from the source.
+- Orders don't expire, so each round repeats every order there has been.
 - A route is redundant if it has every relay of another route that's held for the same order.
 - Each pair of a number and a tariff is judged by itself, so liars help each other only by telling
   the same lie. Orders may be accepted in any sequence, and none cancels another.
