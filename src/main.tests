@@ -161,3 +161,74 @@ test "a bad option doesn't exit as a forgery does" with scenarios {
     expect run_command("square --seed x") == refusal("--seed has to be an integer (see --help)")
   })
 }
+
+test "the summary names the meters that were fooled before a real order was issued" with scenarios {
+  input = """
+    source depot
+    tolerate 1
+    link depot oak ash birch
+    link elm ash oak
+    link fir ash oak
+    link birch gorse
+    liar elm invents 1 peak
+    liar fir invents 1 peak
+    at 100 order peak
+    """
+  expected = """
+        1  ash accepts order 1 "peak" - FORGED
+             depot > fir > ash
+             depot > gorse > elm > ash
+        1  oak accepts order 1 "peak" - FORGED
+             depot > fir > oak
+             depot > birch > elm > oak
+      100  depot issues order 1 "peak"
+      101  birch accepts order 1 "peak"
+             depot > birch
+
+    This network has 2 liars, but its meters tolerate only 1.
+    Real order 1 "peak": accepted by 3 of 4 honest meters.
+      Fooled before it was issued: oak, ash
+      With only 1 of 2 separate routes: gorse
+    Settled at tick 110.
+    Messages: 26 kept, 110 redundant, 32 with a loop, 96 with a false last hop, 0 lost.
+
+    """
+  with_tool(() => {
+    expect run_command("-", input: input) == CommandResult { exit_code: 1, stdout: expected }
+  })
+}
+
+test "a real order lists only the meters that it fooled, and a forged order lists none"
+    with scenarios {
+  input = """
+    source depot
+    tolerate 0
+    link ash depot elm fir
+    liar elm invents 2 night
+    liar fir invents 3 free
+    at 20 order peak
+    at 50 order night
+    """
+  expected = """
+        1  ash accepts order 3 "free" - FORGED
+             depot > fir > ash
+        2  ash accepts order 2 "night" - FORGED
+             depot > fir > elm > ash
+       20  depot issues order 1 "peak"
+       21  ash accepts order 1 "peak"
+             depot > ash
+       50  depot issues order 2 "night"
+
+    This network has 2 liars, but its meters tolerate only 0.
+    Real order 1 "peak": accepted by 1 of 1 honest meter.
+    Real order 2 "night": accepted by 1 of 1 honest meter.
+      Fooled before it was issued: ash
+    Forged order 3 "free": accepted by 1 of 1 honest meter.
+    Settled at tick 60.
+    Messages: 11 kept, 42 redundant, 24 with a loop, 36 with a false last hop, 0 lost.
+
+    """
+  with_tool(() => {
+    expect run_command("-", input: input) == CommandResult { exit_code: 1, stdout: expected }
+  })
+}
