@@ -106,6 +106,21 @@ test "a random run's report and exit code are the model's" (seed: u64) with scen
   })
 }
 
+fn shows_harm(summary_line: Str) -> Bool {
+  summary_line.starts_with("  Fooled ")
+    or (summary_line.starts_with("Forged ") and not summary_line.contains("accepted by 0 of"))
+}
+
+test "the exit code is 1 exactly when the summary shows harm" (seed: u64) with scenarios {
+  with_tool(() => {
+    for offset in 0..20 {
+      plan = model.random_plan(seed +% u64(offset))
+      result = run_command("- --seed {seed}", input: plan.scenario())
+      expect result.exit_code == Int(result.stdout.lines().any(shows_harm))
+    }
+  })
+}
+
 const village: [u8] = embed "../examples/village.txt"
 
 test "the village gives the report that README.md shows" with scenarios {

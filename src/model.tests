@@ -29,6 +29,7 @@ const lies: List<Role> = [
   :alters("night"),
   :invents(Order { number: 1, tariff: "free" }),
   :invents(Order { number: 2, tariff: "night" }),
+  :invents(Order { number: 2, tariff: "night" }),
 ]
 
 pub fn random_plan(seed: u64) -> Plan {
@@ -131,12 +132,18 @@ fn Plan.shortfall(self, heard: [Hearing], id: Int, order: Order) -> Int? {
   if routes.has([]) or count > @max_liars { none } else { count }
 }
 
-fn Plan.summary_of(self, heard: [Hearing], order: Order) -> Text {
+// `check_timeline` checks the timeline's marks, which this takes as given.
+fn Plan.summary_of(self, heard: [Hearing], timeline: Str, order: Order) -> Text {
   honest = List.filled_by(@roles.size, id => id).filter(id => id != 0 and @roles[id] == :honest)
   believers = honest.count(id => @shortfall(heard, id, order) is none)
   kind = if real_orders.has(order) { "Real" } else { "Forged" }
   noun = if honest.size == 1 { "meter" } else { "meters" }
   var text = "{kind} {order.label()}: accepted by {believers} of {honest.size} honest {noun}.\n"
+  fooled = honest.filter(id => timeline.contains("  m{id} accepts {order.label()} - FORGED\n"))
+  if kind == "Real" and not fooled.is_empty() {
+    text += "  Fooled before it was issued: {fooled.map(id => "m{id}").join(", ")}\n"
+  }
+
   for count in reverse 0..@max_liars + 1 {
     names = honest.filter(id => @shortfall(heard, id, order) == count).map(id => "m{id}")
     if names.is_empty() { continue }
@@ -149,7 +156,7 @@ fn Plan.summary_of(self, heard: [Hearing], order: Order) -> Text {
 
 pub fn Plan.check_summary(self, report: Str) {
   heard = @hearings()
-  (_, some(summary)) = report.cut_text("\n\n") else panic("a blank line ends the timeline")
+  (timeline, some(summary)) = report.cut_text("\n\n") else panic("a blank line ends the timeline")
   (orders, some(_)) = summary.cut_text("Settled at tick ") else panic("a run settles")
 
   var start = ""
@@ -159,14 +166,14 @@ pub fn Plan.check_summary(self, report: Str) {
     start = "This network has {liar_count} {noun}, but its meters tolerate only {@max_liars}.\n"
   }
 
-  for order in real_orders { start += @summary_of(heard, order) }
+  for order in real_orders { start += @summary_of(heard, timeline, order) }
 
   // The forged orders come last, in any sequence.
   forged = Set.of(heard.map(one => one.order)).keys().filter(order => not real_orders.has(order))
   parts = orders.split_text("Forged ").list()
   expect parts[0] == start
   expect parts[1..].map(part => "Forged {part}").sorted()
-    == forged.map(order => @summary_of(heard, order)).sorted()
+    == forged.map(order => @summary_of(heard, timeline, order)).sorted()
 }
 
 // The timeline's lines that the scenario fixes, which are all but the acceptances.
