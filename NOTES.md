@@ -3,8 +3,6 @@
 ## Open questions about the spec
 - **Should a restart at tick 0 silence an inventor?** We assume that it has already sent its order
   once, so a meter can be fooled at tick 3 by liars who are shown as down from tick 0.
-- **Is an order real if liars got it accepted before it was issued?** We mark that acceptance as
-  forged and exit with 1, but the summary calls the order real and counts the meter as accepting it.
 
 ## Rules that must always hold
 1. Within the stated number of liars, no honest meter accepts a forged order.
@@ -19,6 +17,8 @@
 8. A meter that's down holds no routes, accepts nothing and sends nothing, even if it's a liar.
 9. The report and the exit code tell what happened: no acceptance or forgery is hidden or made up,
    and a meter that's in doubt is listed with the most separate routes that it holds.
+10. The exit code is 1 exactly when the summary shows harm: a forged order that an honest meter
+    accepted, or a meter that was fooled before an order was issued.
 
 ## Other rules
 - There's one source, which is honest and never restarts. A forged order is one whose number and
@@ -46,7 +46,9 @@
   the events of tick 0, so a restart at tick 0 doesn't stop that.
 - What a liar accepts isn't shown, and liars aren't counted in the summary of an order.
 - An order that's accepted before the source issues it is marked as forged, even if the source
-  issues the same one later. The summary then calls it real.
+  issues the same one later. The summary then calls it real, and counts the meter as accepting it.
+- The `Fooled` line comes directly under a real order's line, before any `With` lines, and lists its
+  meters in the order in which the scenario first names them. A forged order never has one.
 - A name has ASCII letters, digits, `-` and `_`. A meter has to be in a `link` line before a `liar`
   or `restart` line names it, and has one way of lying at most.
 - A tariff is the rest of its line, with one space between words and no control characters. Numbers

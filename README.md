@@ -35,6 +35,14 @@ Messages: 18 kept, 66 redundant, 0 with a loop, 0 with a false last hop, 22 lost
 an honest meter accepted a forgery, as in examples/too-many-liars.txt, 2 for a bad scenario or
 option, and 3 if the report couldn't be written.
 
+If liars get an order accepted before the source issues that same order, the exit code is 1 too.
+The summary then names the honest meters that they fooled:
+
+```
+Real order 1 "peak": accepted by 3 of 4 honest meters.
+  Fooled before it was issued: oak, ash
+```
+
 ## Scenarios
 Each line is a statement, a comment that begins with `#`, or blank.
 

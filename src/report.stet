@@ -18,7 +18,11 @@ pub fn describe(simulation: Simulation, names: [Text]) -> Text {
   }
 
   honest = simulation.honest_meters()
-  for order in known_orders(network, honest) { text += summarize(order, network, honest, names) }
+  forgeries = forged_acceptances(simulation.history)
+  for order in known_orders(network, honest) {
+    text += summarize(order, network, honest, forgeries, names)
+  }
+
   text + "Settled at tick {simulation.tick}.\n{describe_traffic(simulation.traffic)}\n"
 }
 
@@ -64,6 +68,16 @@ fn known_orders(network: Network, honest: [Meter]) -> Set<Order> {
   orders
 }
 
+// The meter and the order of each acceptance that's marked as forged.
+fn forged_acceptances(history: [Entry]) -> Set<(NodeId, Order)> {
+  var forgeries = Set<(NodeId, Order)>()
+  for entry in history {
+    if entry.event is :accepted(id, acceptance, true) { forgeries.add((id, acceptance.order)) }
+  }
+
+  forgeries
+}
+
 // The meters that haven't accepted the order, by how many separate routes they hold for it.
 fn group_doubters(order: Order, meters: [Meter]) -> Map<Size, List<NodeId>> {
   claim every count, ids in result {
@@ -95,12 +109,25 @@ spec fn doubts_with(meter: Meter, order: Order, count: Int) -> Bool {
     }
 }
 
-// Says how many honest meters accepted the order, and how near the others came.
-fn summarize(order: Order, network: Network, honest: [Meter], names: [Text]) -> Text {
-  kind = if network.issued.has(order) { "Real" } else { "Forged" }
+// Says how many honest meters accepted the order, which did so too soon, and how near the rest
+// came.
+fn summarize(
+  order: Order,
+  network: Network,
+  honest: [Meter],
+  forgeries: Set<(NodeId, Order)>,
+  names: [Text],
+) -> Text {
+  is_real = network.issued.has(order)
+  kind = if is_real { "Real" } else { "Forged" }
   believers = honest.count(meter => meter.has_accepted(order))
   var text = "{kind} {describe_order(order)}: "
     + "accepted by {believers} of {honest.size.with_noun("honest meter")}.\n"
+  fooled = honest.map(meter => meter.setup.id).filter(id => forgeries.has((id, order)))
+  if is_real and not fooled.is_empty() {
+    text += "  Fooled before it was issued: {fooled.map(id => names[id]).join(", ")}\n"
+  }
+
   needed = Int(network.max_liars) + 1
   doubters = group_doubters(order, honest)
   for count in reverse doubters.keys().sorted() {
