@@ -247,3 +247,41 @@ test "a real order lists only the meters that it fooled, and a forged order list
     expect run_command("-", input: input) == CommandResult { exit_code: 1, stdout: expected }
   })
 }
+
+test "a comment after a tariff is refused" with scenarios {
+  two_liars = """
+    source depot
+    tolerate 1
+    link depot ash birch
+    link elm ash birch
+    liar ash alters free # hacked in May
+    liar birch alters free # hacked in June
+    at 0 order peak
+    """
+  with_tool(() => {
+    expect run_command("-", input: two_liars)
+      == refusal("line 5: a comment needs a line of its own")
+    expect run_command("-", input: "source depot\ntolerate 1\nlink depot ash\nat 0 order day #2\n")
+      == refusal("line 4: a comment needs a line of its own")
+  })
+}
+
+test "a # inside a word is part of the tariff" with scenarios {
+  input = """
+    source depot
+    tolerate 0
+      # The sign inside a word is part of the tariff.
+    at 0 order band#2
+    """
+  expected = """
+        0  depot issues order 1 "band#2"
+
+    Real order 1 "band#2": accepted by 0 of 0 honest meters.
+    Settled at tick 10.
+    Messages: 0 kept, 0 redundant, 0 with a loop, 0 with a false last hop, 0 lost.
+
+    """
+  with_tool(() => {
+    expect run_command("-", input: input) == CommandResult { stdout: expected }
+  })
+}
