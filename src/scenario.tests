@@ -1,3 +1,5 @@
+import ./model
+
 // Why a scenario is refused if this is its third line.
 fn complaint(line: Str) -> Text {
   _ = parse("source depot\nlink depot ash\n{line}\n") catch e {
@@ -84,4 +86,23 @@ test "each liar has one way of lying" {
   ]
   expect parse("{text}\nliar b silent") fails Invalid { reason: "`b` is already a liar", .. }
   expect complaint("liar depot silent") == "`depot` is the source, not a meter"
+}
+
+test "no kind of statement takes a comment after it" (seed: u64) {
+  comment = each(" #", " # a note", "\t#note", "  ## 2")
+  lines = model.random_plan(seed).scenario().lines().map(line => "{line}")
+  for at in 0..lines.size {
+    var commented = copy lines
+    commented[at] += comment
+    expect parse(commented.join("\n")) fails Invalid { line_number: some(number), .. }
+      and number == at + 1
+  }
+}
+
+test "a tariff is refused exactly if one of its words begins with #" {
+  statement = each("at 0 order", "liar ash alters", "liar ash invents 1")
+  words = List.filled_by(each(1..=3), _ => each("day", "band#2", "band#", "#", "#2"))
+  reason = complaint("{statement} {words.join(" ")}\ntolerate 0")
+  expect reason
+    == if words.has("#") or words.has("#2") { "a comment needs a line of its own" } else { "none" }
 }
