@@ -44,7 +44,8 @@ Real order 1 "peak": accepted by 3 of 4 honest meters.
 ```
 
 ## Scenarios
-Each line is a statement, a comment that begins with `#`, or blank.
+Each line is a statement, a comment that begins with `#`, or blank. A comment needs a line of its
+own, so no word of a tariff may begin with `#`: `day #2` is refused, but `band#2` is a tariff.
 
 | Statement | Meaning |
 |-|-|

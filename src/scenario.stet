@@ -142,6 +142,10 @@ fn parse_number(word: Str) -> u32 {
 }
 
 fn parse_tariff(words: [Str]) -> Text {
+  if words.any(word => word.starts_with("#")) {
+    fail Invalid { reason: "a comment needs a line of its own" }
+  }
+
   tariff = words.join(" ")
   if tariff.chars.any(char => char.is_unsafe_to_print()) {
     fail Invalid { reason: "the tariff has a control character" }

@@ -19,7 +19,7 @@ test "links go both ways, once, and the script is sorted" {
     link depot ash birch
       link birch ash depot
     at 7 order night  rate
-    at 2 order day #2
+    at 2 order day#2
     at 7 order last
     """)
   expect scenario == Scenario {
@@ -27,7 +27,7 @@ test "links go both ways, once, and the script is sorted" {
     neighbors: [[1, 2], [0, 2], [0, 1]],
     max_liars: 1,
     script: [
-      Cue { tick: 2, action: :issue("day #2") },
+      Cue { tick: 2, action: :issue("day#2") },
       Cue { tick: 7, action: :issue("night rate") },
       Cue { tick: 7, action: :issue("last") },
     ],
