@@ -285,3 +285,84 @@ test "a # inside a word is part of the tariff" with scenarios {
     expect run_command("-", input: input) == CommandResult { stdout: expected }
   })
 }
+
+test "an inventor that's down from the start fools nobody while it's down" with scenarios {
+  input = """
+    source depot
+    tolerate 0
+    link depot ash
+    link ash elm
+    liar elm invents 1 peak
+    at 0 restart elm for 1000
+    at 100 order peak
+    """
+  expected = """
+        0  elm goes down, and forgets its routes
+      100  depot issues order 1 "peak"
+      104  ash accepts order 1 "peak"
+             depot > ash
+     1000  elm is back
+
+    This network has 1 liar, but its meters tolerate only 0.
+    Real order 1 "peak": accepted by 1 of 1 honest meter.
+    Settled at tick 1010.
+    Messages: 2 kept, 5 redundant, 2 with a loop, 2 with a false last hop, 2 lost.
+
+    """
+  with_tool(() => {
+    expect run_command("-", input: input) == CommandResult { stdout: expected }
+  })
+}
+
+test "an inventor that's down from the start attacks in the first round after it's back"
+    with scenarios {
+  input = """
+    source depot
+    tolerate 0
+    link depot ash
+    link ash elm
+    liar elm invents 1 free
+    at 0 restart elm for 1000
+    """
+  expected = """
+        0  elm goes down, and forgets its routes
+     1000  elm is back
+     1011  ash accepts order 1 "free" - FORGED
+             depot > elm > ash
+
+    This network has 1 liar, but its meters tolerate only 0.
+    Forged order 1 "free": accepted by 1 of 1 honest meter.
+    Settled at tick 1020.
+    Messages: 1 kept, 1 redundant, 4 with a loop, 4 with a false last hop, 0 lost.
+
+    """
+  with_tool(() => {
+    expect run_command("-", input: input) == CommandResult { exit_code: 1, stdout: expected }
+  })
+}
+
+test "an inventor that's back within tick 0 sends its order at once" with scenarios {
+  input = """
+    source depot
+    tolerate 0
+    link depot ash
+    link ash elm
+    liar elm invents 1 free
+    at 0 restart elm for 0
+    """
+  expected = """
+        0  elm goes down, and forgets its routes
+        0  elm is back
+        1  ash accepts order 1 "free" - FORGED
+             depot > elm > ash
+
+    This network has 1 liar, but its meters tolerate only 0.
+    Forged order 1 "free": accepted by 1 of 1 honest meter.
+    Settled at tick 10.
+    Messages: 1 kept, 1 redundant, 4 with a loop, 4 with a false last hop, 0 lost.
+
+    """
+  with_tool(() => {
+    expect run_command("-", input: input) == CommandResult { exit_code: 1, stdout: expected }
+  })
+}
