@@ -76,6 +76,19 @@ pub type Simulation {
     }
   }
 
+  // A meter that's been down since tick 0 has sent nothing. No message arrives within tick 0.
+  claim @tick >= 0
+  claim @tick == 0 or @is_silent_if_down_from_start()
+
+// A meter that's down has messages in flight only if it went down after tick 0.
+pub spec fn Simulation.is_silent_if_down_from_start(self) -> Bool {
+  every id in @outages {
+    id == source
+      or @network.sent_by(id) == 0
+      or any entry in @history { entry.event == :went_down(id) and entry.tick != 0 }
+  }
+}
+
 pub spec fn acceptances_by(id: Int, history: [Entry]) -> [Acceptance] {
   history.flat_map(entry => if entry.event is :accepted(meter, acceptance, _) and meter == id {
     [acceptance]
@@ -224,6 +237,8 @@ fn Simulation.perform(edit self, action: Action) {
 // Once the network has settled, its repeats are skipped. But the last round before the tick is
 // played, since it may still be in flight then, and be news after what happens.
 fn Simulation.run_until(edit self, tick: Size) {
+  proved require tick == 0 or @is_silent_if_down_from_start()
+
   before_last_round = tick - tick % ticks_between_repeats - 1
   while @tick < tick {
     is_settled = @play_tick()
@@ -232,6 +247,8 @@ fn Simulation.run_until(edit self, tick: Size) {
 }
 
 fn Simulation.skip_repeats_until(edit self, tick: Int) {
+  proved require tick >= @tick and @is_silent_if_down_from_start()
+
   while @tick < tick and not @network.in_flight.is_empty() {
     @tick += 1
     @carry_messages()
@@ -242,6 +259,7 @@ fn Simulation.skip_repeats_until(edit self, tick: Int) {
 
 // The clock stops when the network settles. What's still in flight is carried just to be counted.
 fn Simulation.run_until_settled(edit self) {
+  proved require @is_silent_if_down_from_start()
   claim @network.has_reached_all(@outages)
 
   while not @play_tick() {}
@@ -254,6 +272,7 @@ fn Simulation.run_until_settled(edit self) {
 // Returns whether the network has settled: every node has just repeated all that it has, and none
 // of that is news.
 fn Simulation.play_tick(edit self) -> Bool {
+  proved require @is_silent_if_down_from_start()
   claim if result { @network.has_reached_all(@outages) }
 
   @tick += 1
@@ -297,6 +316,8 @@ fn Simulation.is_news(self, message: Message) -> Bool {
 
 // Goes backward, so that a message that's relayed in this tick waits for the next.
 fn Simulation.carry_messages(edit self) {
+  proved require @tick > 0
+
   for at in reverse 0..@network.in_flight.size {
     if not @rng.chance(arrival_chance_per_tick) { continue }
     is_lost = @outages.has(@network.in_flight[at].to) or @rng.below(100) < @loss_percent

@@ -67,13 +67,36 @@ test "a route from before a restart doesn't count after it" (seed: u64) {
 }
 
 test "a liar that's down tells no lies" (seed: u64) {
-  // Cedar is down at first, so that it misses what ash sent before tick 0.
   // An inventor also relays the real order.
   (lie, count) = each(("invents 1 free", 2), ("alters free", 1))
   liars = "liar ash {lie}\nliar birch {lie}\n"
-  script = "at 0 restart ash for 1000\nat 0 restart cedar for 100\nat 0 order peak"
+  script = "at 0 restart ash for 1000\nat 0 order peak"
   ticks = play(liars + script, seed).acceptance_ticks(cedar)
   expect ticks.size == count and ticks.all(tick => tick > 1000)
+}
+
+type Start = Int where 0 <= it <= 3
+type Length = Int where 0 <= it <= 25
+type Restarts = List<(Start, Length)> where it.size <= 4
+
+test "an inventor first sends at once, or else in the first round that it's up for" (
+  restarts: Restarts,
+  seed: u64,
+) {
+  var text = "{one_link}link ash birch\nliar birch invents 1 free\n"
+  [delay] = run(scenario.parse(text), seed).acceptance_ticks(ash) else panic("ash is fooled")
+  for (start, length) in restarts { text += "at {start} restart birch for {length}\n" }
+  ticks = run(scenario.parse(text), seed).acceptance_ticks(ash)
+
+  // A round of repeats comes before the events of its tick.
+  var round = 10
+  while restarts.any(((start, length)) => start < round <= start + length) { round += 10 }
+  if restarts.any(((start, length)) => start == 0 and length > 0) {
+    // The radio uses none of its luck until then, so the same run just begins later.
+    expect ticks == [round + delay]
+  } else if delay <= 10 or round == 10 {
+    expect ticks == [delay]
+  }
 }
 
 test "a message for a meter that's down is lost" {
