@@ -1,8 +1,9 @@
 # Notes
 
 ## Open questions about the spec
-- **Should a restart at tick 0 silence an inventor?** We assume that it has already sent its order
-  once, so a meter can be fooled at tick 3 by liars who are shown as down from tick 0.
+- **Does an inventor that was down from the start relay before its first round of repeats?** It's to
+  send nothing until that round. We take that to be about the order that it invents, so it relays
+  what it hears as soon as it's back, like any other meter.
 
 ## Rules that must always hold
 1. Within the stated number of liars, no honest meter accepts a forged order.
@@ -19,6 +20,7 @@
    and a meter that's in doubt is listed with the most separate routes that it holds.
 10. The exit code is 1 exactly when the summary shows harm: a forged order that an honest meter
     accepted, or a meter that was fooled before an order was issued.
+11. A meter that's been down since tick 0 has sent nothing.
 
 ## Other rules
 - There's one source, which is honest and never restarts. A forged order is one whose number and
@@ -42,8 +44,10 @@
 - Events at the same tick happen in the order of their lines.
 - A message that reaches a meter that's down is lost. If restarts overlap, the meter is down until
   the last of them ends.
-- What a meter sent before it went down may still arrive. An inventor first sends its order before
-  the events of tick 0, so a restart at tick 0 doesn't stop that.
+- An inventor that's up once all of tick 0's events are over, as after `restart elm for 0`, first
+  sends its order just ahead of those events. One that's down then waits for the first round of
+  repeats after it's back. A round comes before the events of its tick.
+- What a meter sent before a restart at a later tick than 0 may still arrive.
 - What a liar accepts isn't shown, and liars aren't counted in the summary of an order.
 - An order that's accepted before the source issues it is marked as forged, even if the source
   issues the same one later. The summary then calls it real, and counts the meter as accepting it.

@@ -59,6 +59,9 @@ own, so no word of a tariff may begin with `#`: `day #2` is refused, but `band#2
 | `at TICK order TARIFF` | The source issues an order. Orders are numbered from 1. |
 | `at TICK restart METER for TICKS` | The meter forgets its routes, and is down for that long. |
 
+To have an inventor attack later, keep it down from the start, as in `at 0 restart elm for 1000`. It
+first sends its order in the round of repeats that follows its return. Those come every 10 ticks.
+
 Keep networks small, since the number of routes grows exponentially. With a loss of 20% and a liar,
 a grid of 6 by 6 takes a second or two, and 30 meters with six neighbors each take up to a minute.
 So does that grid with a loss of 99%. Old orders are repeated for good, so time also grows with the
@@ -86,7 +89,7 @@ Of every run that ends, with any seed and any number of liars:
 - An acceptance is marked as forged exactly if the order hadn't been issued by then. The exit code
   is 1 only if there's such an acceptance, and 0 only if there's none.
 - A meter that's down holds no routes, accepts nothing and sends nothing, even if it's a liar. What
-  it sent earlier may still arrive.
+  it sent earlier may still arrive, but one that's been down since tick 0 has sent nothing.
 - The N of "only N of M separate routes" is the most separate routes that the meter holds for the
   order, and is less than it needs. It's 0, or "no route", only if the meter holds none.
 
@@ -94,7 +97,7 @@ Of every run that ends, with any seed and any number of liars:
 - That a run ends, and without a panic, and that liars who claim many routes don't stall a meter.
 - Reading a scenario, that the command runs it, and that its events happen at their ticks.
 - The radio's delays and losses, the counts of messages, and what each kind of liar sends. That
-  includes that real orders pass through an inventor.
+  includes that real orders pass through an inventor, and when it first sends its own.
 - The report's text: its names and routes, its lines about restarts, the M above, which meters and
   orders the summary covers, and how many it says accepted.
 

@@ -30,6 +30,18 @@ pub spec fn ends_each_restart(script: [Cue]) -> Bool {
   every id: NodeId { restarts_under_way(script, id) == 0 }
 }
 
+// The events of tick 0.
+pub fn Scenario.opening(self) -> [Cue] {
+  @script[..@script.find_where(cue => cue.tick > 0) else @script.size]
+}
+
+// Whether the meter is down once all of tick 0's events are over.
+pub fn Scenario.starts_down(self, id: NodeId) -> Bool {
+  opening = @opening()
+  opening.count(cue => cue.action == :begin_outage(id))
+    > opening.count(cue => cue.action == :end_outage(id))
+}
+
 pub fn parse(text: Str) -> Scenario {
   claim if succeeds { ends_each_restart(result.script) }
 

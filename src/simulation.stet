@@ -168,7 +168,7 @@ pub fn run(scenario: Scenario, seed: u64) -> Simulation {
     rng: random.new(seed),
   }
 
-  simulation.repeat_all()  // This gives invented orders a head start.
+  simulation.give_head_start(scenario)
   for at, cue in scenario.script {
     invariant is_built_from(simulation.network, scenario)
     invariant simulation.network.issued.map(order => order.tariff)
@@ -176,6 +176,12 @@ pub fn run(scenario: Scenario, seed: u64) -> Simulation {
     invariant every id: NodeId {
       simulation.outages.count_of(id) == restarts_under_way(scenario.script[..at], id)
     }
+
+    // Within tick 0, nothing is sent by a meter that will be down when that tick's events are over.
+    invariant simulation.tick > 0
+      or (at <= scenario.opening().size and every id: NodeId {
+        id == source or not scenario.starts_down(id) or simulation.network.sent_by(id) == 0
+      })
 
     simulation.run_until(cue.tick)
     simulation.perform(cue.action)
@@ -201,7 +207,25 @@ pub fn Simulation.honest_meters(self) -> List<Meter> {
   @network.meters[1..].filter(meter => not @network.liars.has(meter.setup.id))
 }
 
+// Inventors send before the events of tick 0, except for those whom the events leave down.
+fn Simulation.give_head_start(edit self, scenario: Scenario) {
+  proved require @outages.is_empty()
+  claim every id: NodeId {
+    if scenario.starts_down(id) { @network.sent_by(id) == (old self).network.sent_by(id) }
+  }
+
+  for id in 0..@network.meters.size {
+    if find_liar(@liars, id) is some(liar) and not scenario.starts_down(id) {
+      @send_inventions(liar)
+    }
+  }
+}
+
 fn Simulation.perform(edit self, action: Action) {
+  claim every id: NodeId {
+    id == source or @network.sent_by(id) == (old self).network.sent_by(id)
+  }
+
   claim if action is :issue(tariff) {
     @network.issued.map(order => order.tariff)
       == (old self).network.issued.map(order => order.tariff) + [tariff]
@@ -238,6 +262,7 @@ fn Simulation.perform(edit self, action: Action) {
 // played, since it may still be in flight then, and be news after what happens.
 fn Simulation.run_until(edit self, tick: Size) {
   proved require tick == 0 or @is_silent_if_down_from_start()
+  claim if tick <= old @tick { identical(self, old self) } else { @tick >= tick }
 
   before_last_round = tick - tick % ticks_between_repeats - 1
   while @tick < tick {
@@ -248,6 +273,7 @@ fn Simulation.run_until(edit self, tick: Size) {
 
 fn Simulation.skip_repeats_until(edit self, tick: Int) {
   proved require tick >= @tick and @is_silent_if_down_from_start()
+  claim @tick == tick
 
   while @tick < tick and not @network.in_flight.is_empty() {
     @tick += 1
@@ -298,7 +324,7 @@ fn Simulation.repeat_all(edit self) {
     if @outages.has(id) { continue }
     if find_liar(@liars, id) is some(liar) {
       @send_lies(liar.tamper(@network.meters[id].repeat()))
-      @send_lies(liar.inventions(@network.meters[id].setup.neighbors, @network.meters.size))
+      @send_inventions(liar)
     } else {
       @network.repeat(id)
     }
@@ -346,6 +372,15 @@ fn Simulation.deliver(edit self, at: Size) {
 }
 
 fn find_liar(liars: [Liar], id: NodeId) -> Liar? { liars.first_where(liar => liar.id == id) }
+
+fn Simulation.send_inventions(edit self, liar: Liar) {
+  proved require not @outages.has(liar.id)
+  claim every id: NodeId {
+    id == liar.id or @network.sent_by(id) == (old self).network.sent_by(id)
+  }
+
+  @send_lies(liar.inventions(@network.meters[liar.id].setup.neighbors, @network.meters.size))
+}
 
 fn Simulation.send_lies(edit self, take messages: List<Message>) {
   proved require every message in messages { not @outages.has(message.from) }

@@ -99,6 +99,12 @@ test "an inventor first sends at once, or else in the first round that it's up f
   }
 }
 
+test "an inventor that was down from the start relays real orders as soon as it's back" {
+  script = "link ash birch\nliar ash invents 9 free\nat 0 restart ash for 10\nat 0 order peak"
+  finished = run(scenario.parse(one_link + script), 1)
+  expect finished.acceptance_ticks(2) is [real, invented] and real < 20 < invented
+}
+
 test "a message for a meter that's down is lost" {
   finished = play("at 0 restart ash for 5000\nat 0 restart birch for 5000\nat 0 order peak", 1)
   expect finished.traffic.lost >= 4
