@@ -88,6 +88,9 @@ Of every run that ends, with any seed and any number of liars:
 - The timeline has each acceptance of an honest meter, just once, and no others.
 - An acceptance is marked as forged exactly if the order hadn't been issued by then. The exit code
   is 1 only if there's such an acceptance, and 0 only if there's none.
+- There's such an acceptance exactly if the summary shows harm: a forged order that an honest meter
+  accepted, or a meter that was fooled before an order was issued. The meters that a real order
+  lists as fooled are just those whose acceptance of it is marked, and a forged order lists none.
 - A meter that's down holds no routes, accepts nothing and sends nothing, even if it's a liar. What
   it sent earlier may still arrive, but one that's been down since tick 0 has sent nothing.
 - The N of "only N of M separate routes" is the most separate routes that the meter holds for the
@@ -98,8 +101,8 @@ Of every run that ends, with any seed and any number of liars:
 - Reading a scenario, that the command runs it, and that its events happen at their ticks.
 - The radio's delays and losses, the counts of messages, and what each kind of liar sends. That
   includes that real orders pass through an inventor, and when it first sends its own.
-- The report's text: its names and routes, its lines about restarts, the M above, which meters and
-  orders the summary covers, and how many it says accepted.
+- The report's text: its names and their order, its routes, its lines about restarts, the M above,
+  which harmless orders the summary covers, and how many meters it says accepted.
 
 Random scenarios with loss, restarts and any number of liars are run through the command. The
 timeline, the summary and the exit code are checked against a plain model that follows every path

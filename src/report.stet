@@ -1,8 +1,10 @@
 // Puts a finished simulation into words.
 import ./meter { Meter, Order }
 import ./network { Network }
-import ./routes { NodeId, Route, is_most_separate, source }
-import ./simulation { Entry, Event, Simulation, Traffic }
+import ./routes { NodeId, Route, is_loop_free, is_most_separate, source }
+import ./simulation { Entry, Event, Simulation, Traffic, acceptances_by, is_forgery_at, issued_in }
+
+part proofs/report
 
 const tick_width = 5
 
@@ -18,11 +20,7 @@ pub fn describe(simulation: Simulation, names: [Text]) -> Text {
   }
 
   honest = simulation.honest_meters()
-  forgeries = forged_acceptances(simulation.history)
-  for order in known_orders(network, honest) {
-    text += summarize(order, network, honest, forgeries, names)
-  }
-
+  for verdict in judge_orders(simulation) { text += summarize(verdict, network, honest, names) }
   text + "Settled at tick {simulation.tick}.\n{describe_traffic(simulation.traffic)}\n"
 }
 
@@ -57,8 +55,90 @@ fn describe_route(route: Route, receiver: NodeId, names: [Text]) -> Text {
   text + " > {names[receiver]}"
 }
 
+// What the summary says of the meters that accepted an order.
+data Verdict { order: Order, is_real: Bool, believers: Size, fooled_early: List<NodeId> }
+
+spec fn Verdict.shows_harm(self) -> Bool {
+  (not @is_real and @believers > 0) or @fooled_early.size > 0
+}
+
+spec fn is_marked(history: [Entry], id: NodeId, order: Order) -> Bool {
+  any entry in history {
+    entry.event is :accepted(meter, acceptance, true) and meter == id and acceptance.order == order
+  }
+}
+
+fn judge_orders(simulation: Simulation) -> List<Verdict> {
+  // The summary shows harm exactly when the exit code is 1.
+  claim simulation.has_accepted_forgery() == any verdict in result { verdict.shows_harm() }
+
+  // A real order lists just the meters whose acceptance of it is marked, and a forged one none.
+  claim every verdict in result {
+    every id: NodeId {
+      verdict.fooled_early.has(id)
+        == (simulation.network.issued.has(verdict.order)
+          and is_marked(simulation.history, id, verdict.order))
+    }
+  }
+
+  honest = simulation.honest_meters()
+  forgeries = forged_acceptances(simulation.history)
+  orders = known_orders(simulation.network, honest).keys()
+  verdicts = orders.map(order => judge(order, simulation, honest, forgeries))
+  prove every entry in simulation.history {
+    if entry.event is :accepted(_, _, true) {
+      any verdict in verdicts { verdict.shows_harm() }
+    }
+  } by {
+    if entry.event is :accepted(id, acceptance, true) {
+      marks_are_on_honest_meters(simulation, honest)
+      prove is_marked(simulation.history, id, acceptance.order)
+      prove orders.has(acceptance.order)
+      if orders.find(acceptance.order) is some(at) { prove verdicts[at].shows_harm() }
+    }
+  }
+
+  verdicts
+}
+
+fn judge(
+  order: Order,
+  simulation: Simulation,
+  honest: [Meter],
+  forgeries: Set<(NodeId, Order)>,
+) -> Verdict {
+  proved require simulation.are_the_honest_meters(honest)
+  proved require every id: NodeId {
+    forgeries.has((id, order)) == is_marked(simulation.history, id, order)
+  }
+
+  claim result.order == order
+  claim every id: NodeId {
+    result.fooled_early.has(id)
+      == (simulation.network.issued.has(order) and is_marked(simulation.history, id, order))
+  }
+
+  claim result.shows_harm() == any id: NodeId { is_marked(simulation.history, id, order) }
+
+  proof marks_are_on_honest_meters(simulation, honest)
+  proof forgeries_are_marked(simulation, honest, order)
+  is_real = simulation.network.issued.has(order)
+  fooled = honest.map(meter => meter.setup.id).filter(id => forgeries.has((id, order)))
+  Verdict {
+    order,
+    is_real,
+    believers: honest.count(meter => meter.has_accepted(order)),
+    fooled_early: if is_real { fooled } else { [] },
+  }
+}
+
 // The real orders, and then the forged ones that an honest meter knows of.
 fn known_orders(network: Network, honest: [Meter]) -> Set<Order> {
+  claim every order in network.issued { result.has(order) }
+  claim every meter in honest {
+    every acceptance in meter.accepted { result.has(acceptance.order) }
+  }
+
   var orders = Set.of(network.issued)
   for meter in honest {
     orders.extend(meter.collected.keys())
@@ -70,6 +150,8 @@ fn known_orders(network: Network, honest: [Meter]) -> Set<Order> {
 
 // The meter and the order of each acceptance that's marked as forged.
 fn forged_acceptances(history: [Entry]) -> Set<(NodeId, Order)> {
+  claim every id: NodeId, order: Order { result.has((id, order)) == is_marked(history, id, order) }
+
   var forgeries = Set<(NodeId, Order)>()
   for entry in history {
     if entry.event is :accepted(id, acceptance, true) { forgeries.add((id, acceptance.order)) }
@@ -111,25 +193,16 @@ spec fn doubts_with(meter: Meter, order: Order, count: Int) -> Bool {
 
 // Says how many honest meters accepted the order, which did so too soon, and how near the rest
 // came.
-fn summarize(
-  order: Order,
-  network: Network,
-  honest: [Meter],
-  forgeries: Set<(NodeId, Order)>,
-  names: [Text],
-) -> Text {
-  is_real = network.issued.has(order)
-  kind = if is_real { "Real" } else { "Forged" }
-  believers = honest.count(meter => meter.has_accepted(order))
-  var text = "{kind} {describe_order(order)}: "
-    + "accepted by {believers} of {honest.size.with_noun("honest meter")}.\n"
-  fooled = honest.map(meter => meter.setup.id).filter(id => forgeries.has((id, order)))
-  if is_real and not fooled.is_empty() {
-    text += "  Fooled before it was issued: {fooled.map(id => names[id]).join(", ")}\n"
+fn summarize(verdict: Verdict, network: Network, honest: [Meter], names: [Text]) -> Text {
+  kind = if verdict.is_real { "Real" } else { "Forged" }
+  var text = "{kind} {describe_order(verdict.order)}: "
+    + "accepted by {verdict.believers} of {honest.size.with_noun("honest meter")}.\n"
+  if not verdict.fooled_early.is_empty() {
+    text += "  Fooled before it was issued: {verdict.fooled_early.map(id => names[id]).join(", ")}\n"
   }
 
   needed = Int(network.max_liars) + 1
-  doubters = group_doubters(order, honest)
+  doubters = group_doubters(verdict.order, honest)
   for count in reverse doubters.keys().sorted() {
     evidence = if count == 0 { "no route" } else { "only {count} of {needed} separate routes" }
     text += "  With {evidence}: {doubters[count].map(id => names[id]).join(", ")}\n"

@@ -203,7 +203,21 @@ pub fn Simulation.has_accepted_forgery(self) -> Bool {
   @history.any(entry => entry.event is :accepted(_, _, true))
 }
 
+// The list has each honest meter, with all that it has accepted, and no liar.
+pub spec fn Simulation.are_the_honest_meters(self, meters: [Meter]) -> Bool {
+  (every meter in meters {
+    not @network.liars.has(meter.setup.id)
+      and meter.setup.id < @network.meters.size
+      and meter.accepted == @network.meters[meter.setup.id].accepted
+  })
+    and every id in 1..@network.meters.size {
+      @network.liars.has(id) or any meter in meters { meter.setup.id == id }
+    }
+}
+
 pub fn Simulation.honest_meters(self) -> List<Meter> {
+  claim @are_the_honest_meters(result)
+
   @network.meters[1..].filter(meter => not @network.liars.has(meter.setup.id))
 }
 
