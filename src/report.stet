@@ -1,7 +1,7 @@
 // Puts a finished simulation into words.
 import ./meter { Meter, Order }
 import ./network { Network }
-import ./routes { NodeId, Route, is_loop_free, is_most_separate, source }
+import ./routes { NodeId, Route, is_most_separate, source }
 import ./simulation { Entry, Event, Simulation, Traffic, acceptances_by, is_forgery_at, issued_in }
 
 part proofs/report

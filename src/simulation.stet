@@ -332,8 +332,11 @@ fn Simulation.repeat_all(edit self) {
 
   spec before = @network
   for id in 0..@network.meters.size {
-    // The prover can find this by itself, but only by a long search.
+    // The prover can find these by itself, but only by a long search.
     invariant every down in @outages { down == source or @network.is_idle_since(before, down) }
+    invariant every done in 0..id {
+      @outages.has(done) or @network.liars.has(done) or @network.has_repeated(done)
+    }
 
     if @outages.has(id) { continue }
     if find_liar(@liars, id) is some(liar) {

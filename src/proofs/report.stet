@@ -11,9 +11,6 @@ proof fn marks_are_on_honest_meters(simulation: Simulation, honest: [Meter]) {
   } by {
     if entry.event is :accepted(id, acceptance, true) {
       prove acceptances_by(id, simulation.history).has(acceptance)
-      meter = simulation.network.meters[id]
-      prove meter.accepted.has(acceptance) and not simulation.network.liars.has(id)
-      prove acceptance.routes.size > 0 and is_loop_free(acceptance.routes[0].relays, id)
     }
   }
 }
