@@ -366,3 +366,39 @@ test "an inventor that's back within tick 0 sends its order at once" with scenar
     expect run_command("-", input: input) == CommandResult { exit_code: 1, stdout: expected }
   })
 }
+
+test "inventors send ahead of tick 0's order, and a later restart doesn't recall that"
+    with scenarios {
+  input = """
+    source depot
+    tolerate 0
+    loss 30
+    link ash depot elm fir
+    liar fir invents 2 free
+    liar elm invents 3 cheap
+    at 0 order peak
+    at 1 restart elm for 50
+    """
+  expected = """
+        0  depot issues order 1 "peak"
+        1  ash accepts order 3 "cheap" - FORGED
+             depot > elm > ash
+        1  elm goes down, and forgets its routes
+        2  ash accepts order 2 "free" - FORGED
+             depot > elm > fir > ash
+       10  ash accepts order 1 "peak"
+             depot > ash
+       51  elm is back
+
+    This network has 2 liars, but its meters tolerate only 0.
+    Real order 1 "peak": accepted by 1 of 1 honest meter.
+    Forged order 3 "cheap": accepted by 1 of 1 honest meter.
+    Forged order 2 "free": accepted by 1 of 1 honest meter.
+    Settled at tick 70.
+    Messages: 8 kept, 22 redundant, 16 with a loop, 17 with a false last hop, 42 lost.
+
+    """
+  with_tool(() => {
+    expect run_command("-", input: input) == CommandResult { exit_code: 1, stdout: expected }
+  })
+}
