@@ -35,6 +35,9 @@ Messages: 18 kept, 66 redundant, 0 with a loop, 0 with a false last hop, 22 lost
 an honest meter accepted a forgery, as in examples/too-many-liars.txt, 2 for a bad scenario or
 option, and 3 if the report couldn't be written.
 
+`--summary` prints only the warning about too many liars, if any, and the orders' summaries. The
+exit code is the same.
+
 If liars get an order accepted before the source issues that same order, the exit code is 1 too.
 The summary then names the honest meters that they fooled:
 

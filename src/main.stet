@@ -9,6 +9,7 @@ import ./simulation
 data Options {
   scenario: cli.FileOrDash,  // the network and what happens to it, or - for standard input
   seed: u64 = 1,             // chooses the radio's luck
+  summary: Bool,             // prints only what became of each order
 }
 
 Options is cli.Cli { scenario as "SCENARIO" }
@@ -42,9 +43,13 @@ fn main() -> u8 {
   }
 
   finished = simulation.run(chosen, options.seed)
-  io.with_stdout(add => add(report.describe(finished, chosen.names))) catch e {
-    return io.report(3, "meters: output was lost: {e}")
+  text = if options.summary {
+    report.describe_summary(finished, chosen.names)
+  } else {
+    report.describe(finished, chosen.names)
   }
+
+  io.with_stdout(add => add(text)) catch e { return io.report(3, "meters: output was lost: {e}") }
 
   if finished.has_accepted_forgery() { 1 } else { 0 }
 }

@@ -402,3 +402,49 @@ test "inventors send ahead of tick 0's order, and a later restart doesn't recall
     expect run_command("-", input: input) == CommandResult { exit_code: 1, stdout: expected }
   })
 }
+
+test "--summary prints just the warning and the orders" with scenarios {
+  input = """
+    source depot
+    tolerate 1
+    link depot oak ash birch
+    link elm ash oak
+    link fir ash oak
+    link birch gorse
+    liar elm invents 1 peak
+    liar fir invents 1 peak
+    liar birch alters free
+    at 100 order peak
+    """
+  expected = """
+    This network has 3 liars, but its meters tolerate only 1.
+    Real order 1 "peak": accepted by 2 of 3 honest meters.
+      Fooled before it was issued: oak, ash
+      With no route: gorse
+    Forged order 1 "free": accepted by 0 of 3 honest meters.
+      With only 1 of 2 separate routes: gorse
+      With no route: oak, ash
+
+    """
+  with_tool(() => {
+    expect run_command("- --summary", input: input)
+      == CommandResult { exit_code: 1, stdout: expected }
+  })
+}
+
+test "--summary prints nothing if there's no order" with scenarios {
+  with_tool(() => {
+    expect run_command("- --summary", input: "source depot\ntolerate 0") == CommandResult {}
+  })
+}
+
+test "--summary is the middle of the full report, with the same exit code" (seed: u64)
+    with scenarios {
+  with_tool(() => {
+    input = model.random_plan(seed).scenario()
+    full = run_command("- --seed {seed}", input: input)
+    (_, some(rest)) = full.stdout.cut_text("\n\n") else panic("a blank line ends the timeline")
+    expect run_command("- --seed {seed} --summary", input: input)
+      == CommandResult { ..full, stdout: rest.cut_text("Settled at tick ").0 }
+  })
+}

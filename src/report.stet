@@ -9,11 +9,18 @@ part proofs/report
 const tick_width = 5
 
 pub fn describe(simulation: Simulation, names: [Text]) -> Text {
-  network = simulation.network
   var text = ""
   for entry in simulation.history { text += describe_entry(entry, names) }
   if not text.is_empty() { text += "\n" }
 
+  text += describe_summary(simulation, names)
+  text + "Settled at tick {simulation.tick}.\n{describe_traffic(simulation.traffic)}\n"
+}
+
+// The warning about too many liars, if there are, and what became of each order.
+pub fn describe_summary(simulation: Simulation, names: [Text]) -> Text {
+  network = simulation.network
+  var text = ""
   if network.liars.size > network.max_liars {
     liars = network.liars.size.with_noun("liar")
     text += "This network has {liars}, but its meters tolerate only {network.max_liars}.\n"
@@ -21,7 +28,7 @@ pub fn describe(simulation: Simulation, names: [Text]) -> Text {
 
   honest = simulation.honest_meters()
   for verdict in judge_orders(simulation) { text += summarize(verdict, network, honest, names) }
-  text + "Settled at tick {simulation.tick}.\n{describe_traffic(simulation.traffic)}\n"
+  text
 }
 
 fn describe_entry(entry: Entry, names: [Text]) -> Text {
