@@ -11,10 +11,18 @@ pub data Message { from: NodeId, to: NodeId, order: Order, route: Route }
 
 pub data Acceptance { order: Order, routes: List<Route> }
 
-// What a meter is given when it's installed.
-pub data Setup { id: NodeId, neighbors: List<NodeId>, max_liars: u32 }
+// The most relays that a route may have, counting the meter that vouches.
+pub type VouchLimit = u32 where it >= 1
 
-pub type Discard = wrong_sender | looped | redundant
+// What a meter is given when it's installed.
+pub data Setup {
+  id: NodeId,
+  neighbors: List<NodeId>,
+  max_liars: u32,
+  vouch_limit: VouchLimit? = none,  // Without one, the meter doesn't vouch, and any length will do.
+}
+
+pub type Discard = wrong_sender | looped | too_long | redundant
 
 pub type Outcome =
   | discarded(Discard)
@@ -27,7 +35,7 @@ pub type Meter {
   pub readonly accepted: List<Acceptance> = [],
 }
   claim every _, kept in @collected {
-    every route in kept { is_loop_free(route.relays, @setup.id) }
+    every route in kept { may_count(route.relays, @setup) }
   }
   claim every acceptance in @accepted { is_enough(acceptance.routes, @setup) }
   claim @accepted.all_distinct(acceptance => acceptance.order)
@@ -41,7 +49,15 @@ pub type Meter {
 pub spec fn is_enough(support: [Route], setup: Setup) -> Bool {
   is_direct = support.size == 1 and support[0].relays.size == 0
   (is_direct or (support.size == setup.max_liars + 1 and are_separate(support)))
-    and every route in support { is_loop_free(route.relays, setup.id) }
+    and every route in support { may_count(route.relays, setup) }
+}
+
+pub spec fn may_count(relays: [NodeId], setup: Setup) -> Bool {
+  is_loop_free(relays, setup.id) and is_within(relays.size, setup.vouch_limit)
+}
+
+pub spec fn is_within(relay_count: Int, limit: VouchLimit?) -> Bool {
+  if limit is some(most) { relay_count <= most } else { true }
 }
 
 pub spec fn falls_short(kept: [Route], max_liars: u32) -> Bool {
@@ -52,11 +68,11 @@ pub spec fn Meter.holds(self, order: Order, route: Route) -> Bool {
   @collected.get(order) is some(kept) and kept.has(route)
 }
 
-// The route has no loop, and ends at the neighbor that sent it.
+// The route has no loop, isn't too long, and ends at the neighbor that sent it.
 pub spec fn is_admissible(message: Message, setup: Setup) -> Bool {
   (message.route.relays.last() else source) == message.from
     and setup.neighbors.has(message.from)
-    and is_loop_free(message.route.relays, setup.id)
+    and may_count(message.route.relays, setup)
 }
 
 // The meter holds a route that has no relays but these.
@@ -66,9 +82,14 @@ pub spec fn Meter.holds_replacement(self, order: Order, relays: [NodeId]) -> Boo
   }
 }
 
-// The message is a route that the meter holds, with the meter added at its end.
+// The message is a vouch for an order that the meter has accepted. Or else it's a route that the
+// meter holds, with the meter added at its end, and is within the limit.
 pub spec fn Meter.has_grounds_for(self, message: Message) -> Bool {
-  any route: Route {
+  if @setup.vouch_limit is not none and @has_accepted(message.order) {
+    return message.route.relays == [@setup.id]
+  }
+
+  is_within(message.route.relays.size, @setup.vouch_limit) and any route: Route {
     @holds(message.order, route) and message.route.relays == route.relays + [@setup.id]
   }
 }
@@ -83,23 +104,32 @@ pub spec fn offers(messages: [Message], to: NodeId, order: Order, relays: [NodeI
   }
 }
 
-// The messages take the route on to each neighbor for which it wouldn't be a loop.
-pub spec fn Meter.passes_on(self, messages: [Message], order: Order, route: Route) -> Bool {
-  every to in @setup.neighbors {
-    to == source or route.relays.has(to) or offers(messages, to, order, route.relays + [@setup.id])
+// If there's room for one more relay, the messages take the route on to each neighbor for which it
+// wouldn't be a loop.
+pub spec fn Meter.passes_on(self, messages: [Message], order: Order, relays: [NodeId]) -> Bool {
+  not is_within(relays.size + 1, @setup.vouch_limit) or every to in @setup.neighbors {
+    to == source or relays.has(to) or offers(messages, to, order, relays + [@setup.id])
   }
 }
 
+// The messages have a vouch for each order that the meter vouches for, and its routes for the rest.
 pub spec fn Meter.passes_on_all(self, messages: [Message]) -> Bool {
-  every order, kept in @collected {
-    every route in kept { @passes_on(messages, order, route) }
-  }
+  (every order: Order {
+    if @vouches_for(order) { @passes_on(messages, order, []) }
+  })
+    and every order, kept in @collected {
+      @vouches_for(order) or every route in kept { @passes_on(messages, order, route.relays) }
+    }
 }
 
 pub fn Meter.new(take setup: Setup) -> Meter { Meter { setup } }
 
 pub fn Meter.has_accepted(self, order: Order) -> Bool {
   @accepted.any(acceptance => acceptance.order == order)
+}
+
+pub fn Meter.vouches_for(self, order: Order) -> Bool {
+  @setup.vouch_limit is not none and @has_accepted(order)
 }
 
 // The most routes for this order that share no relay.
@@ -136,14 +166,20 @@ fn Meter.is_last_hop_true(self, message: Message) -> Bool {
   @setup.neighbors.has(message.from) and message.route.last_hop() == message.from
 }
 
+fn Meter.is_too_long(self, relay_count: Int) -> Bool {
+  @setup.vouch_limit is some(limit) and relay_count > limit
+}
+
 fn Meter.is_redundant(self, order: Order, route: Route) -> Bool {
-  @collected.get(order) is some(kept) and kept.any(other => other.can_replace(route))
+  @vouches_for(order)
+    or (@collected.get(order) is some(kept) and kept.any(other => other.can_replace(route)))
 }
 
 // Why the meter would discard this message, or none if it would keep the route.
 pub fn Meter.reason_to_discard(self, message: Message) -> Discard? {
   if not @is_last_hop_true(message) { return :wrong_sender }
   if routes.has_loop(message.route.relays, @setup.id) { return :looped }
+  if @is_too_long(message.route.relays.size) { return :too_long }
   if @is_redundant(message.order, message.route) { return :redundant }
   none
 }
@@ -204,7 +240,8 @@ pub fn Meter.receive(edit self, message: Message) -> Outcome {
 
   claim if result is :kept | :accepted(_) { @holds(message.order, message.route) }
 
-  // An admissible route is dropped only in favor of one whose relays are all on it.
+  // An admissible route is dropped only in favor of one whose relays are all on it, or by a meter
+  // that vouches for the order.
   claim every order: Order, route: Route {
     if (old self).holds(order, route) { @holds_replacement(order, route.relays) }
   }
@@ -214,7 +251,7 @@ pub fn Meter.receive(edit self, message: Message) -> Outcome {
   }
 
   claim if is_admissible(message, @setup) {
-    @holds_replacement(message.order, message.route.relays)
+    @vouches_for(message.order) or @holds_replacement(message.order, message.route.relays)
   }
 
   if @reason_to_discard(message) is some(reason) { return :discarded(reason) }
@@ -233,31 +270,55 @@ pub fn Meter.receive(edit self, message: Message) -> Outcome {
   :accepted(acceptance)
 }
 
-// Passes a route on, to each neighbor for which it wouldn't be a loop. A meter relays whether or
-// not it has accepted the order, since others may be better connected, or worse.
+// What the meter sends on keeping a route. Without vouching, it relays whether or not it has
+// accepted the order, since others may be better connected, or worse.
 pub fn Meter.relay(self, order: Order, route: Route) -> List<Message> {
   claim every message in result {
     message.from == @setup.id
       and message.order == order
-      and message.route.relays == route.relays + [@setup.id]
+      and (@has_grounds_for(message) or not @holds(order, route))
   }
 
-  claim @passes_on(result, order, route)
+  claim @passes_on(result, order, if @vouches_for(order) { [] } else { route.relays })
 
-  onward = Route(route.relays + [@setup.id])
+  if @vouches_for(order) { @vouch(order) } else { @pass_on(order, route.relays) }
+}
+
+// A vouch is a route whose only relay is this meter.
+fn Meter.vouch(self, order: Order) -> List<Message> { @pass_on(order, []) }
+
+// Adds the meter to a route, and sends that to each neighbor for which it wouldn't be a loop.
+fn Meter.pass_on(self, order: Order, relays: [NodeId]) -> List<Message> {
+  claim every message in result {
+    message.from == @setup.id
+      and message.order == order
+      and message.route.relays == relays + [@setup.id]
+      and is_within(message.route.relays.size, @setup.vouch_limit)
+  }
+
+  claim @passes_on(result, order, relays)
+
+  if @is_too_long(relays.size + 1) { return [] }
+  onward = Route(relays + [@setup.id])
   @setup.neighbors
-    .filter(neighbor => neighbor != source and not route.relays.has(neighbor))
+    .filter(neighbor => neighbor != source and not relays.has(neighbor))
     .map(to => Message { from: @setup.id, to, order, route: onward })
 }
 
-// Relays every route again, for the neighbors that missed one or have restarted.
+// Sends every route and vouch again, for the neighbors that missed one or have restarted.
 pub fn Meter.repeat(self) -> List<Message> {
   claim every message in result { message.from == @setup.id and @has_grounds_for(message) }
   claim @passes_on_all(result)
 
   var messages = List<Message>()
   for order, kept in @collected {
-    for route in kept { messages.append(@relay(order, route)) }
+    if @vouches_for(order) { continue }
+    for route in kept { messages.append(@pass_on(order, route.relays)) }
+  }
+
+  // Vouches come from the acceptances, since a restart takes the routes.
+  if @setup.vouch_limit is not none {
+    for acceptance in @accepted { messages.append(@vouch(acceptance.order)) }
   }
 
   messages

@@ -2,8 +2,8 @@ const peak = Order { number: 1, tariff: "peak 31c" }
 const free = Order { number: 1, tariff: "free" }
 const own_id = 9
 
-fn meter_tolerating(max_liars: u32) -> Meter {
-  Meter(Setup { id: own_id, neighbors: [source, 1, 2, 3], max_liars })
+fn meter_tolerating(max_liars: u32, vouch_limit: VouchLimit? = none) -> Meter {
+  Meter(Setup { id: own_id, neighbors: [source, 1, 2, 3], max_liars, vouch_limit })
 }
 
 // Receives a route from the node that it ends at.
@@ -81,6 +81,52 @@ test "a restart loses routes, and keeps acceptances" {
   expect meter.hear([]) == :kept
 }
 
+fn vouches(order: Order) -> List<Message> {
+  List.filled_by(3, at => Message { from: own_id, to: at + 1, order, route: Route([own_id]) })
+}
+
+test "a meter relays until it accepts, and then vouches to each neighbor but the source" {
+  var meter = meter_tolerating(1, vouch_limit: 3)
+  expect meter.hear([2, 1]) == :kept
+  relayed = [Message { from: own_id, to: 3, order: peak, route: Route([2, 1, own_id]) }]
+  expect meter.relay(peak, Route([2, 1])) == relayed and meter.repeat() == relayed
+
+  expect meter.hear([3]) == accepted_on([[2, 1], [3]])
+  expect meter.relay(peak, Route([3])) == vouches(peak) and meter.repeat() == vouches(peak)
+}
+
+test "a meter vouches only for the order that it accepted" {
+  var meter = meter_tolerating(1, vouch_limit: 1)
+  expect meter.hear([]) == accepted_on([[]])
+  expect meter.hear([1], free) == :kept
+  expect meter.relay(free, Route([1])).is_empty() and meter.repeat() == vouches(peak)
+}
+
+test "a meter that vouches has no use for routes, and still vouches after a restart" {
+  var meter = meter_tolerating(0, vouch_limit: 2)
+  expect meter.hear([4, 1]) == accepted_on([[4, 1]])
+  if each(false, true) { meter.restart() }
+  expect meter.hear(each([], [1], [2])) == :discarded(:redundant)
+  expect meter.repeat() == vouches(peak)
+}
+
+test "a route at the limit counts but isn't relayed, and a longer one doesn't count" {
+  var meter = meter_tolerating(1, vouch_limit: 2)
+  expect meter.hear([4, 1]) == :kept
+  expect meter.relay(peak, Route([4, 1])).is_empty() and meter.repeat().is_empty()
+  expect meter.hear([5, 6, 2]) == :discarded(:too_long)
+  expect meter.hear([6, 2]) == accepted_on([[4, 1], [6, 2]])
+}
+
+test "length is checked after the last hop and loops, and before redundancy" {
+  var meter = meter_tolerating(each(0, 1), vouch_limit: 1)
+  _ = meter.hear([1])
+  expect meter.hear([1, 4]) == :discarded(:wrong_sender)
+  expect meter.hear([1, 1]) == :discarded(:looped)
+  expect meter.hear([4, 1]) == :discarded(:too_long)
+  expect meter.hear([1]) == :discarded(:redundant)
+}
+
 type Relay = NodeId where 1 <= it <= 6
 type Neighbor = NodeId where 1 <= it <= 3
 data Heard { before: List<Relay>, last: Neighbor } where before.size <= 2
@@ -98,6 +144,20 @@ test "a meter accepts exactly when one that discards nothing would" (messages: L
     route = message.before.map(relay => NodeId(relay)) + [message.last]
     _ = meter.hear(route)
     heard.push(route)
+    expect meter.has_accepted(peak) == can_add(heard, [], max_liars + 1)
+  }
+}
+
+test "a meter with a limit accepts exactly when the routes within it are enough" (
+  messages: List<Heard>,
+) {
+  max_liars = u32(each(0..=2))
+  limit = VouchLimit(each(1..=3))
+  var meter = meter_tolerating(max_liars, limit), heard = List<List<NodeId>>()
+  for message in messages {
+    route = message.before.map(relay => NodeId(relay)) + [message.last]
+    _ = meter.hear(route)
+    if route.size <= limit { heard.push(route) }
     expect meter.has_accepted(peak) == can_add(heard, [], max_liars + 1)
   }
 }

@@ -22,6 +22,7 @@ pub data Traffic {
   lost: Int = 0,
   wrong_sender: Int = 0,
   looped: Int = 0,
+  too_long: Int = 0,
   redundant: Int = 0,
   kept: Int = 0,
 }
@@ -30,6 +31,7 @@ fn Traffic.count(edit self, outcome: Outcome) {
   match outcome {
     :discarded(:wrong_sender) => @wrong_sender += 1
     :discarded(:looped) => @looped += 1
+    :discarded(:too_long) => @too_long += 1
     :discarded(:redundant) => @redundant += 1
     :kept | :accepted(_) => @kept += 1
   }

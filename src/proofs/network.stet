@@ -26,7 +26,7 @@ proof fn order_follows_path(
     sender = network.meters[last]
     if sender.collected.get(order) is some(kept)
         and kept.first_where(route => route.relays.all(relay => before.has(relay))) is some(held) {
-      prove sender.passes_on(network.in_flight, order, held)
+      prove sender.passes_on(network.in_flight, order, held.relays)
       prove is_loop_free(held.relays, last)
       prove is_loop_free(held.relays + [last], receiver)
       prove network.meters[receiver].holds_replacement(order, held.relays + [last])
