@@ -56,6 +56,7 @@ own, so no word of a tariff may begin with `#`: `day #2` is refused, but `band#2
 | `tolerate COUNT` | The number of liars that the meters allow for. It's required. |
 | `link NAME NEIGHBOR...` | Links NAME with each neighbor, both ways. A new name adds a meter. |
 | `loss PERCENT` | The chance that a message is lost, from 0 (the default) to 99. |
+| `vouch LIMIT` | Meters vouch for what they accept, and a route may have LIMIT relays, from 1 up. |
 | `liar METER silent` | The meter relays nothing. |
 | `liar METER alters TARIFF` | It puts this tariff in each order that it relays. |
 | `liar METER invents NUMBER TARIFF` | It relays faithfully, but also sends this order by false routes. |

@@ -1,6 +1,8 @@
 // A whole network, and each thing that can happen to it. The caller chooses what happens and in
 // what order, including all that the liars say, so the claims here cover every run and every lie.
-import ./meter { Message, Meter, Order, Outcome, Setup, is_admissible, is_enough, offers }
+import ./meter {
+  Message, Meter, Order, Outcome, Setup, VouchLimit, is_admissible, is_enough, offers,
+}
 import ./routes { NodeId, Route, is_loop_free, source }
 
 part proofs/network
@@ -9,6 +11,7 @@ pub type Network {
   // Indexed by id. The source's entry only lists its neighbors, since any route to it is a loop.
   pub readonly meters: List<Meter>,
   pub readonly max_liars: u32,
+  pub readonly vouch_limit: VouchLimit?,
   pub readonly liars: List<NodeId>,
   pub readonly issued: List<Order> = [],
   pub readonly in_flight: List<Message> = [],
@@ -30,7 +33,11 @@ pub type Network {
     @liars.has(message.from) or @issued.has(message.order) or message.route.passes_any(@liars)
   }
   claim not @liars.has(source)
-  claim every id, meter in @meters { meter.setup.id == id and meter.setup.max_liars == @max_liars }
+  claim every id, meter in @meters {
+    meter.setup.id == id
+      and meter.setup.max_liars == @max_liars
+      and meter.setup.vouch_limit == @vouch_limit
+  }
   claim every at, order in @issued { order.number == at + 1 }
 
   // Nothing that happens, not even a restart, undoes an acceptance or changes who the meters are.
@@ -41,6 +48,7 @@ pub type Network {
 
 pub spec fn Network.carries_on_from(self, earlier: Network) -> Bool {
   @max_liars == earlier.max_liars
+    and @vouch_limit == earlier.vouch_limit
     and @liars == earlier.liars
     and @meters.size == earlier.meters.size
     and every id, meter in earlier.meters {
@@ -117,17 +125,28 @@ pub spec fn Network.has_reached_all(self, down: [NodeId]) -> Bool {
 }
 
 // `neighbors` has a list for each node, starting with the source.
-pub fn Network.new(neighbors: [List<NodeId>], max_liars: u32, take liars: List<NodeId>) -> Network {
+pub fn Network.new(
+  neighbors: [List<NodeId>],
+  max_liars: u32,
+  take liars: List<NodeId>,
+  vouch_limit: VouchLimit? = none,
+) -> Network {
   require not liars.has(source)
   claim result.max_liars == max_liars and result.liars == liars and result.issued.size == 0
+  claim result.vouch_limit == vouch_limit
   claim result.meters.size == neighbors.size and result.in_flight.size == 0
   claim every id, meter in result.meters {
     meter.setup.neighbors == neighbors[id] and meter.accepted.size == 0
   }
 
-  meters =
-    List.filled_by(neighbors.size, id => Meter(Setup { id, neighbors: neighbors[id], max_liars }))
-  Network { meters, max_liars, liars }
+  meters = List.filled_by(neighbors.size, id => Meter(Setup {
+    id,
+    neighbors: neighbors[id],
+    max_liars,
+    vouch_limit,
+  }))
+
+  Network { meters, max_liars, vouch_limit, liars }
 }
 
 fn Network.announcements(self, order: Order) -> List<Message> {

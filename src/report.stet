@@ -9,12 +9,13 @@ part proofs/report
 const tick_width = 5
 
 pub fn describe(simulation: Simulation, names: [Text]) -> Text {
+  is_vouching = simulation.network.vouch_limit is not none
   var text = ""
-  for entry in simulation.history { text += describe_entry(entry, names) }
+  for entry in simulation.history { text += describe_entry(entry, is_vouching, names) }
   if not text.is_empty() { text += "\n" }
 
   text += describe_summary(simulation, names)
-  text + "Settled at tick {simulation.tick}.\n{describe_traffic(simulation.traffic)}\n"
+  text + "Settled at tick {simulation.tick}.\n{describe_traffic(simulation.traffic, is_vouching)}\n"
 }
 
 // The warning about too many liars, if there are, and what became of each order.
@@ -31,12 +32,14 @@ pub fn describe_summary(simulation: Simulation, names: [Text]) -> Text {
   text
 }
 
-fn describe_entry(entry: Entry, names: [Text]) -> Text {
+fn describe_entry(entry: Entry, is_vouching: Bool, names: [Text]) -> Text {
   tick = "{entry.tick}".pad_start(tick_width)
   var text = "{tick}  {describe_event(entry.event, names)}\n"
   if entry.event is :accepted(meter, acceptance, _) {
     indent = " ".repeat(tick.size + 4)
-    for route in acceptance.routes { text += "{indent}{describe_route(route, meter, names)}\n" }
+    for route in acceptance.routes {
+      text += "{indent}{describe_route(route, meter, is_vouching, names)}\n"
+    }
   }
 
   text
@@ -56,10 +59,13 @@ fn describe_event(event: Event, names: [Text]) -> Text {
 
 fn describe_order(order: Order) -> Text { "order {order.number} \"{order.tariff}\"" }
 
-fn describe_route(route: Route, receiver: NodeId, names: [Text]) -> Text {
-  var text = names[source]
-  for relay in route.relays { text += " > {names[relay]}" }
-  text + " > {names[receiver]}"
+fn describe_route(route: Route, receiver: NodeId, is_vouching: Bool, names: [Text]) -> Text {
+  onward = (route.relays + [receiver]).map(id => names[id])
+  if is_vouching and not route.relays.is_empty() {
+    "{onward[0]} vouches > {onward[1..].join(" > ")}"
+  } else {
+    "{names[source]} > {onward.join(" > ")}"
+  }
 }
 
 // What the summary says of the meters that accepted an order.
@@ -211,6 +217,9 @@ fn summarize(verdict: Verdict, network: Network, honest: [Meter], names: [Text])
   needed = Int(network.max_liars) + 1
   doubters = group_doubters(verdict.order, honest)
   for count in reverse doubters.keys().sorted() {
+    // On an estate, that would be most of the meters.
+    if count == 0 and not verdict.is_real and network.vouch_limit is not none { continue }
+
     evidence = if count == 0 { "no route" } else { "only {count} of {needed} separate routes" }
     text += "  With {evidence}: {doubters[count].map(id => names[id]).join(", ")}\n"
   }
@@ -218,7 +227,8 @@ fn summarize(verdict: Verdict, network: Network, honest: [Meter], names: [Text])
   text
 }
 
-fn describe_traffic(traffic: Traffic) -> Text {
+fn describe_traffic(traffic: Traffic, is_vouching: Bool) -> Text {
+  too_long = if is_vouching { "{traffic.too_long} too long, " } else { "" }
   "Messages: {traffic.kept} kept, {traffic.redundant} redundant, {traffic.looped} with a loop, "
-    + "{traffic.wrong_sender} with a false last hop, {traffic.lost} lost."
+    + "{traffic.wrong_sender} with a false last hop, {too_long}{traffic.lost} lost."
 }

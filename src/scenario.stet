@@ -1,6 +1,6 @@
 // Reads the text that describes a network and what happens to it. README.md gives the format.
 import ./liar { Liar, Lie }
-import ./meter { Order }
+import ./meter { Order, VouchLimit }
 import ./routes { NodeId, source }
 
 // A network that lost every message would never settle.
@@ -14,6 +14,7 @@ pub data Scenario {
   names: List<Text> = [],  // This and `neighbors` are indexed by id, so the source is first.
   neighbors: List<List<NodeId>> = [],
   max_liars: u32 = 0,
+  vouch_limit: VouchLimit? = none,
   liars: List<Liar> = [],
   loss_percent: LossPercent = 0,
   script: List<Cue> = [],  // Sorted by tick, and in the text's order within a tick.
@@ -50,7 +51,7 @@ pub fn parse(text: Str) -> Scenario {
     words = line.words().list()
     keyword = words.first() else continue
     if keyword.starts_with("#") { continue }
-    if keyword is "source" | "tolerate" | "loss" and not settings_seen.add(keyword) {
+    if keyword is "source" | "tolerate" | "loss" | "vouch" and not settings_seen.add(keyword) {
       fail Invalid { reason: "`{keyword}` is given twice", line_number: index + 1 }
     }
 
@@ -73,6 +74,7 @@ fn Scenario.add_statement(edit self, words: [Str]) {
     _ if @names.is_empty() => fail Invalid { reason: "expected `source NAME` first" }
     ["tolerate", count] => @max_liars = parse_number(count)
     ["loss", percent] => @loss_percent = parse_loss(percent)
+    ["vouch", limit] => @vouch_limit = parse_limit(limit)
     ["link", name, _, ..] => for other in words[2..] { @add_link(name, other) }
     ["liar", name, "silent"] => @add_liar(name, :silent)
     ["liar", name, "alters", _, ..] => @add_liar(name, :alters(parse_tariff(words[3..])))
@@ -89,10 +91,11 @@ fn Scenario.add_statement(edit self, words: [Str]) {
 table expected_form(keyword: Str) -> Str {
   "tolerate" => "`tolerate COUNT`"
   "loss"     => "`loss PERCENT`"
+  "vouch"    => "`vouch LIMIT`"
   "link"     => "`link NAME NEIGHBOR...`"
   "liar"     => "`liar METER`, then `silent`, `alters TARIFF` or `invents NUMBER TARIFF`"
   "at"       => "`at TICK order TARIFF` or `at TICK restart METER for TICKS`"
-  else       => "`tolerate`, `link`, `loss`, `liar` or `at`"
+  else       => "`tolerate`, `link`, `loss`, `vouch`, `liar` or `at`"
 }
 
 fn Scenario.find_or_add_node(edit self, name: Str) -> NodeId {
@@ -146,6 +149,11 @@ fn Scenario.add_restart(edit self, tick: Str, name: Str, ticks_off: Str) {
 fn parse_loss(word: Str) -> LossPercent {
   if word.to_int() is some(number) and LossPercent.of(number) is some(percent) { return percent }
   fail Invalid { reason: "`{word}` isn't a number from 0 to 99" }
+}
+
+fn parse_limit(word: Str) -> VouchLimit {
+  if word.to_u64() is some(wide) and VouchLimit.of(wide) is some(limit) { return limit }
+  fail Invalid { reason: "`{word}` isn't a number from 1 to {u32.max_value()}" }
 }
 
 fn parse_number(word: Str) -> u32 {

@@ -106,3 +106,17 @@ test "a tariff is refused exactly if one of its words begins with #" {
   expect reason
     == if words.has("#") or words.has("#2") { "a comment needs a line of its own" } else { "none" }
 }
+
+test "vouching is off unless it's asked for, anywhere after the source" {
+  expect parse("source s\ntolerate 0").vouch_limit is none
+  expect parse("source s\nvouch 1\ntolerate 0").vouch_limit == 1
+  expect parse("source s\ntolerate 0\nat 0 order x\nvouch 4294967295").vouch_limit == 4294967295
+  expect parse("vouch 1\nsource s") fails Invalid { reason: "expected `source NAME` first", .. }
+  expect parse("source s\nvouch 1\nvouch 1") fails Invalid { reason: "`vouch` is given twice", .. }
+}
+
+test "a bad limit is explained" {
+  word = each("0", "-1", "+1", "1.5", "4294967296", "all")
+  expect complaint("vouch {word}") == "`{word}` isn't a number from 1 to 4294967295"
+  expect complaint(each("vouch", "vouch 1 2")) == "expected `vouch LIMIT`"
+}

@@ -126,6 +126,7 @@ pub spec fn is_genuine(event: Event, issued: [Order]) -> Bool {
 
 pub spec fn is_built_from(network: Network, scenario: Scenario) -> Bool {
   network.max_liars == scenario.max_liars
+    and network.vouch_limit == scenario.vouch_limit
     and network.liars == scenario.liars.map(liar => liar.id)
     and network.meters.size == scenario.neighbors.size
     and every id, meter in network.meters { meter.setup.neighbors == scenario.neighbors[id] }
@@ -152,7 +153,12 @@ pub fn run(scenario: Scenario, seed: u64) -> Simulation {
 
   claim every id, neighbors in scenario.neighbors {
     every acceptance in acceptances_by(id, result.history) {
-      is_enough(acceptance.routes, Setup { id, neighbors, max_liars: scenario.max_liars })
+      is_enough(acceptance.routes, Setup {
+        id,
+        neighbors,
+        max_liars: scenario.max_liars,
+        vouch_limit: scenario.vouch_limit,
+      })
     }
   }
 
@@ -163,8 +169,9 @@ pub fn run(scenario: Scenario, seed: u64) -> Simulation {
   // By the end, each real order has reached each meter that has enough honest paths.
   claim if ends_each_restart(scenario.script) { result.network.has_reached_all([]) }
 
+  liar_ids = scenario.liars.map(liar => liar.id)
   var simulation = Simulation {
-    network: Network(scenario.neighbors, scenario.max_liars, scenario.liars.map(liar => liar.id)),
+    network: Network(scenario.neighbors, scenario.max_liars, liar_ids, scenario.vouch_limit),
     liars: scenario.liars,
     loss_percent: scenario.loss_percent,
     rng: random.new(seed),
