@@ -623,3 +623,62 @@ test "an inventor's routes that are too long are counted as such" with scenarios
     expect run_command("-", input: input) == CommandResult { stdout: expected }
   })
 }
+
+test "meters that the limit holds back are told from those that need a link" with scenarios {
+  input = """
+    source depot
+    tolerate 1
+    vouch 2
+    loss 20
+    link depot ash
+    link ash birch
+    link birch cedar
+    link cedar elm
+    link elm fir
+    link fir oak
+    link oak depot
+    link cedar gorse
+    link gorse hazel
+    at 0 order peak
+    """
+  expected = """
+    Real order 1 "peak": accepted by 2 of 8 honest meters.
+      With only 1 of 2 separate routes: birch, cedar, elm, fir
+      With no route: gorse, hazel
+      Held back by the limit: birch, cedar, elm, fir
+
+    """
+  with_tool(() => {
+    expect run_command("- --summary", input: input) == CommandResult { stdout: expected }
+  })
+}
+
+test "only a real order lists meters as held back, and only those that missed it" with scenarios {
+  // The inventor gives birch its second route for order 2, and birch's vouch then convinces cedar.
+  input = """
+    source depot
+    tolerate 1
+    vouch 1
+    link depot ash fir
+    link birch ash cedar elm
+    link cedar fir
+    liar elm invents 2 night
+    link oak fir
+    liar oak invents 3 free
+    at 0 order peak
+    at 0 order night
+    """
+  expected = """
+    This network has 2 liars, but its meters tolerate only 1.
+    Real order 1 "peak": accepted by 2 of 4 honest meters.
+      With only 1 of 2 separate routes: birch, cedar
+      Held back by the limit: birch, cedar
+    Real order 2 "night": accepted by 4 of 4 honest meters.
+    Forged order 3 "free": accepted by 0 of 4 honest meters.
+      With only 1 of 2 separate routes: fir
+
+    """
+  with_tool(() => {
+    expect run_command("- --summary", input: input) == CommandResult { stdout: expected }
+  })
+}

@@ -1,6 +1,7 @@
 // Puts a finished simulation into words.
 import ./meter { Meter, Order }
 import ./network { Network }
+import ./paths
 import ./routes { NodeId, Route, is_most_separate, source }
 import ./simulation { Entry, Event, Simulation, Traffic, acceptances_by, is_forgery_at, issued_in }
 
@@ -28,8 +29,23 @@ pub fn describe_summary(simulation: Simulation, names: [Text]) -> Text {
   }
 
   honest = simulation.honest_meters()
-  for verdict in judge_orders(simulation) { text += summarize(verdict, network, honest, names) }
+  held_back = find_held_back(network, honest)
+  for verdict in judge_orders(simulation) {
+    text += summarize(verdict, network, honest, names)
+    ids = held_back.filter(id => not network.meters[id].has_accepted(verdict.order))
+    if verdict.is_real and not ids.is_empty() {
+      text += "  Held back by the limit: {ids.map(id => names[id]).join(", ")}\n"
+    }
+  }
+
   text
+}
+
+// The honest meters that have missed a real order, although they need no other link.
+fn find_held_back(network: Network, honest: [Meter]) -> List<NodeId> {
+  if network.vouch_limit is none { return [] }
+  doubters = honest.filter(meter => network.issued.any(order => not meter.has_accepted(order)))
+  paths.well_linked(network, doubters.map(meter => meter.setup.id))
 }
 
 fn describe_entry(entry: Entry, is_vouching: Bool, names: [Text]) -> Text {
