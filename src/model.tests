@@ -14,6 +14,7 @@ pub data Plan {
   loss: Int,
   restarts: List<Restart>,
   second_order_tick: Int,
+  vouch_limit: Int? = none,
 }
 
 const real_orders: List<Order> = [
@@ -64,8 +65,35 @@ pub fn random_plan(seed: u64) -> Plan {
   }
 }
 
+const limits: List<Int> = [1, 1, 2, 2, 3, 4294967295]
+
+// A limit matters most on a long ring, so half of these are rings with a few shortcuts and liars.
+pub fn random_vouching_plan(seed: u64) -> Plan {
+  var plan = random_plan(seed), rng = random.new(~seed)
+  plan.vouch_limit = limits[rng.below(limits.size)]
+  if rng.below(2) == 0 { return plan }
+
+  size = 8 + rng.below(5)
+  plan.max_liars = 1
+  plan.neighbors = List.filled_by(size, id => [(id + size - 1) % size, (id + 1) % size])
+  for _ in 0..rng.below(5) {
+    (id, other) = (rng.below(size), rng.below(size))
+    if id == other { continue }
+    plan.neighbors[id].push_unique(other)
+    plan.neighbors[other].push_unique(id)
+  }
+
+  plan.roles = List.filled(size, Role.honest)
+  for _ in 0..rng.below(3) {
+    plan.roles[1 + rng.below(size - 1)] = lies[rng.below(lies.size)]
+  }
+
+  plan
+}
+
 pub fn Plan.scenario(self) -> Text {
   var text = "source m0\ntolerate {@max_liars}\nloss {@loss}\n"
+  if @vouch_limit is some(limit) { text += "vouch {limit}\n" }
   for id, neighbors in @neighbors {
     for other in neighbors.filter(node => node < id) { text += "link m{id} m{other}\n" }
   }
@@ -92,15 +120,19 @@ fn Order.label(self) -> Text { "order {@number} \"{@tariff}\"" }
 data Hearing { id: Int, order: Order, relays: List<Int> }
 
 fn Plan.spread(self, from: Int, order: Order, relays: [Int], edit heard: Set<Hearing>) {
+  if @vouch_limit is some(limit) and relays.size > limit { return }
   for id in @neighbors[from] {
     if id == 0 or relays.has(id) { continue }
     if not heard.add(Hearing { id, order, relays: copy relays }) { continue }
-    onward = (relays + [id]).sorted()
-    match @roles[id] {
-      :honest | :invents(_) => @spread(id, order, onward, edit heard)
-      :alters(tariff) => @spread(id, Order { ..order, tariff }, onward, edit heard)
-      :silent => {}
-    }
+    @send(id, order, (relays + [id]).sorted(), edit heard)
+  }
+}
+
+fn Plan.send(self, id: Int, order: Order, relays: [Int], edit heard: Set<Hearing>) {
+  match @roles[id] {
+    :honest | :invents(_) => @spread(id, order, relays, edit heard)
+    :alters(tariff) => @spread(id, Order { ..order, tariff }, relays, edit heard)
+    :silent => {}
   }
 }
 
@@ -110,6 +142,13 @@ fn Plan.hearings(self) -> List<Hearing> {
   for order in real_orders { @spread(0, order, [], edit heard) }
   for id, role in @roles {
     if role is :invents(order) { @spread(id, order, [id], edit heard) }
+  }
+
+  // Here a voucher goes on relaying too, since those routes add nothing to its vouch.
+  var known = 0
+  while @vouch_limit is not none and known < heard.size {
+    known = heard.size
+    for (id, order) in @acceptances(heard.keys()) { @send(id, order, [id], edit heard) }
   }
 
   heard.keys().filter(hearing => @roles[hearing.id] == :honest)
@@ -132,6 +171,19 @@ fn Plan.shortfall(self, heard: [Hearing], id: Int, order: Order) -> Int? {
   if routes.has([]) or count > @max_liars { none } else { count }
 }
 
+// The meters that missed the order, and would have had it with no limit and no help from liars.
+fn Plan.held_back(self, heard: [Hearing], order: Order) -> List<Int> {
+  if @vouch_limit is none or not real_orders.has(order) { return [] }
+  roles = @roles.map(role => if role == :honest { role } else { Role.silent })
+  by_honest_paths = Plan { ..self, roles, vouch_limit: none }.hearings()
+  List
+    .filled_by(@roles.size, id => id)
+    .filter(
+      id => @shortfall(heard, id, order) is not none
+        and @shortfall(by_honest_paths, id, order) is none
+    )
+}
+
 // `check_timeline` checks the timeline's marks, which this takes as given.
 fn Plan.summary_of(self, heard: [Hearing], timeline: Str, order: Order) -> Text {
   honest = List.filled_by(@roles.size, id => id).filter(id => id != 0 and @roles[id] == :honest)
@@ -146,11 +198,16 @@ fn Plan.summary_of(self, heard: [Hearing], timeline: Str, order: Order) -> Text 
 
   for count in reverse 0..@max_liars + 1 {
     names = honest.filter(id => @shortfall(heard, id, order) == count).map(id => "m{id}")
-    if names.is_empty() { continue }
+    if names.is_empty() or (count == 0 and kind == "Forged" and @vouch_limit is not none) {
+      continue
+    }
+
     held = if count == 0 { "no route" } else { "only {count} of {@max_liars + 1} separate routes" }
     text += "  With {held}: {names.join(", ")}\n"
   }
 
+  held_back = @held_back(heard, order).map(id => "m{id}")
+  if not held_back.is_empty() { text += "  Held back by the limit: {held_back.join(", ")}\n" }
   text
 }
 
@@ -213,13 +270,28 @@ fn order_in(number: Str, tariff: Str) -> Order {
 }
 
 // The routes that are printed below an acceptance are enough, and the meter could have heard them.
-fn Plan.check_routes(self, heard: [Hearing], id: Int, order: Order, lines: [Str]) {
+fn Plan.check_routes(
+  self,
+  heard: [Hearing],
+  id: Int,
+  order: Order,
+  lines: [Str],
+  accepted: Set<(Int, Order)>,
+) {
   var visited = Set.of([0, id])
   for line in lines {
-    nodes = line.trim().split_text(" > ").map(number_in)
+    (voucher, rest) = line.trim().cut_text(" vouches")
+    whole_way = if rest is some(onward) { "m0 > {voucher}{onward}" } else { "{line.trim()}" }
+    nodes = whole_way.split_text(" > ").map(number_in)
     expect nodes[0] == 0 and nodes.last() == id and @neighbors[id].has(nodes[nodes.size - 2])
 
     relays = nodes[1..nodes.size - 1]
+    expect (rest is not none) == (@vouch_limit is not none and relays.size > 0)
+    if @vouch_limit is some(limit) and relays.first() is some(first) {
+      expect relays.size <= limit
+      expect accepted.has((first, order)) or relays.any(relay => @roles[relay] != :honest)
+    }
+
     for relay in relays { expect visited.add(relay) }
     expect heard.any(
       one => one.id == id and one.order == order and one.relays.all(relay => relays.has(relay))
@@ -255,7 +327,7 @@ pub fn Plan.check_timeline(self, report: Str) -> Int {
 
         below = lines[at + 1..]
         count = below.find_where(next => not next.contains(" > ")) else below.size
-        @check_routes(heard, id, order, below[..count])
+        @check_routes(heard, id, order, below[..count], accepted)
       }
       else => panic("not a line of a timeline: {line}")
     }
@@ -284,4 +356,26 @@ test "random plans have fooled meters, and doubters with each count of routes" {
   }
 
   expect fooled >= 10 and counts.has_all(Set.of([1, 2, 3]))
+}
+
+test "random plans with vouching have meters that are fooled, held back and helped by vouches" {
+  var fooled = 0, held_back = 0, helped = 0
+  for seed in 0..100 {
+    plan = random_vouching_plan(u64(seed))
+    heard = plan.hearings()
+    accepted = plan.acceptances(heard)
+    if accepted.any(((_, order)) => not real_orders.has(order)) { fooled += 1 }
+    if not plan.held_back(heard, real_orders[0]).is_empty() { held_back += 1 }
+
+    var without_vouches = Set<Hearing>()
+    plan.spread(0, real_orders[0], [], edit without_vouches)
+    if accepted.any(
+      ((id, order)) => order == real_orders[0]
+        and plan.shortfall(without_vouches.keys(), id, order) is not none
+    ) {
+      helped += 1
+    }
+  }
+
+  expect fooled >= 5 and held_back >= 5 and helped >= 5
 }

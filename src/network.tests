@@ -37,7 +37,7 @@ test "repeats make up for a loss and a restart" {
 type AnyNode = NodeId where it <= 5
 
 test "one liar fools nobody, whatever routes it claims" (claimed: List<List<AnyNode>>) {
-  var network = Network(kite, 1, [1])
+  var network = Network(kite, 1, [1], each(none, 1, 3))
   for drawn in claimed {
     relays = drawn.map(relay => NodeId(relay))
     network.send_lie(Message { from: 1, to: 3, order: forgery, route: Route(relays) })
@@ -56,6 +56,16 @@ test "one liar too many is enough to pass a forgery" {
 
   network.deliver_all()
   expect network.believers(forgery) == [3]
+}
+
+test "a fooled meter vouches for the forgery" {
+  var network = Network(kite, 1, [1, 2], vouch_limit: 1)
+  for liar in 1..=2 {
+    network.send_lie(Message { from: liar, to: 3, order: forgery, route: Route([liar]) })
+  }
+
+  network.deliver_all()
+  expect network.believers(forgery) == [3] and network.meters[4].collected[forgery] == [Route([3])]
 }
 
 test "a restart takes one meter's routes, and nobody's acceptances" {
