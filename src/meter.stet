@@ -82,6 +82,11 @@ pub spec fn Meter.holds_replacement(self, order: Order, relays: [NodeId]) -> Boo
   }
 }
 
+// A route by these relays would tell the meter nothing new.
+pub spec fn Meter.has_no_use_for(self, order: Order, relays: [NodeId]) -> Bool {
+  @vouches_for(order) or @holds_replacement(order, relays)
+}
+
 // The message is a vouch for an order that the meter has accepted. Or else it's a route that the
 // meter holds, with the meter added at its end, and is within the limit.
 pub spec fn Meter.has_grounds_for(self, message: Message) -> Bool {
@@ -210,7 +215,7 @@ fn find_support(kept: [Route], new_route: Route, max_liars: u32) -> List<Route>?
 // Discarding costs nothing: where some routes would be enough, so are their replacements.
 pub proof fn replacements_are_enough(meter: Meter, order: Order, support: List<Route>) {
   require is_enough(support, meter.setup)
-  require every route in support { meter.holds_replacement(order, route.relays) }
+  require every route in support { meter.has_no_use_for(order, route.relays) }
   claim meter.has_accepted(order)
 
   if meter.collected.get(order) is some(kept) and not meter.has_accepted(order) {
@@ -250,8 +255,12 @@ pub fn Meter.receive(edit self, message: Message) -> Outcome {
     if (old self).holds_replacement(order, relays) { @holds_replacement(order, relays) }
   }
 
-  claim if is_admissible(message, @setup) {
-    @vouches_for(message.order) or @holds_replacement(message.order, message.route.relays)
+  claim if is_admissible(message, @setup) { @has_no_use_for(message.order, message.route.relays) }
+
+  // Any other message changes nothing.
+  claim if not is_admissible(message, @setup)
+      or (old self).has_no_use_for(message.order, message.route.relays) {
+    result is :discarded(_) and identical(self, old self)
   }
 
   if @reason_to_discard(message) is some(reason) { return :discarded(reason) }
@@ -273,13 +282,15 @@ pub fn Meter.receive(edit self, message: Message) -> Outcome {
 // What the meter sends on keeping a route. Without vouching, it relays whether or not it has
 // accepted the order, since others may be better connected, or worse.
 pub fn Meter.relay(self, order: Order, route: Route) -> List<Message> {
+  spec earlier = if @vouches_for(order) { [] } else { route.relays }
   claim every message in result {
     message.from == @setup.id
       and message.order == order
+      and message.route.relays == earlier + [@setup.id]
       and (@has_grounds_for(message) or not @holds(order, route))
   }
 
-  claim @passes_on(result, order, if @vouches_for(order) { [] } else { route.relays })
+  claim @passes_on(result, order, earlier)
 
   if @vouches_for(order) { @vouch(order) } else { @pass_on(order, route.relays) }
 }

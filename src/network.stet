@@ -1,7 +1,7 @@
 // A whole network, and each thing that can happen to it. The caller chooses what happens and in
 // what order, including all that the liars say, so the claims here cover every run and every lie.
 import ./meter {
-  Message, Meter, Order, Outcome, Setup, VouchLimit, is_admissible, is_enough, offers,
+  Message, Meter, Order, Outcome, Setup, VouchLimit, is_admissible, is_enough, is_within, offers,
 }
 import ./routes { NodeId, Route, is_loop_free, source }
 
@@ -23,14 +23,25 @@ pub type Network {
     }
   }
 
-  // That's because a forgery names a liar from the moment that an honest meter keeps it.
+  // That's because only a liar can make up where a route starts, and the route then names a liar
+  // from the moment that an honest meter keeps it. An honest meter's own vouch names no liar, so
+  // it's always for an order that the meter has accepted.
   claim every meter in @meters {
     every order: Order, route: Route {
-      if meter.holds(order, route) { @issued.has(order) or route.passes_any(@liars) }
+      if meter.holds(order, route) { @starts_truly(order, route) or route.passes_any(@liars) }
     }
   }
   claim every message in @in_flight {
-    @liars.has(message.from) or @issued.has(message.order) or message.route.passes_any(@liars)
+    @liars.has(message.from)
+      or @starts_truly(message.order, message.route)
+      or message.route.passes_any(@liars)
+  }
+
+  // What an honest node sends ends at that node, and is within the limit.
+  claim every message in @in_flight {
+    @liars.has(message.from)
+      or (message.route.last_hop() == message.from
+        and is_within(message.route.relays.size, @vouch_limit))
   }
   claim not @liars.has(source)
   claim every id, meter in @meters {
@@ -45,6 +56,15 @@ pub type Network {
 
   // Only a delivery or a restart changes what a meter holds.
   claim every method except [deliver, restart] { identical(@meters, old @meters) }
+
+// The route's voucher has accepted the order. If it has no voucher, the source has issued it.
+pub spec fn Network.starts_truly(self, order: Order, route: Route) -> Bool {
+  if @vouch_limit is not none and route.relays.first() is some(voucher) {
+    voucher < @meters.size and @meters[voucher].has_accepted(order)
+  } else {
+    @issued.has(order)
+  }
+}
 
 pub spec fn Network.carries_on_from(self, earlier: Network) -> Bool {
   @max_liars == earlier.max_liars
@@ -82,7 +102,7 @@ pub spec fn Network.has_no_news(self, down: [NodeId]) -> Bool {
     if message.to < @meters.size
         and not down.has(message.to)
         and is_admissible(message, @meters[message.to].setup) {
-      @meters[message.to].holds_replacement(message.order, message.route.relays)
+      @meters[message.to].has_no_use_for(message.order, message.route.relays)
     }
   }
 }
@@ -99,25 +119,28 @@ pub spec fn Network.is_sound_link(self, from: NodeId, to: NodeId, down: [NodeId]
     and not down.has(to)
 }
 
-// Sound links lead from the source, through these relays, to the receiver.
+// Sound links lead through these relays to the receiver. They start at the source, or at the first
+// relay if that vouches for the order.
 pub spec fn Network.is_sound_path(
   self,
+  order: Order,
   relays: [NodeId],
   receiver: NodeId,
   down: [NodeId],
 ) -> Bool {
   @is_sound_link(relays.last() else source, receiver, down) and every at, relay in relays {
     @is_sound_link(if at == 0 { source } else { relays[at - 1] }, relay, down)
+      or (at == 0 and relay < @meters.size and @meters[relay].vouches_for(order))
   }
 }
 
-// Each real order has been accepted by each meter that has enough sound paths to the source.
+// Each real order has been accepted by each meter that has enough sound paths within the limit.
 pub spec fn Network.has_reached_all(self, down: [NodeId]) -> Bool {
   every id in 0..@meters.size {
     every order: Order, paths: List<Route> {
       if @issued.has(order)
           and is_enough(paths, @meters[id].setup)
-          and every path in paths { @is_sound_path(path.relays, id, down) } {
+          and every path in paths { @is_sound_path(order, path.relays, id, down) } {
         @meters[id].has_accepted(order)
       }
     }
@@ -183,15 +206,23 @@ pub fn Network.deliver(edit self, at: Size) -> Outcome {
     }
   }
 
-  // The receiver keeps an admissible route or a replacement for it, and nobody loses one.
+  // The receiver keeps an admissible route unless it has no use for it, and nobody loses one.
   claim if is_admissible(arriving, @meters[arriving.to].setup) {
-    @meters[arriving.to].holds_replacement(arriving.order, arriving.route.relays)
+    @meters[arriving.to].has_no_use_for(arriving.order, arriving.route.relays)
   }
 
   claim every id, meter in old @meters {
     every order: Order, relays: List<NodeId> {
       if meter.holds_replacement(order, relays) { @meters[id].holds_replacement(order, relays) }
     }
+  }
+
+  // A message that isn't news changes no meter, and sets off no other.
+  claim if not is_admissible(arriving, @meters[arriving.to].setup)
+      or (old @meters)[arriving.to].has_no_use_for(arriving.order, arriving.route.relays) {
+    result is :discarded(_)
+      and identical(@meters, old @meters)
+      and every message in @in_flight { (old @in_flight).has(message) }
   }
 
   // Nobody but the receiver sends anything.

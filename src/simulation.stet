@@ -166,7 +166,8 @@ pub fn run(scenario: Scenario, seed: u64) -> Simulation {
   claim is_built_from(result.network, scenario)
   claim result.network.issued.map(order => order.tariff) == tariffs_in(scenario.script)
 
-  // By the end, each real order has reached each meter that has enough honest paths.
+  // By the end, each real order has reached each meter that has enough honest paths, from the
+  // source or from meters that vouch for it, and within any limit.
   claim if ends_each_restart(scenario.script) { result.network.has_reached_all([]) }
 
   liar_ids = scenario.liars.map(liar => liar.id)
@@ -314,7 +315,12 @@ fn Simulation.run_until_settled(edit self) {
   while not @play_tick() {}
 
   spec settled = @network
-  while not @network.in_flight.is_empty() { @carry_messages() }
+  while not @network.in_flight.is_empty() {
+    invariant @network.has_no_news(@outages) and identical(@network.meters, settled.meters)
+
+    @carry_messages()
+  }
+
   proof network.reach_lasts(settled, @network, @outages)
 }
 
@@ -322,7 +328,9 @@ fn Simulation.run_until_settled(edit self) {
 // of that is news.
 fn Simulation.play_tick(edit self) -> Bool {
   proved require @is_silent_if_down_from_start()
-  claim if result { @network.has_reached_all(@outages) }
+  claim if result {
+    @network.has_reached_all(@outages) and @network.has_no_news(@outages)
+  }
 
   @tick += 1
   @carry_messages()
@@ -360,7 +368,7 @@ fn Simulation.repeat_all(edit self) {
 fn Simulation.is_news(self, message: Message) -> Bool {
   claim if not @outages.has(message.to)
       and is_admissible(message, @network.meters[message.to].setup) {
-    result or @network.meters[message.to].holds_replacement(message.order, message.route.relays)
+    result or @network.meters[message.to].has_no_use_for(message.order, message.route.relays)
   }
 
   not @outages.has(message.to) and @network.meters[message.to].reason_to_discard(message) is none
@@ -369,6 +377,11 @@ fn Simulation.is_news(self, message: Message) -> Bool {
 // Goes backward, so that a message that's relayed in this tick waits for the next.
 fn Simulation.carry_messages(edit self) {
   proved require @tick > 0
+
+  // Once the network has settled, nobody accepts or vouches for anything more.
+  claim if (old self).network.has_no_news(@outages) {
+    @network.has_no_news(@outages) and identical(@network.meters, (old self).network.meters)
+  }
 
   for at in reverse 0..@network.in_flight.size {
     if not @rng.chance(arrival_chance_per_tick) { continue }
@@ -384,6 +397,9 @@ fn Simulation.lose(edit self, at: Size) {
 
 fn Simulation.deliver(edit self, at: Size) {
   proved require at < @network.in_flight.size and not @outages.has(@network.in_flight[at].to)
+  claim if (old self).network.has_no_news(@outages) {
+    @network.has_no_news(@outages) and identical(@network.meters, (old self).network.meters)
+  }
 
   message = @network.in_flight[at]
   outcome = @network.deliver(at)

@@ -7,7 +7,8 @@ pub spec fn Network.is_settled(self, down: [NodeId]) -> Bool {
     and every id in 0..@meters.size { down.has(id) or @liars.has(id) or @has_repeated(id) }
 }
 
-// The last relay holds a replacement for the path so far, and has offered it to the receiver.
+// The last relay vouches, or holds a replacement for the path so far, which is no longer than the
+// path. It has offered that to the receiver.
 proof fn order_follows_path(
   network: Network,
   down: [NodeId],
@@ -16,20 +17,29 @@ proof fn order_follows_path(
   receiver: NodeId,
 ) {
   require network.is_settled(down), network.issued.has(order)
-  require network.is_sound_path(relays, receiver, down), is_loop_free(relays, receiver)
-  claim network.meters[receiver].holds_replacement(order, relays)
+  require network.is_sound_path(order, relays, receiver, down), is_loop_free(relays, receiver)
+  require is_within(relays.size, network.vouch_limit)
+  claim network.meters[receiver].has_no_use_for(order, relays)
   decreases relays.size
 
   if relays.last() is some(last) {
+    sender = network.meters[last]
+    if sender.vouches_for(order) {
+      prove sender.passes_on(network.in_flight, order, [])
+      prove offers(network.in_flight, receiver, order, [last])
+      prove network.meters[receiver].has_no_use_for(order, [last])
+      return
+    }
+
     before = relays[..relays.size - 1]
     order_follows_path(network, down, order, before, last)
-    sender = network.meters[last]
     if sender.collected.get(order) is some(kept)
         and kept.first_where(route => route.relays.all(relay => before.has(relay))) is some(held) {
       prove sender.passes_on(network.in_flight, order, held.relays)
       prove is_loop_free(held.relays, last)
+      pigeonhole(held.relays, relay => relay, before)
       prove is_loop_free(held.relays + [last], receiver)
-      prove network.meters[receiver].holds_replacement(order, held.relays + [last])
+      prove network.meters[receiver].has_no_use_for(order, held.relays + [last])
     }
   }
 }
@@ -42,12 +52,12 @@ pub proof fn settling_reaches_all(network: Network, down: [NodeId]) {
     every order: Order, paths: List<Route> {
       if network.issued.has(order)
           and is_enough(paths, network.meters[id].setup)
-          and every path in paths { network.is_sound_path(path.relays, id, down) } {
+          and every path in paths { network.is_sound_path(order, path.relays, id, down) } {
         network.meters[id].has_accepted(order)
       }
     }
   } by {
-    prove every path in paths { network.meters[id].holds_replacement(order, path.relays) } by {
+    prove every path in paths { network.meters[id].has_no_use_for(order, path.relays) } by {
       order_follows_path(network, down, order, path.relays, id)
     }
 
@@ -57,5 +67,6 @@ pub proof fn settling_reaches_all(network: Network, down: [NodeId]) {
 
 pub proof fn reach_lasts(earlier: Network, later: Network, down: [NodeId]) {
   require later.carries_on_from(earlier), later.issued == earlier.issued
+  require identical(later.meters, earlier.meters)
   claim if earlier.has_reached_all(down) { later.has_reached_all(down) }
 }
