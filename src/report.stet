@@ -112,7 +112,8 @@ fn judge_orders(simulation: Simulation) -> List<Verdict> {
 
   honest = simulation.honest_meters()
   forgeries = forged_acceptances(simulation.history)
-  orders = known_orders(simulation.network, honest).keys()
+  known = known_orders(simulation.network, honest)
+  orders = known.keys()
   verdicts = orders.map(order => judge(order, simulation, honest, forgeries))
   prove every entry in simulation.history {
     if entry.event is :accepted(_, _, true) {
@@ -122,6 +123,13 @@ fn judge_orders(simulation: Simulation) -> List<Verdict> {
     if entry.event is :accepted(id, acceptance, true) {
       marks_are_on_honest_meters(simulation, honest)
       prove is_marked(simulation.history, id, acceptance.order)
+
+      // The prover can find this meter by itself, but only by a long search.
+      if honest.first_where(meter => meter.accepted.has(acceptance)) is some(meter) {
+        prove meter.accepted.has(acceptance) and known.has(acceptance.order)
+      }
+
+      prove known.has(acceptance.order)
       prove orders.has(acceptance.order)
       if orders.find(acceptance.order) is some(at) { prove verdicts[at].shows_harm() }
     }

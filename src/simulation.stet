@@ -316,12 +316,11 @@ fn Simulation.run_until_settled(edit self) {
 
   spec settled = @network
   while not @network.in_flight.is_empty() {
+    // No meter changes, so there's no new voucher from which an order would have to spread.
     invariant @network.has_no_news(@outages) and identical(@network.meters, settled.meters)
 
     @carry_messages()
   }
-
-  proof network.reach_lasts(settled, @network, @outages)
 }
 
 // Returns whether the network has settled: every node has just repeated all that it has, and none

@@ -25,7 +25,6 @@ proof fn order_follows_path(
   if relays.last() is some(last) {
     sender = network.meters[last]
     if sender.vouches_for(order) {
-      prove sender.passes_on(network.in_flight, order, [])
       prove offers(network.in_flight, receiver, order, [last])
       prove network.meters[receiver].has_no_use_for(order, [last])
       return
@@ -63,10 +62,4 @@ pub proof fn settling_reaches_all(network: Network, down: [NodeId]) {
 
     meter.replacements_are_enough(network.meters[id], order, paths)
   }
-}
-
-pub proof fn reach_lasts(earlier: Network, later: Network, down: [NodeId]) {
-  require later.carries_on_from(earlier), later.issued == earlier.issued
-  require identical(later.meters, earlier.meters)
-  claim if earlier.has_reached_all(down) { later.has_reached_all(down) }
 }
