@@ -33,8 +33,8 @@ None.
   that guesses the next order can supply one of its routes, by links that don't exist.
 - Without `vouch`, a route always claims to be the whole way from the source. With it, a route's
   first relay is shown as its voucher, even if a liar made that up.
-- With `vouch`, a meter that accepts an order vouches for it to each neighbor but the source, at once
-  and in every round of repeats. After a restart it does so from its next round.
+- With `vouch`, a meter that accepts an order vouches for it to each neighbor but the source, at
+  once and in every round of repeats. After a restart it does so from its next round.
 - Liars vouch and keep to the limit as others do, and then lie. So an alterer vouches for its own
   tariff, and an inventor sends the same false routes. A fooled meter vouches for the forgery.
 - A route that has just as many relays as the limit counts, but isn't relayed.

@@ -56,7 +56,7 @@ own, so no word of a tariff may begin with `#`: `day #2` is refused, but `band#2
 | `tolerate COUNT` | The number of liars that the meters allow for. It's required. |
 | `link NAME NEIGHBOR...` | Links NAME with each neighbor, both ways. A new name adds a meter. |
 | `loss PERCENT` | The chance that a message is lost, from 0 (the default) to 99. |
-| `vouch LIMIT` | Meters vouch for what they accept, and a route may have LIMIT relays, from 1 up. |
+| `vouch LIMIT` | Meters vouch for what they accept, and a route may have up to LIMIT relays. |
 | `liar METER silent` | The meter relays nothing. |
 | `liar METER alters TARIFF` | It puts this tariff in each order that it relays. |
 | `liar METER invents NUMBER TARIFF` | It relays faithfully, but also sends this order by false routes. |
@@ -66,29 +66,72 @@ own, so no word of a tariff may begin with `#`: `day #2` is refused, but `band#2
 To have an inventor attack later, keep it down from the start, as in `at 0 restart elm for 1000`. It
 first sends its order in the round of repeats that follows its return. Those come every 10 ticks.
 
-Keep networks small, since the number of routes grows exponentially. With a loss of 20% and a liar,
-a grid of 6 by 6 takes a second or two, and 30 meters with six neighbors each take up to a minute.
-So does that grid with a loss of 99%. Old orders are repeated for good, so time also grows with the
-square of their number: on 9 meters, 365 orders take 2 seconds, and 3,000 take 5 minutes.
+Without vouching, keep networks small, since the number of routes grows exponentially. With a loss
+of 20% and a liar, a grid of 6 by 6 takes a second or two, and 30 meters with six neighbors each
+take up to a minute. So does that grid with a loss of 99%. Old orders are repeated for good, so time
+also grows with the square of their number: on 9 meters, 365 orders take 2 seconds, and 3,000 take
+5 minutes.
+
+## Vouching
+With `vouch LIMIT`, a meter that has accepted an order vouches for it, and relays no more routes for
+it. Routes then start at their vouchers, as in `ash vouches > elm > fir`, and may have LIMIT relays
+at most. The voucher counts as a relay, so an order needs as many separate routes as before. LIMIT
+is from 1 to 4294967295, and the `Messages` line counts the routes that arrive `too long`.
+
+A low limit saves traffic, but strands meters. This is `tmp/meters examples/ring.txt --summary`:
+
+```
+Real order 1 "peak": accepted by 2 of 8 honest meters.
+  With only 1 of 2 separate routes: birch, cedar, elm, fir
+  With no route: gorse, hazel
+  Held back by the limit: birch, cedar, elm, fir
+```
+
+The meters that are held back have enough separate paths to the source through honest meters alone,
+so a higher limit would reach them. The others need another link. The line doesn't affect the exit
+code. With vouching, a forged order has no `With no route` line.
+
+**A high limit costs time and memory exponentially.** Meters that don't accept an order relay every
+route for it up to the limit. That's so of any forgery that fools nobody, and of a real order where
+links are too few. So start low, and raise the limit only while meters are held back. These are
+times for one order on a grid of 30 by 30, with `tolerate 1` and a loss of 20%:
+
+| Limit | No liar | An alterer | An inventor |
+|-|-|-|-|
+| 4 | 0.01 s | 0.01 s | 0.03 s, and 0.3 s with bad luck |
+| 8 | 0.01 s | 0.02 s | 0.3 s |
+| 10 | 0.01 s | 0.1 s | 7 s |
+| 12 | 0.01 s | 2 s | over 40 s |
+| 14 | 0.02 s | 23 s, and 13 million messages | |
+
+With `vouch 4`, a grid of 100 by 100 takes under a second, or about 5 with an inventor. If most of
+its meters are stranded, it takes about 10 to find which are held back. Many orders still cost a
+lot: 30 take 2 seconds on the grid of 30 by 30, and 1,000 take 15 seconds on 9 meters.
 
 ## What's proved
 The proofs assume that the source is honest, and that a receiver knows which neighbor sent a
 message. They start from a scenario that has been read, and stop before the report is put in words.
 A route is the way that a message claims to have come, so one through a liar may be made up.
 
-On any network, whatever the liars send, and for any losses, delays and restarts:
+On any network, with or without vouching, whatever the liars send, and for any losses, delays and
+restarts:
 - Within the stated number of liars, no honest meter accepts an order that the source didn't issue.
 - Each acceptance rests on the direct route, or on one more route than there may be liars, of which
   no two share a relay.
-- A route is never kept or counted if it has a loop, or doesn't end at the neighbor that sent it.
-- A meter holds every other route that it has heard since it last restarted, or else one that uses
-  no relay outside that route. So if the routes that it has heard are enough, it has accepted the
-  order, whichever of them it discarded.
+- A route is never kept or counted if it has a loop, is over the limit, or doesn't end at the
+  neighbor that sent it.
+- Until it vouches for an order, a meter holds every other route for it that it has heard since it
+  last restarted, or else one that uses no relay outside that route. So if the routes that it has
+  heard are enough, it has accepted the order, whichever of them it discarded.
+- An honest meter vouches only for what it has accepted, and sends no route over the limit. If a
+  route that's kept names no liar, its voucher really has accepted the order.
 - A meter accepts an order at most once, and nothing undoes that, not even a restart.
 
 Of every run that ends, with any seed and any number of liars:
 - Each of the scenario's orders is issued. It's accepted by each honest meter that's linked to the
   source, or has one more separate path through honest meters than the number of liars tolerated.
+  With vouching, those paths have to be within the limit, and may start at any honest meters that
+  accepted the order.
 - The timeline has each acceptance of an honest meter, just once, and no others.
 - An acceptance is marked as forged exactly if the order hadn't been issued by then. The exit code
   is 1 only if there's such an acceptance, and 0 only if there's none.
@@ -106,11 +149,13 @@ Of every run that ends, with any seed and any number of liars:
 - The radio's delays and losses, the counts of messages, and what each kind of liar sends. That
   includes that real orders pass through an inventor, and when it first sends its own.
 - The report's text: its names and their order, its routes, its lines about restarts, the M above,
-  which harmless orders the summary covers, and how many meters it says accepted.
+  which harmless orders the summary covers, how many meters it says accepted, and `--summary`.
+- Which meters are held back by the limit, and the reason under which a discarded route is counted.
 
-Random scenarios with loss, restarts and any number of liars are run through the command. The
-timeline, the summary and the exit code are checked against a plain model that follows every path
-(src/model.tests). Others, within the stated number of liars, are compared with a maximum flow.
+Random scenarios with loss, restarts and any number of liars are run through the command, with and
+without vouching. The timeline, the summary and the exit code are checked against a plain model that
+follows every path (src/model.tests). Others, without vouching and within the stated number of
+liars, are compared with a maximum flow. test/estate.sh gives the grid of 30 by 30 two seconds.
 
 ## What's checked as it runs
 Indexes and arithmetic, that the source isn't a liar, that only a liar sends a lie, and that a
@@ -120,4 +165,5 @@ restart begins before it ends. If one of those failed, the program would panic.
 src/routes.stet and src/meter.stet are the rules that a meter follows. src/network.stet joins the
 meters, and has the claim about forgeries. src/simulation.stet drives it with a radio and the liars
 of src/liar.stet. src/scenario.stet reads the input, and src/report.stet writes the output.
+src/paths.stet finds the meters that have enough links, for the line about the limit.
 The claims about a whole run are on `Simulation` and `run`, and src/proofs/ has the longer proofs.
