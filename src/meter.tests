@@ -157,7 +157,7 @@ test "a meter with a limit accepts exactly when the routes within it are enough"
   for message in messages {
     route = message.before.map(relay => NodeId(relay)) + [message.last]
     _ = meter.hear(route)
-    if route.size <= limit { heard.push(route) }
+    if route.size <= limit { heard.push_unique(route) }
     expect meter.has_accepted(peak) == can_add(heard, [], max_liars + 1)
   }
 }
