@@ -1,28 +1,37 @@
 # Notes
 
 ## Open questions about the spec
-None.
+**Should the vouch of a meter with a lower count convince meters with a higher one?** The ticket for
+`tolerate COUNT at` doesn't say. If it did, one liar could fool a meter at 0, and with that meter's
+vouch fool one at `tolerate 1`, and so on through the estate. That breaks rule 1 for meters that
+nobody named, so it doesn't: see rule 13. The price is that such a vouch can't bring a real order to
+those meters either. They get it just as they would without the statement.
 
 ## Rules that must always hold
-1. Within the stated number of liars, no honest meter accepts a forged order, whatever the liars
-   vouch for.
-2. Unless it's heard directly from the source, an order needs one more separate route than there
-   may be liars. Routes are separate if they share no relay, and a voucher counts as a relay.
+A meter's count is the one that `tolerate COUNT at` gives it, or else the plain count.
+
+1. No honest meter accepts a forged order unless the liars outnumber its own count, whatever the
+   liars vouch for, and whichever other meters they fool.
+2. Unless it hears an order directly from the source, a meter needs one more separate route than its
+   own count. Routes are separate if they share no relay, and a voucher counts as a relay.
 3. A route that contains a loop, or has more relays than the `vouch` limit, never counts.
 4. A route counts only if it ends at the neighbor that really sent it.
 5. Discarding a redundant route never costs a meter an acceptance.
-6. A real order reaches every honest meter that has enough separate honest paths to the source,
+6. A real order reaches every honest meter that has that many separate honest paths to the source,
    despite loss, restarts and liars. With vouching, the paths have to be within the limit, and may
-   start at any honest meters that accepted the order.
+   start at any honest meters that accepted the order, if their vouches are strong enough. That of a
+   meter whose count is at least as high always is.
 7. A meter accepts an order once, and a restart doesn't undo that.
 8. A meter that's down holds no routes, accepts nothing and sends nothing, even if it's a liar.
 9. The report and the exit code tell what happened: no acceptance or forgery is hidden or made up,
-   and a meter that's in doubt is listed with the most separate routes that it holds. With
-   vouching, one that has no route for a forged order isn't listed.
+   and a meter that's in doubt is listed with the most separate routes that it holds, of those
+   that count for it. With vouching, one that has no route for a forged order isn't listed.
 10. The exit code is 1 exactly when the summary shows harm: a forged order that an honest meter
     accepted, or a meter that was fooled before an order was issued.
 11. A meter that's been down since tick 0 has sent nothing.
 12. An honest meter vouches only for what it has accepted, and sends no route over the limit.
+13. A vouch's strength is the number of liars that its meter's evidence rules out. A route counts
+    for a meter only if it starts at the source, or at a vouch as strong as that meter's count.
 
 ## Other rules
 - There's one source, which is honest and never restarts. A forged order is one whose number and
@@ -35,14 +44,20 @@ None.
   first relay is shown as its voucher, even if a liar made that up.
 - With `vouch`, a meter that accepts an order vouches for it to each neighbor but the source, at
   once and in every round of repeats. After a restart it does so from its next round.
+- A vouch has full strength if its meter heard the source, or has enough routes for the plain count.
+  Until then the meter goes on collecting and relaying the routes that are stronger than its vouch,
+  and sends its vouch again with each. A restart doesn't weaken a vouch.
+- A meter keeps and relays routes that are too weak for it, since they may count further on.
 - Liars vouch and keep to the limit as others do, and then lie. So an alterer vouches for its own
   tariff, and an inventor sends the same false routes. A fooled meter vouches for the forgery.
+  An alterer leaves a route's strength as it is, and an inventor claims full strength.
 - A route that has just as many relays as the limit counts, but isn't relayed.
 - A message that's discarded is counted under the first reason that fits: a false last hop, a loop,
   too long, redundant.
 - Orders don't expire, so each round repeats every order there has been.
-- A route is redundant if it has every relay of another route that's held for the same order.
-  So is any route for an order that the meter vouches for, even after a restart.
+- A route is redundant if it has every relay of another route that's held for the same order, and
+  is no stronger. So is any route that's no stronger than the meter's own vouch for the order, even
+  after a restart.
 - Each pair of a number and a tariff is judged by itself, so liars help each other only by telling
   the same lie. Orders may be accepted in any sequence, and none cancels another.
 - A message in flight arrives, or is lost, with a chance of one half in each tick.
