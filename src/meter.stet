@@ -1,6 +1,7 @@
 // The rules that each meter follows. A meter knows nothing of the network but its own neighbors.
 import ./routes {
-  NodeId, Route, are_separate, has_separate, has_too_few, is_loop_free, is_most_separate, source,
+  NodeId, Route, Strength, are_separate, counting, full_strength, has_separate, has_too_few,
+  is_loop_free, is_most_separate, source,
 }
 
 // Evidence is collected for each order as a whole, so an altered copy is another order.
@@ -19,6 +20,7 @@ pub data Setup {
   id: NodeId,
   neighbors: List<NodeId>,
   max_liars: u32,
+  plain_max_liars: u32,             // No meter of the network allows for more.
   vouch_limit: VouchLimit? = none,  // Without one, the meter doesn't vouch, and any length will do.
 }
 
@@ -33,6 +35,7 @@ pub type Meter {
   pub readonly setup: Setup,
   pub readonly collected: Map<Order, List<Route>> = Map(),
   pub readonly accepted: List<Acceptance> = [],
+  pub readonly vouches: Map<Order, Strength> = Map(),
 }
   claim every _, kept in @collected {
     every route in kept { may_count(route.relays, @setup) }
@@ -40,16 +43,33 @@ pub type Meter {
   claim every acceptance in @accepted { is_enough(acceptance.routes, @setup) }
   claim @accepted.all_distinct(acceptance => acceptance.order)
 
-  // A meter never holds enough routes for an order without having accepted it.
+  // With vouching, a meter vouches for just what it has accepted, as strongly as its count at
+  // least.
+  claim every order: Order {
+    @vouches.has(order)
+      == (@setup.vouch_limit is not none and @accepted.any(acceptance => acceptance.order == order))
+  }
+  claim every _, strength in @vouches { strength >= @setup.max_liars }
+
+  // A meter never holds enough routes for an order without having accepted it, or enough for a
+  // stronger vouch than it gives.
   claim every order, kept in @collected {
     @accepted.any(acceptance => acceptance.order == order) or falls_short(kept, @setup.max_liars)
   }
+  claim every order, kept in @collected {
+    if @vouches.get(order) is some(strength) and strength < full_strength {
+      falls_short(kept, strength + 1)
+    }
+  }
 
-// The order was heard directly, or by one more separate route than there may be liars.
+// The order was heard directly, or by one more separate route than there may be liars, and that
+// many couldn't have fooled any of the vouchers.
 pub spec fn is_enough(support: [Route], setup: Setup) -> Bool {
   is_direct = support.size == 1 and support[0].relays.size == 0
   (is_direct or (support.size == setup.max_liars + 1 and are_separate(support)))
-    and every route in support { may_count(route.relays, setup) }
+    and every route in support {
+      may_count(route.relays, setup) and route.strength >= setup.max_liars
+    }
 }
 
 pub spec fn may_count(relays: [NodeId], setup: Setup) -> Bool {
@@ -60,8 +80,9 @@ pub spec fn is_within(relay_count: Int, limit: VouchLimit?) -> Bool {
   if limit is some(most) { relay_count <= most } else { true }
 }
 
-pub spec fn falls_short(kept: [Route], max_liars: u32) -> Bool {
-  has_too_few(kept, max_liars + 1) and every route in kept { route.relays.size > 0 }
+pub spec fn falls_short(kept: [Route], max_liars: Int) -> Bool {
+  has_too_few(counting(kept, max_liars), max_liars + 1)
+    and every route in kept { route.relays.size > 0 }
 }
 
 pub spec fn Meter.holds(self, order: Order, route: Route) -> Bool {
@@ -75,55 +96,76 @@ pub spec fn is_admissible(message: Message, setup: Setup) -> Bool {
     and may_count(message.route.relays, setup)
 }
 
-// The meter holds a route that has no relays but these.
-pub spec fn Meter.holds_replacement(self, order: Order, relays: [NodeId]) -> Bool {
+// The meter holds a route that has no relays but these, and is at least this strong.
+pub spec fn Meter.holds_replacement(
+  self,
+  order: Order,
+  relays: [NodeId],
+  strength: Strength,
+) -> Bool {
   @collected.get(order) is some(kept) and any other in kept {
-    every relay in other.relays { relays.has(relay) }
+    other.strength >= strength and every relay in other.relays { relays.has(relay) }
   }
 }
 
-// A route by these relays would tell the meter nothing new.
-pub spec fn Meter.has_no_use_for(self, order: Order, relays: [NodeId]) -> Bool {
-  @vouches_for(order) or @holds_replacement(order, relays)
+// Such a route would tell the meter nothing new.
+pub spec fn Meter.has_no_use_for(self, order: Order, relays: [NodeId], strength: Strength) -> Bool {
+  @vouches_for(order, strength) or @holds_replacement(order, relays, strength)
 }
 
-// The message is a vouch for an order that the meter has accepted. Or else it's a route that the
-// meter holds, with the meter added at its end, and is within the limit.
+// The message is the meter's vouch, if that's strong enough. Or else it's a route that the meter
+// holds, with the meter added at its end, and is within the limit.
 pub spec fn Meter.has_grounds_for(self, message: Message) -> Bool {
-  if @setup.vouch_limit is not none and @has_accepted(message.order) {
+  if @vouches_for(message.order, message.route.strength) {
     return message.route.relays == [@setup.id]
   }
 
   is_within(message.route.relays.size, @setup.vouch_limit) and any route: Route {
-    @holds(message.order, route) and message.route.relays == route.relays + [@setup.id]
+    @holds(message.order, route)
+      and message.route.relays == route.relays + [@setup.id]
+      and message.route.strength == route.strength
   }
 }
 
-// One of the messages takes the order to this node by these relays.
-pub spec fn offers(messages: [Message], to: NodeId, order: Order, relays: [NodeId]) -> Bool {
+// One of the messages takes the order to this node by such a route.
+pub spec fn offers(
+  messages: [Message],
+  to: NodeId,
+  order: Order,
+  relays: [NodeId],
+  strength: Strength,
+) -> Bool {
   any message in messages {
     message.to == to
       and message.order == order
       and message.route.relays == relays
+      and message.route.strength == strength
       and message.from == (relays.last() else source)
   }
 }
 
 // If there's room for one more relay, the messages take the route on to each neighbor for which it
 // wouldn't be a loop.
-pub spec fn Meter.passes_on(self, messages: [Message], order: Order, relays: [NodeId]) -> Bool {
+pub spec fn Meter.passes_on(
+  self,
+  messages: [Message],
+  order: Order,
+  relays: [NodeId],
+  strength: Strength,
+) -> Bool {
   not is_within(relays.size + 1, @setup.vouch_limit) or every to in @setup.neighbors {
-    to == source or relays.has(to) or offers(messages, to, order, relays + [@setup.id])
+    to == source or relays.has(to) or offers(messages, to, order, relays + [@setup.id], strength)
   }
 }
 
-// The messages have a vouch for each order that the meter vouches for, and its routes for the rest.
+// The messages have each of the meter's vouches, and each route that no vouch stands in for.
 pub spec fn Meter.passes_on_all(self, messages: [Message]) -> Bool {
-  (every order: Order {
-    if @vouches_for(order) { @passes_on(messages, order, []) }
-  })
+  (every order, strength in @vouches { @passes_on(messages, order, [], strength) })
     and every order, kept in @collected {
-      @vouches_for(order) or every route in kept { @passes_on(messages, order, route.relays) }
+      every route in kept {
+        @vouches_for(order, route.strength)
+          or @passes_on(messages, order, route.relays, route.strength)
+      }
     }
 }
 
@@ -133,29 +175,32 @@ pub fn Meter.has_accepted(self, order: Order) -> Bool {
   @accepted.any(acceptance => acceptance.order == order)
 }
 
-pub fn Meter.vouches_for(self, order: Order) -> Bool {
-  @setup.vouch_limit is not none and @has_accepted(order)
+// Whether the meter has a vouch for the order that's at least this strong.
+pub fn Meter.vouches_for(self, order: Order, strength: Strength) -> Bool {
+  @vouches.get(order) is some(own) and own >= strength
 }
 
-// The most routes for this order that share no relay.
+// The most routes for this order that count for the meter, and share no relay.
 pub fn Meter.count_separate(self, order: Order) -> Size {
   claim if @collected.get(order) is some(kept) {
-    is_most_separate(result, kept)
+    is_most_separate(result, counting(kept, @setup.max_liars))
   } else {
     result == 0
   }
 
-  // A meter that's in doubt has fewer than it needs, and none only if it has no route at all.
+  // A meter that's in doubt has fewer than it needs, and none only if no route counts for it.
   claim if not @has_accepted(order) { result <= @setup.max_liars }
   claim every route: Route {
-    if @holds(order, route) and not @has_accepted(order) { result > 0 }
+    if @holds(order, route) and route.strength >= @setup.max_liars and not @has_accepted(order) {
+      result > 0
+    }
   } by {
     if @collected.get(order) is some(kept) and @holds(order, route) and not @has_accepted(order) {
-      prove routes.is_pick([route], kept)
+      prove routes.is_pick([route], counting(kept, @setup.max_liars))
     }
   }
 
-  kept = @collected.get(order) else return 0
+  kept = routes.strong_enough(@collected.get(order) else return 0, @setup.max_liars)
   var count = 0
   while routes.find_separate(kept, count + 1) is not none {
     invariant has_separate(kept, count)
@@ -176,7 +221,7 @@ fn Meter.is_too_long(self, relay_count: Int) -> Bool {
 }
 
 fn Meter.is_redundant(self, order: Order, route: Route) -> Bool {
-  @vouches_for(order)
+  @vouches_for(order, route.strength)
     or (@collected.get(order) is some(kept) and kept.any(other => other.can_replace(route)))
 }
 
@@ -189,11 +234,13 @@ pub fn Meter.reason_to_discard(self, message: Message) -> Discard? {
   none
 }
 
-// Finds enough routes to accept an order. They have to include the new route, or the order would
-// have been accepted without it.
+// Finds enough routes to rule out this many liars. They have to include the new route, or they
+// would have been found without it.
 fn find_support(kept: [Route], new_route: Route, max_liars: u32) -> List<Route>? {
   claim if result is some(support) {
-    every route in support { route == new_route or kept.has(route) }
+    every route in support {
+      route.strength >= max_liars and (route == new_route or kept.has(route))
+    }
   }
 
   claim if result is some(support) {
@@ -206,8 +253,9 @@ fn find_support(kept: [Route], new_route: Route, max_liars: u32) -> List<Route>?
   }
 
   if new_route.relays.is_empty() { return [new_route] }
-  candidates = routes.separate_from(kept, new_route)
-  proof routes.still_too_few(kept, new_route, candidates, max_liars + 1)
+  if new_route.strength < max_liars { return none }
+  candidates = routes.strong_enough(routes.separate_from(kept, new_route), max_liars)
+  proof routes.still_too_few(counting(kept, max_liars), new_route, candidates, max_liars + 1)
   others = try routes.find_separate(candidates, max_liars)
   others + [new_route]
 }
@@ -215,12 +263,20 @@ fn find_support(kept: [Route], new_route: Route, max_liars: u32) -> List<Route>?
 // Discarding costs nothing: where some routes would be enough, so are their replacements.
 pub proof fn replacements_are_enough(meter: Meter, order: Order, support: List<Route>) {
   require is_enough(support, meter.setup)
-  require every route in support { meter.has_no_use_for(order, route.relays) }
+  require every route in support { meter.has_no_use_for(order, route.relays, route.strength) }
   claim meter.has_accepted(order)
 
   if meter.collected.get(order) is some(kept) and not meter.has_accepted(order) {
-    routes.replacements_are_a_pick(support, kept)
+    routes.replacements_are_a_pick(support, counting(kept, meter.setup.max_liars))
   }
+}
+
+// How many liars the meter has to rule out next: to accept the order, or then to strengthen its
+// vouch. One more route can't strengthen it by more than one, unless it's the direct route.
+fn Meter.next_goal(self, order: Order) -> u32? {
+  if not @has_accepted(order) { return @setup.max_liars }
+  strength = try @vouches.get(order)
+  strength.checked_add(1)
 }
 
 // If the route is kept, the caller should send what `relay` returns for it.
@@ -245,72 +301,88 @@ pub fn Meter.receive(edit self, message: Message) -> Outcome {
 
   claim if result is :kept | :accepted(_) { @holds(message.order, message.route) }
 
-  // An admissible route is dropped only in favor of one whose relays are all on it, or by a meter
-  // that vouches for the order.
+  // An admissible route is dropped only in favor of one whose relays are all on it, or of the
+  // meter's own vouch, and only if that's as strong.
   claim every order: Order, route: Route {
-    if (old self).holds(order, route) { @holds_replacement(order, route.relays) }
+    if (old self).holds(order, route) { @holds_replacement(order, route.relays, route.strength) }
   }
 
-  claim every order: Order, relays: List<NodeId> {
-    if (old self).holds_replacement(order, relays) { @holds_replacement(order, relays) }
+  claim every order: Order, relays: List<NodeId>, strength: Strength {
+    if (old self).holds_replacement(order, relays, strength) {
+      @holds_replacement(order, relays, strength)
+    }
   }
 
-  claim if is_admissible(message, @setup) { @has_no_use_for(message.order, message.route.relays) }
+  claim if is_admissible(message, @setup) {
+    @has_no_use_for(message.order, message.route.relays, message.route.strength)
+  }
 
   // Any other message changes nothing.
   claim if not is_admissible(message, @setup)
-      or (old self).has_no_use_for(message.order, message.route.relays) {
+      or (old self).has_no_use_for(message.order, message.route.relays, message.route.strength) {
     result is :discarded(_) and identical(self, old self)
   }
 
   if @reason_to_discard(message) is some(reason) { return :discarded(reason) }
-  is_accepted = @has_accepted(message.order)
+  goal = @next_goal(message.order)
 
   edit kept = @collected.get_or_insert(message.order, [])
-  spec before = kept
   kept.retain(other => not message.route.can_replace(other))
-  proof routes.fewer_are_too_few(kept, before, @setup.max_liars + 1)
-  found = if is_accepted { none } else { find_support(kept, message.route, @setup.max_liars) }
+  found = if goal is some(max_liars) { find_support(kept, message.route, max_liars) } else { none }
   kept.push(message.route)
 
   support = found else return :kept
+  if @setup.vouch_limit is not none {
+    is_full = message.route.relays.is_empty() or support.size > @setup.plain_max_liars
+    @vouches[message.order] = if is_full { full_strength } else { u32(support.size - 1) }
+  }
+
+  if @has_accepted(message.order) { return :kept }
   acceptance = Acceptance { order: message.order, routes: support }
   @accepted.push(acceptance)
   :accepted(acceptance)
 }
 
 // What the meter sends on keeping a route. Without vouching, it relays whether or not it has
-// accepted the order, since others may be better connected, or worse.
+// accepted the order, since others may be better connected, or worse. With it, a vouch stands in
+// only for the routes that are no stronger, since some meters need the rest.
 pub fn Meter.relay(self, order: Order, route: Route) -> List<Message> {
-  spec earlier = if @vouches_for(order) { [] } else { route.relays }
   claim every message in result {
     message.from == @setup.id
       and message.order == order
-      and message.route.relays == earlier + [@setup.id]
+      and (message.route.relays == [@setup.id]
+        or message.route.relays == route.relays + [@setup.id])
       and (@has_grounds_for(message) or not @holds(order, route))
   }
 
-  claim @passes_on(result, order, earlier)
+  claim if @vouches.get(order) is some(strength) { @passes_on(result, order, [], strength) }
+  claim @vouches_for(order, route.strength)
+    or @passes_on(result, order, route.relays, route.strength)
 
-  if @vouches_for(order) { @vouch(order) } else { @pass_on(order, route.relays) }
+  own = @vouches.get(order) else return @pass_on(order, route.relays, route.strength)
+  vouch = @vouch(order, own)
+  if own >= route.strength { vouch } else { vouch + @pass_on(order, route.relays, route.strength) }
 }
 
 // A vouch is a route whose only relay is this meter.
-fn Meter.vouch(self, order: Order) -> List<Message> { @pass_on(order, []) }
+fn Meter.vouch(self, order: Order, strength: Strength) -> List<Message> {
+  @pass_on(order, [], strength)
+}
 
 // Adds the meter to a route, and sends that to each neighbor for which it wouldn't be a loop.
-fn Meter.pass_on(self, order: Order, relays: [NodeId]) -> List<Message> {
+fn Meter.pass_on(self, order: Order, relays: [NodeId], strength: Strength) -> List<Message> {
   claim every message in result {
     message.from == @setup.id
       and message.order == order
       and message.route.relays == relays + [@setup.id]
+      and message.route.strength == strength
       and is_within(message.route.relays.size, @setup.vouch_limit)
   }
 
-  claim @passes_on(result, order, relays)
+  claim @passes_on(result, order, relays, strength)
 
   if @is_too_long(relays.size + 1) { return [] }
-  onward = Route(relays + [@setup.id])
+  onward = Route(relays + [@setup.id], strength)
   @setup.neighbors
     .filter(neighbor => neighbor != source and not relays.has(neighbor))
     .map(to => Message { from: @setup.id, to, order, route: onward })
@@ -323,20 +395,20 @@ pub fn Meter.repeat(self) -> List<Message> {
 
   var messages = List<Message>()
   for order, kept in @collected {
-    if @vouches_for(order) { continue }
-    for route in kept { messages.append(@pass_on(order, route.relays)) }
+    for route in kept {
+      if @vouches_for(order, route.strength) { continue }
+      messages.append(@pass_on(order, route.relays, route.strength))
+    }
   }
 
-  // Vouches come from the acceptances, since a restart takes the routes.
-  if @setup.vouch_limit is not none {
-    for acceptance in @accepted { messages.append(@vouch(acceptance.order)) }
-  }
+  for order, strength in @vouches { messages.append(@vouch(order, strength)) }
 
   messages
 }
 
 pub fn Meter.restart(edit self) {
   claim @setup == old @setup and @accepted == old @accepted and @collected.size == 0
+  claim identical(@vouches, old @vouches)
 
   @collected.clear()
 }

@@ -2,13 +2,24 @@ const peak = Order { number: 1, tariff: "peak 31c" }
 const free = Order { number: 1, tariff: "free" }
 const own_id = 9
 
-fn meter_tolerating(max_liars: u32, vouch_limit: VouchLimit? = none) -> Meter {
-  Meter(Setup { id: own_id, neighbors: [source, 1, 2, 3], max_liars, vouch_limit })
+fn meter_tolerating(max_liars: u32, vouch_limit: VouchLimit? = none, plain: u32? = none) -> Meter {
+  plain_max_liars = plain else max_liars
+  Meter(Setup { id: own_id, neighbors: [source, 1, 2, 3], max_liars, plain_max_liars, vouch_limit })
 }
 
 // Receives a route from the node that it ends at.
-fn Meter.hear(edit self, relays: [NodeId], order: Order = peak) -> Outcome {
-  @receive(Message { from: relays.last() else source, to: own_id, order, route: Route(relays) })
+fn Meter.hear(
+  edit self,
+  relays: [NodeId],
+  order: Order = peak,
+  strength: Strength = full_strength,
+) -> Outcome {
+  @receive(Message {
+    from: relays.last() else source,
+    to: own_id,
+    order,
+    route: Route(relays, strength),
+  })
 }
 
 fn accepted_on(support: [List<NodeId>]) -> Outcome {
@@ -81,8 +92,13 @@ test "a restart loses routes, and keeps acceptances" {
   expect meter.hear([]) == :kept
 }
 
-fn vouches(order: Order) -> List<Message> {
-  List.filled_by(3, at => Message { from: own_id, to: at + 1, order, route: Route([own_id]) })
+fn vouches(order: Order, strength: Strength = full_strength) -> List<Message> {
+  List.filled_by(3, at => Message {
+    from: own_id,
+    to: at + 1,
+    order,
+    route: Route([own_id], strength),
+  })
 }
 
 test "a meter relays until it accepts, and then vouches to each neighbor but the source" {
@@ -125,6 +141,58 @@ test "length is checked after the last hop and loops, and before redundancy" {
   expect meter.hear([1, 1]) == :discarded(:looped)
   expect meter.hear([4, 1]) == :discarded(:too_long)
   expect meter.hear([1]) == :discarded(:redundant)
+}
+
+test "a route that's too weak for a meter doesn't count, but is relayed as it is" {
+  var meter = meter_tolerating(1, vouch_limit: 3, plain: 2)
+  expect meter.hear([2, 1], strength: 0) == :kept and meter.count_separate(peak) == 0
+  expect meter.repeat()
+    == [Message { from: own_id, to: 3, order: peak, route: Route([2, 1, own_id], 0) }]
+  expect meter.hear([3]) == :kept and meter.count_separate(peak) == 1
+  expect meter.hear([1], strength: 0) == :kept
+  expect meter.hear([2], strength: 1)
+    == :accepted(Acceptance { order: peak, routes: [Route([3]), Route([2], 1)] })
+}
+
+test "a weak route doesn't replace a stronger one" {
+  var meter = meter_tolerating(1, vouch_limit: 3)
+  expect meter.hear([4, 1]) == :kept and meter.hear([1], strength: 0) == :kept
+  expect meter.hear([5, 1]) == :kept
+  expect meter.hear([6, 1], strength: 0) == :discarded(:redundant)
+  expect meter.collected[peak] == [Route([4, 1]), Route([1], 0), Route([5, 1])]
+  expect meter.hear([1]) == :kept and meter.collected[peak] == [Route([1])]
+}
+
+test "a meter with a lower count vouches weakly, and still relays what's stronger" {
+  var meter = meter_tolerating(0, vouch_limit: 3, plain: 1)
+  expect meter.hear([2, 1]) == accepted_on([[2, 1]])
+  relayed = [Message { from: own_id, to: 3, order: peak, route: Route([2, 1, own_id]) }]
+  expect meter.relay(peak, Route([2, 1])) == vouches(peak, 0) + relayed
+  expect meter.repeat() == relayed + vouches(peak, 0)
+  expect meter.hear([3], strength: 0) == :discarded(:redundant)
+}
+
+test "a vouch grows stronger with each separate route, and a restart doesn't weaken it" {
+  var meter = meter_tolerating(0, vouch_limit: 1, plain: 2)
+  expect meter.hear([1]) == accepted_on([[1]])
+  expect meter.hear([2]) == :kept and meter.relay(peak, Route([2])) == vouches(peak, 1)
+  meter.restart()
+  expect meter.hear([1]) == :kept and meter.hear([2]) == :kept
+  expect meter.repeat() == vouches(peak, 1)
+  expect meter.hear([3]) == :kept and meter.repeat() == vouches(peak)
+}
+
+test "weak routes don't add up to a stronger vouch" {
+  var meter = meter_tolerating(0, vouch_limit: 1, plain: 1)
+  expect meter.hear([1], strength: 0) is :accepted(_)
+  expect meter.hear([2]) == :kept and meter.repeat() == vouches(peak, 0)
+}
+
+test "the source's own word gives a vouch full strength" {
+  var meter = meter_tolerating(0, vouch_limit: 2, plain: each(1, 4294967295))
+  if each(false, true) { _ = meter.hear([1]) }
+  _ = meter.hear([])
+  expect meter.repeat() == vouches(peak)
 }
 
 type Relay = NodeId where 1 <= it <= 6

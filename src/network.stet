@@ -3,7 +3,7 @@
 import ./meter {
   Message, Meter, Order, Outcome, Setup, VouchLimit, is_admissible, is_enough, is_within, offers,
 }
-import ./routes { NodeId, Route, is_loop_free, source }
+import ./routes { NodeId, Route, Strength, full_strength, is_loop_free, source }
 
 part proofs/network
 
@@ -57,10 +57,13 @@ pub type Network {
   // Only a delivery or a restart changes what a meter holds.
   claim every method except [deliver, restart] { identical(@meters, old @meters) }
 
-// The route's voucher has accepted the order. If it has no voucher, the source has issued it.
+// The route's voucher has accepted the order, and vouches as strongly as the route says. If it has
+// no voucher, the source has issued it.
 pub spec fn Network.starts_truly(self, order: Order, route: Route) -> Bool {
   if @vouch_limit is not none and route.relays.first() is some(voucher) {
-    voucher < @meters.size and @meters[voucher].has_accepted(order)
+    voucher < @meters.size
+      and @meters[voucher].has_accepted(order)
+      and @meters[voucher].vouches_for(order, route.strength)
   } else {
     @issued.has(order)
   }
@@ -92,7 +95,7 @@ pub spec fn Network.has_repeated(self, id: NodeId) -> Bool {
   if id >= @meters.size { return false }
   if id != source { return @meters[id].passes_on_all(@in_flight) }
   every order in @issued {
-    every to in @meters[source].setup.neighbors { offers(@in_flight, to, order, []) }
+    every to in @meters[source].setup.neighbors { offers(@in_flight, to, order, [], full_strength) }
   }
 }
 
@@ -102,7 +105,9 @@ pub spec fn Network.has_no_news(self, down: [NodeId]) -> Bool {
     if message.to < @meters.size
         and not down.has(message.to)
         and is_admissible(message, @meters[message.to].setup) {
-      @meters[message.to].has_no_use_for(message.order, message.route.relays)
+      @meters[message.to].has_no_use_for(
+        message.order, message.route.relays, message.route.strength,
+      )
     }
   }
 }
@@ -120,17 +125,18 @@ pub spec fn Network.is_sound_link(self, from: NodeId, to: NodeId, down: [NodeId]
 }
 
 // Sound links lead through these relays to the receiver. They start at the source, or at the first
-// relay if that vouches for the order.
+// relay if that vouches for the order with this strength.
 pub spec fn Network.is_sound_path(
   self,
   order: Order,
   relays: [NodeId],
+  strength: Strength,
   receiver: NodeId,
   down: [NodeId],
 ) -> Bool {
   @is_sound_link(relays.last() else source, receiver, down) and every at, relay in relays {
     @is_sound_link(if at == 0 { source } else { relays[at - 1] }, relay, down)
-      or (at == 0 and relay < @meters.size and @meters[relay].vouches_for(order))
+      or (at == 0 and relay < @meters.size and @meters[relay].vouches_for(order, strength))
   }
 }
 
@@ -140,7 +146,7 @@ pub spec fn Network.has_reached_all(self, down: [NodeId]) -> Bool {
     every order: Order, paths: List<Route> {
       if @issued.has(order)
           and is_enough(paths, @meters[id].setup)
-          and every path in paths { @is_sound_path(order, path.relays, id, down) } {
+          and every path in paths { @is_sound_path(order, path.relays, path.strength, id, down) } {
         @meters[id].has_accepted(order)
       }
     }
@@ -166,6 +172,7 @@ pub fn Network.new(
     id,
     neighbors: neighbors[id],
     max_liars,
+    plain_max_liars: max_liars,
     vouch_limit,
   }))
 
@@ -208,18 +215,24 @@ pub fn Network.deliver(edit self, at: Size) -> Outcome {
 
   // The receiver keeps an admissible route unless it has no use for it, and nobody loses one.
   claim if is_admissible(arriving, @meters[arriving.to].setup) {
-    @meters[arriving.to].has_no_use_for(arriving.order, arriving.route.relays)
+    @meters[arriving.to].has_no_use_for(
+      arriving.order, arriving.route.relays, arriving.route.strength,
+    )
   }
 
   claim every id, meter in old @meters {
-    every order: Order, relays: List<NodeId> {
-      if meter.holds_replacement(order, relays) { @meters[id].holds_replacement(order, relays) }
+    every order: Order, relays: List<NodeId>, strength: Strength {
+      if meter.holds_replacement(order, relays, strength) {
+        @meters[id].holds_replacement(order, relays, strength)
+      }
     }
   }
 
   // A message that isn't news changes no meter, and sets off no other.
   claim if not is_admissible(arriving, @meters[arriving.to].setup)
-      or (old @meters)[arriving.to].has_no_use_for(arriving.order, arriving.route.relays) {
+      or (old @meters)[arriving.to].has_no_use_for(
+        arriving.order, arriving.route.relays, arriving.route.strength,
+      ) {
     result is :discarded(_)
       and identical(@meters, old @meters)
       and every message in @in_flight { (old @in_flight).has(message) }

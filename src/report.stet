@@ -2,7 +2,7 @@
 import ./meter { Meter, Order }
 import ./network { Network }
 import ./paths
-import ./routes { NodeId, Route, is_most_separate, source }
+import ./routes { NodeId, Route, counting, is_most_separate, source }
 import ./simulation { Entry, Event, Simulation, Traffic, acceptances_by, is_forgery_at, issued_in }
 
 part proofs/report
@@ -222,7 +222,7 @@ spec fn doubts_with(meter: Meter, order: Order, count: Int) -> Bool {
   not meter.has_accepted(order)
     and count <= meter.setup.max_liars
     and if meter.collected.get(order) is some(kept) {
-      is_most_separate(count, kept)
+      is_most_separate(count, counting(kept, meter.setup.max_liars))
     } else {
       count == 0
     }

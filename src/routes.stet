@@ -7,13 +7,21 @@ pub type NodeId = Size
 
 pub const source: NodeId = 0
 
+// How many liars couldn't have fooled the meter that vouches at the start of a route.
+pub type Strength = u32
+
+// That of the source's own word, and of a vouch that's good enough for every meter.
+pub const full_strength: Strength = u32.max_value()
+
 // The relays that an order passed, in order. The source and the receiver aren't listed, so the
 // route of an order that's heard directly is empty.
 pub type Route {
   pub readonly relays: List<NodeId>,
+  pub readonly strength: Strength,
   fingerprint: u64,  // Settles most comparisons without a look at the relays.
 }
   claim @fingerprint == fingerprint_of(@relays)
+  claim @relays.size > 0 or @strength == full_strength
 
 // Relays whose ids differ by 64 share a bit.
 fn bit_of(relay: NodeId) -> u64 { u64(1) << (relay % 64) }
@@ -25,13 +33,14 @@ spec fn fingerprint_of(relays: [NodeId]) -> u64 {
   fingerprint_of(relays[..relays.size - 1]) | bit_of(last)
 }
 
-pub fn Route.new(take relays: List<NodeId>) -> Route {
-  claim result.relays == relays
+pub fn Route.new(take relays: List<NodeId>, strength: Strength = full_strength) -> Route {
+  proved require relays.size > 0 or strength == full_strength
+  claim result.relays == relays and result.strength == strength
 
   var fingerprint: u64 = 0
   for relay in relays { fingerprint |= bit_of(relay) }
 
-  Route { relays, fingerprint }
+  Route { relays, strength, fingerprint }
 }
 
 // The node that the receiver should have heard the order from.
@@ -70,13 +79,16 @@ pub fn has_loop(route: [NodeId], receiver: NodeId) -> Bool {
   receiver == source
 }
 
-// Whether `other` uses every relay of this route. If so, `other` is redundant beside it, since
-// whatever is separate from `other` is separate from this one too.
+// Whether `other` uses every relay of this route, and is no stronger. If so, `other` is redundant
+// beside it, since whatever is separate from `other` is separate from this one too.
 pub fn Route.can_replace(self, other: Route) -> Bool {
-  claim result == every relay in @relays { other.relays.has(relay) }
+  claim result
+    == (@strength >= other.strength and every relay in @relays { other.relays.has(relay) })
 
   proof fewer_relays_set_fewer_bits(@relays, other.relays)
-  (@fingerprint & ~other.fingerprint) == 0 and @relays.all(relay => other.relays.has(relay))
+  (@fingerprint & ~other.fingerprint) == 0
+    and @strength >= other.strength
+    and @relays.all(relay => other.relays.has(relay))
 }
 
 pub fn Route.is_separate_from(self, other: Route) -> Bool {
@@ -92,6 +104,18 @@ pub fn separate_from(routes: [Route], chosen: Route) -> List<Route> {
   }
 
   routes.filter(route => chosen.is_separate_from(route))
+}
+
+// The routes that count where there may be this many liars.
+pub fn strong_enough(take routes: List<Route>, max_liars: u32) -> List<Route> {
+  claim result == counting(old routes, max_liars)
+
+  routes.retain(route => route.strength >= max_liars)
+  routes
+}
+
+pub spec fn counting(routes: [Route], max_liars: Int) -> [Route] {
+  routes.filter(route => route.strength >= max_liars)
 }
 
 // Some routes that are separate. It takes each one that fits, so there may be a larger set.

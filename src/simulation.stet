@@ -157,6 +157,7 @@ pub fn run(scenario: Scenario, seed: u64) -> Simulation {
         id,
         neighbors,
         max_liars: scenario.max_liars,
+        plain_max_liars: scenario.max_liars,
         vouch_limit: scenario.vouch_limit,
       })
     }
@@ -367,7 +368,10 @@ fn Simulation.repeat_all(edit self) {
 fn Simulation.is_news(self, message: Message) -> Bool {
   claim if not @outages.has(message.to)
       and is_admissible(message, @network.meters[message.to].setup) {
-    result or @network.meters[message.to].has_no_use_for(message.order, message.route.relays)
+    result
+      or @network.meters[message.to].has_no_use_for(
+        message.order, message.route.relays, message.route.strength,
+      )
   }
 
   not @outages.has(message.to) and @network.meters[message.to].reason_to_discard(message) is none

@@ -14,31 +14,35 @@ proof fn order_follows_path(
   down: [NodeId],
   order: Order,
   relays: [NodeId],
+  strength: Strength,
   receiver: NodeId,
 ) {
   require network.is_settled(down), network.issued.has(order)
-  require network.is_sound_path(order, relays, receiver, down), is_loop_free(relays, receiver)
+  require network.is_sound_path(order, relays, strength, receiver, down),
+    is_loop_free(relays, receiver)
   require is_within(relays.size, network.vouch_limit)
-  claim network.meters[receiver].has_no_use_for(order, relays)
+  claim network.meters[receiver].has_no_use_for(order, relays, strength)
   decreases relays.size
 
   if relays.last() is some(last) {
     sender = network.meters[last]
-    if sender.vouches_for(order) {
-      prove offers(network.in_flight, receiver, order, [last])
-      prove network.meters[receiver].has_no_use_for(order, [last])
+    if sender.vouches.get(order) is some(own) and own >= strength {
+      prove offers(network.in_flight, receiver, order, [last], own)
+      prove network.meters[receiver].has_no_use_for(order, [last], own)
       return
     }
 
     before = relays[..relays.size - 1]
-    order_follows_path(network, down, order, before, last)
+    order_follows_path(network, down, order, before, strength, last)
     if sender.collected.get(order) is some(kept)
-        and kept.first_where(route => route.relays.all(relay => before.has(relay))) is some(held) {
-      prove sender.passes_on(network.in_flight, order, held.relays)
+        and kept.first_where(
+          route => route.strength >= strength and route.relays.all(relay => before.has(relay))
+        ) is some(held) {
+      prove sender.passes_on(network.in_flight, order, held.relays, held.strength)
       prove is_loop_free(held.relays, last)
       pigeonhole(held.relays, relay => relay, before)
       prove is_loop_free(held.relays + [last], receiver)
-      prove network.meters[receiver].has_no_use_for(order, held.relays + [last])
+      prove network.meters[receiver].has_no_use_for(order, held.relays + [last], held.strength)
     }
   }
 }
@@ -51,13 +55,17 @@ pub proof fn settling_reaches_all(network: Network, down: [NodeId]) {
     every order: Order, paths: List<Route> {
       if network.issued.has(order)
           and is_enough(paths, network.meters[id].setup)
-          and every path in paths { network.is_sound_path(order, path.relays, id, down) } {
+          and every path in paths {
+            network.is_sound_path(order, path.relays, path.strength, id, down)
+          } {
         network.meters[id].has_accepted(order)
       }
     }
   } by {
-    prove every path in paths { network.meters[id].has_no_use_for(order, path.relays) } by {
-      order_follows_path(network, down, order, path.relays, id)
+    prove every path in paths {
+      network.meters[id].has_no_use_for(order, path.relays, path.strength)
+    } by {
+      order_follows_path(network, down, order, path.relays, path.strength, id)
     }
 
     meter.replacements_are_enough(network.meters[id], order, paths)
