@@ -10,16 +10,23 @@ part proofs/network
 pub type Network {
   // Indexed by id. The source's entry only lists its neighbors, since any route to it is a loop.
   pub readonly meters: List<Meter>,
-  pub readonly max_liars: u32,
+  pub readonly max_liars: u32,  // The plain count. A meter's own may be lower.
   pub readonly vouch_limit: VouchLimit?,
   pub readonly liars: List<NodeId>,
   pub readonly issued: List<Order> = [],
   pub readonly in_flight: List<Message> = [],
 }
-  // Within the stated number of liars, no meter accepts an order that the source didn't issue.
+  // No meter accepts an order that the source didn't issue, unless the liars outnumber its count.
+  claim every id, meter in @meters {
+    if @is_safe(id) {
+      every acceptance in meter.accepted { @issued.has(acceptance.order) }
+    }
+  }
+
+  // A meter that they do fool can't help them, since they outnumber its vouch's strength too.
   claim if @liars.size <= @max_liars {
     every meter in @meters {
-      every acceptance in meter.accepted { @issued.has(acceptance.order) }
+      every order, strength in meter.vouches { strength < @liars.size or @issued.has(order) }
     }
   }
 
@@ -46,7 +53,7 @@ pub type Network {
   claim not @liars.has(source)
   claim every id, meter in @meters {
     meter.setup.id == id
-      and meter.setup.max_liars == @max_liars
+      and meter.setup.plain_max_liars == @max_liars
       and meter.setup.vouch_limit == @vouch_limit
   }
   claim every at, order in @issued { order.number == at + 1 }
@@ -56,6 +63,13 @@ pub type Network {
 
   // Only a delivery or a restart changes what a meter holds.
   claim every method except [deliver, restart] { identical(@meters, old @meters) }
+
+// The liars outnumber neither the plain count nor this meter's.
+pub spec fn Network.is_safe(self, id: Int) -> Bool {
+  0 <= id < @meters.size
+    and @liars.size <= @max_liars
+    and @liars.size <= @meters[id].setup.max_liars
+}
 
 // The route's voucher has accepted the order, and vouches as strongly as the route says. If it has
 // no voucher, the source has issued it.
@@ -159,19 +173,22 @@ pub fn Network.new(
   max_liars: u32,
   take liars: List<NodeId>,
   vouch_limit: VouchLimit? = none,
+  own_counts: Map<NodeId, u32> = Map(),
 ) -> Network {
   require not liars.has(source)
   claim result.max_liars == max_liars and result.liars == liars and result.issued.size == 0
   claim result.vouch_limit == vouch_limit
   claim result.meters.size == neighbors.size and result.in_flight.size == 0
   claim every id, meter in result.meters {
-    meter.setup.neighbors == neighbors[id] and meter.accepted.size == 0
+    meter.setup.neighbors == neighbors[id]
+      and meter.setup.max_liars == (own_counts.get(id) else max_liars)
+      and meter.accepted.size == 0
   }
 
   meters = List.filled_by(neighbors.size, id => Meter(Setup {
     id,
     neighbors: neighbors[id],
-    max_liars,
+    max_liars: own_counts.get(id) else max_liars,
     plain_max_liars: max_liars,
     vouch_limit,
   }))
@@ -196,12 +213,12 @@ pub fn Network.issue(edit self, tariff: Str) -> Order {
 
 // The message at this position arrives, and the last in flight takes its place.
 pub fn Network.deliver(edit self, at: Size) -> Outcome {
-  claim if result is :accepted(acceptance) and @liars.size <= @max_liars {
+  spec arriving = (old @in_flight)[at]
+  claim if result is :accepted(acceptance) and @is_safe(arriving.to) {
     @issued.has(acceptance.order)
   }
 
   // Nobody gains a route but the receiver, and it gains just this one, if it's admissible.
-  spec arriving = (old @in_flight)[at]
   claim every id, meter in old @meters {
     every order: Order, route: Route {
       if @meters[id].holds(order, route) and not meter.holds(order, route) {

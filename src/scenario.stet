@@ -14,6 +14,7 @@ pub data Scenario {
   names: List<Text> = [],  // This and `neighbors` are indexed by id, so the source is first.
   neighbors: List<List<NodeId>> = [],
   max_liars: u32 = 0,
+  own_counts: Map<NodeId, u32> = Map(),  // For these meters, it takes the place of `max_liars`.
   vouch_limit: VouchLimit? = none,
   liars: List<Liar> = [],
   loss_percent: LossPercent = 0,
@@ -51,7 +52,12 @@ pub fn parse(text: Str) -> Scenario {
     words = line.words().list()
     keyword = words.first() else continue
     if keyword.starts_with("#") { continue }
-    if keyword is "source" | "tolerate" | "loss" | "vouch" and not settings_seen.add(keyword) {
+    if words is ["tolerate", _, "at", ..] {
+      if not settings_seen.has(keyword) {
+        fail Invalid { reason: "expected a plain `tolerate COUNT` above", line_number: index + 1 }
+      }
+    } else if keyword is "source" | "tolerate" | "loss" | "vouch"
+        and not settings_seen.add(keyword) {
       fail Invalid { reason: "`{keyword}` is given twice", line_number: index + 1 }
     }
 
@@ -73,6 +79,7 @@ fn Scenario.add_statement(edit self, words: [Str]) {
     ["source", name] => _ = @find_or_add_node(name)
     _ if @names.is_empty() => fail Invalid { reason: "expected `source NAME` first" }
     ["tolerate", count] => @max_liars = parse_number(count)
+    ["tolerate", count, "at", ..] => @add_own_counts(count, words[3..])
     ["loss", percent] => @loss_percent = parse_loss(percent)
     ["vouch", limit] => @vouch_limit = parse_limit(limit)
     ["link", name, _, ..] => for other in words[2..] { @add_link(name, other) }
@@ -129,6 +136,22 @@ fn Scenario.add_link(edit self, name: Str, other_name: Str) {
   @neighbors[other].push_unique(id)
 }
 
+fn Scenario.add_own_counts(edit self, word: Str, names: [Str]) {
+  if names.is_empty() {
+    fail Invalid { reason: "expected `tolerate COUNT at METER...`" }
+  }
+
+  count = parse_number(word, @max_liars)
+  for name in names {
+    id = @find_meter(name)
+    if @own_counts.has(id) {
+      fail Invalid { reason: "`{name}` already has a count of its own" }
+    }
+
+    @own_counts[id] = count
+  }
+}
+
 fn Scenario.add_liar(edit self, name: Str, take lie: Lie) {
   id = @find_meter(name)
   if @liars.any(liar => liar.id == id) { fail Invalid { reason: "`{name}` is already a liar" } }
@@ -156,9 +179,9 @@ fn parse_limit(word: Str) -> VouchLimit {
   fail Invalid { reason: "`{word}` isn't a number from 1 to {u32.max_value()}" }
 }
 
-fn parse_number(word: Str) -> u32 {
-  if word.to_u64() is some(wide) and u32.of(wide) is some(number) { return number }
-  fail Invalid { reason: "`{word}` isn't a number from 0 to {u32.max_value()}" }
+fn parse_number(word: Str, most: u32 = u32.max_value()) -> u32 {
+  if word.to_u64() is some(number) and number <= most { return u32(number) }
+  fail Invalid { reason: "`{word}` isn't a number from 0 to {most}" }
 }
 
 fn parse_tariff(words: [Str]) -> Text {

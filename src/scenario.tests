@@ -120,3 +120,37 @@ test "a bad limit is explained" {
   expect complaint("vouch {word}") == "`{word}` isn't a number from 1 to 4294967295"
   expect complaint(each("vouch", "vouch 1 2")) == "expected `vouch LIMIT`"
 }
+
+const three_meters = "source s\ntolerate 2\nlink s a b at\nliar b silent\n"
+
+test "meters can be given counts of their own, on any number of lines" {
+  expect parse(three_meters).own_counts.is_empty()
+  scenario = parse("{three_meters}tolerate 0 at at b\ntolerate 2 at a")
+  expect scenario.max_liars == 2 and scenario.own_counts == Map.of_pairs([(1, 2), (2, 0), (3, 0)])
+}
+
+test "a bad count of a meter's own is explained" {
+  (lines, reason) = each(
+    ("tolerate 3 at a", "`3` isn't a number from 0 to 2"),
+    ("tolerate -1 at a", "`-1` isn't a number from 0 to 2"),
+    ("tolerate 0 at", "expected `tolerate COUNT at METER...`"),
+    ("tolerate 0 at a c\nlink a c", "`c` isn't in any link above"),
+    ("tolerate 0 at s", "`s` is the source, not a meter"),
+    ("tolerate 0 at a b a", "`a` already has a count of its own"),
+    ("tolerate 0 a", "`tolerate` is given twice"),
+  )
+  expect parse(three_meters + lines) fails Invalid { reason: given, line_number: some(5) }
+    and given == reason
+}
+
+test "a meter is named once in all, even with the plain count" {
+  expect parse("{three_meters}tolerate 2 at a\ntolerate 2 at a") fails Invalid {
+    reason: "`a` already has a count of its own",
+    line_number: some(6),
+  }
+}
+
+test "the plain count has to be above a meter's own" {
+  expect complaint(each("tolerate 0 at ash", "tolerate 0 at ash\ntolerate 1"))
+    == "expected a plain `tolerate COUNT` above"
+}

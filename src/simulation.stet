@@ -48,9 +48,7 @@ pub type Simulation {
   rng: random.Rng,
 }
   claim @network.liars == @liars.map(liar => liar.id)
-  claim if @liars.size <= @network.max_liars {
-    every entry in @history { is_genuine(entry.event, @network.issued) }
-  }
+  claim every entry in @history { is_genuine_if_safe(entry.event, @network) }
 
   // The history has each order that was issued, and marks an acceptance that came before its order.
   claim issued_in(@history) == @network.issued
@@ -116,12 +114,16 @@ pub spec fn marks_forgeries(history: [Entry]) -> Bool {
   }
 }
 
-pub spec fn is_genuine(event: Event, issued: [Order]) -> Bool {
-  if event is :accepted(_, acceptance, is_forged) {
-    not is_forged and issued.has(acceptance.order)
+pub spec fn is_genuine_if_safe(event: Event, network: Network) -> Bool {
+  if event is :accepted(id, acceptance, is_forged) and network.is_safe(id) {
+    not is_forged and network.issued.has(acceptance.order)
   } else {
     true
   }
+}
+
+spec fn count_of(scenario: Scenario, id: NodeId) -> u32 {
+  scenario.own_counts.get(id) else scenario.max_liars
 }
 
 pub spec fn is_built_from(network: Network, scenario: Scenario) -> Bool {
@@ -129,7 +131,10 @@ pub spec fn is_built_from(network: Network, scenario: Scenario) -> Bool {
     and network.vouch_limit == scenario.vouch_limit
     and network.liars == scenario.liars.map(liar => liar.id)
     and network.meters.size == scenario.neighbors.size
-    and every id, meter in network.meters { meter.setup.neighbors == scenario.neighbors[id] }
+    and every id, meter in network.meters {
+      meter.setup.neighbors == scenario.neighbors[id]
+        and meter.setup.max_liars == count_of(scenario, id)
+    }
 }
 
 pub spec fn tariffs_in(script: [Cue]) -> [Text] {
@@ -138,8 +143,14 @@ pub spec fn tariffs_in(script: [Cue]) -> [Text] {
 
 // Runs until the script has ended and no meter has anything left to learn.
 pub fn run(scenario: Scenario, seed: u64) -> Simulation {
+  // A meter is fooled only if the liars outnumber its own count, whoever else they fool.
   claim if scenario.liars.size <= scenario.max_liars {
-    every entry in result.history { is_genuine(entry.event, result.network.issued) }
+    every entry in result.history {
+      if entry.event is :accepted(id, acceptance, is_forged)
+          and scenario.liars.size <= count_of(scenario, id) {
+        not is_forged and result.network.issued.has(acceptance.order)
+      }
+    }
   }
 
   claim every order in result.network.issued {
@@ -156,7 +167,7 @@ pub fn run(scenario: Scenario, seed: u64) -> Simulation {
       is_enough(acceptance.routes, Setup {
         id,
         neighbors,
-        max_liars: scenario.max_liars,
+        max_liars: count_of(scenario, id),
         plain_max_liars: scenario.max_liars,
         vouch_limit: scenario.vouch_limit,
       })
@@ -173,7 +184,9 @@ pub fn run(scenario: Scenario, seed: u64) -> Simulation {
 
   liar_ids = scenario.liars.map(liar => liar.id)
   var simulation = Simulation {
-    network: Network(scenario.neighbors, scenario.max_liars, liar_ids, scenario.vouch_limit),
+    network: Network(
+      scenario.neighbors, scenario.max_liars, liar_ids, scenario.vouch_limit, scenario.own_counts,
+    ),
     liars: scenario.liars,
     loss_percent: scenario.loss_percent,
     rng: random.new(seed),
@@ -209,7 +222,9 @@ pub fn run(scenario: Scenario, seed: u64) -> Simulation {
 
 pub fn Simulation.has_accepted_forgery(self) -> Bool {
   claim result == any at in 0..@history.size { is_forgery_at(@history, at) }
-  claim if @network.liars.size <= @network.max_liars { not result }
+  claim if every id in 0..@network.meters.size { @network.liars.has(id) or @network.is_safe(id) } {
+    not result
+  }
 
   @history.any(entry => entry.event is :accepted(_, _, true))
 }

@@ -57,6 +57,47 @@ test "an order that's accepted before it's issued is a forgery" {
   expect play(script, 1).has_accepted_forgery()
 }
 
+test "a meter needs one more route than its own count, with or without vouching" (seed: u64) {
+  script = "{each("", "vouch 2")}\nlink elm cedar\nat 0 order peak\n"
+  expect play(script, seed).acceptance_ticks(4).is_empty()
+  expect play("{script}tolerate 0 at elm", seed).acceptance_ticks(4).size == 1
+}
+
+test "a fooled meter with a lower count doesn't help a liar to fool the rest" (seed: u64) {
+  // Fir hears the forgery from the liar, and from elm, which the liar has fooled.
+  finished = play(
+    """
+      {each("", "vouch 1", "vouch 3")}
+      link ash elm fir
+      link elm fir
+      tolerate 0 at elm
+      liar ash {each("alters free", "invents 1 free")}
+      at 0 order peak
+      """,
+    seed,
+  )
+  fooled = finished.honest_meters()
+    .filter(meter => meter.has_accepted(Order { number: 1, tariff: "free" }))
+  expect fooled.map(meter => meter.setup.id) == [4] and finished.has_accepted_forgery()
+}
+
+test "a real order passes through meters with a lower count, to those that need two paths" (
+  seed: u64,
+) {
+  script = "vouch 2\nlink elm ash oak\nlink fir birch oak\ntolerate 0 at elm fir\nat 0 order peak"
+  expect play("loss 30\n{script}", seed).acceptance_ticks(5).size == 1
+}
+
+test "a meter with a lower count vouches fully if it has the routes" (seed: u64) {
+  script = "vouch 1\nlink elm ash cedar\ntolerate 0 at ash cedar\nat 0 order peak"
+  expect play("loss 30\n{script}", seed).acceptance_ticks(4).size == 1
+}
+
+test "weak vouches take an order down a spur that's longer than the limit" (seed: u64) {
+  script = "vouch 1\nlink elm cedar fir\nlink oak fir\ntolerate 0 at elm fir oak\nat 0 order peak"
+  expect play("loss 30\n{script}", seed).acceptance_ticks(6).size == 1
+}
+
 test "a route from before a restart doesn't count after it" (seed: u64) {
   // Ash is gone before birch is back, so only its memory of ash's route can convince cedar early.
   script = "at 0 restart birch for 300\nat 0 order peak\nat 100 restart ash for 900\n"
