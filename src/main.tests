@@ -694,3 +694,204 @@ test "only a real order lists meters as held back, and only those that missed it
     expect run_command("- --summary", input: input) == CommandResult { stdout: expected }
   })
 }
+
+test "a single route will do for a meter whose own count is 0" with scenarios {
+  input = """
+    source depot
+    tolerate 1
+    loss 20
+    link depot ash birch
+    link elm ash birch
+    link gorse elm
+    link hazel gorse
+    tolerate 0 at hazel
+    at 0 order peak
+    """
+  expected = """
+    Real order 1 "peak": accepted by 4 of 5 honest meters.
+      With only 1 of 2 separate routes: gorse
+
+    """
+  with_tool(() => {
+    expect run_command("- --summary", input: input) == CommandResult { stdout: expected }
+  })
+}
+
+test "the meters whose counts the liars outnumber are named, and can be fooled" with scenarios {
+  input = """
+    source depot
+    tolerate 1
+    loss 20
+    link depot ash birch cedar
+    link elm ash birch cedar
+    link fir ash cedar elm
+    link gorse fir
+    link hazel gorse
+    tolerate 0 at hazel gorse
+    liar cedar alters peak 1c
+    at 0 order peak 31c
+    at 2 restart elm for 15
+    """
+  expected = """
+    This network has 1 liar, but these meters tolerate fewer: gorse, hazel.
+    Real order 1 "peak 31c": accepted by 6 of 6 honest meters.
+    Forged order 1 "peak 1c": accepted by 2 of 6 honest meters.
+      With only 1 of 2 separate routes: ash, birch, elm, fir
+
+    """
+  with_tool(() => {
+    expect run_command("- --summary", input: input)
+      == CommandResult { exit_code: 1, stdout: expected }
+  })
+}
+
+test "doubters are grouped by the routes that they hold, and then by those that they need"
+    with scenarios {
+  input = """
+    source depot
+    tolerate 2
+    link depot ash birch
+    link elm ash birch
+    link fir ash birch
+    link hazel elm
+    link gorse elm
+    link oak yew
+    tolerate 1 at fir hazel
+    tolerate 0 at yew
+    tolerate 2 at gorse
+    at 0 order peak
+    """
+  expected = """
+    Real order 1 "peak": accepted by 3 of 8 honest meters.
+      With only 2 of 3 separate routes: elm
+      With only 1 of 3 separate routes: gorse
+      With only 1 of 2 separate routes: hazel
+      With no route: oak, yew
+
+    """
+  with_tool(() => {
+    expect run_command("- --summary", input: input) == CommandResult { stdout: expected }
+  })
+}
+
+test "a meter is held back by the limit according to its own count" with scenarios {
+  input = """
+    source depot
+    tolerate 1
+    loss 20
+    link depot ash birch
+    link elm ash birch
+    link gorse elm
+    link hazel gorse
+    tolerate 0 at hazel
+    vouch 1
+    at 0 order peak
+    """
+  expected = """
+    Real order 1 "peak": accepted by 3 of 5 honest meters.
+      With only 1 of 2 separate routes: gorse
+      With no route: hazel
+      Held back by the limit: hazel
+
+    """
+  with_tool(() => {
+    expect run_command("- --summary", input: input) == CommandResult { stdout: expected }
+  })
+}
+
+test "a single vouch will do for a meter whose own count is 0" with scenarios {
+  input = """
+    source depot
+    tolerate 1
+    loss 20
+    link depot ash birch
+    link elm ash birch
+    link gorse elm
+    link hazel elm
+    tolerate 0 at hazel
+    vouch 2
+    at 0 order peak
+    """
+  expected = """
+    Real order 1 "peak": accepted by 4 of 5 honest meters.
+      With only 1 of 2 separate routes: gorse
+
+    """
+  with_tool(() => {
+    expect run_command("- --summary", input: input) == CommandResult { stdout: expected }
+  })
+}
+
+test "beyond the plain count, the warning about it stands alone" with scenarios {
+  input = """
+    source depot
+    tolerate 1
+    link depot ash birch cedar
+    link elm ash birch cedar
+    link gorse elm
+    liar ash silent
+    liar birch silent
+    tolerate 0 at gorse birch
+    at 0 order peak
+    """
+  expected = """
+    This network has 2 liars, but its meters tolerate only 1.
+    Real order 1 "peak": accepted by 2 of 3 honest meters.
+      With only 1 of 2 separate routes: elm
+
+    """
+  with_tool(() => {
+    expect run_command("- --summary", input: input) == CommandResult { stdout: expected }
+  })
+}
+
+test "a meter's own count can't be above the plain one" with scenarios {
+  input = """
+    source depot
+    tolerate 1
+    loss 20
+    link depot ash birch
+    link elm ash birch
+    link gorse elm
+    link hazel gorse
+    tolerate 2 at hazel
+    """
+  with_tool(() => {
+    expect run_command("-", input: input) == refusal("line 8: `2` isn't a number from 0 to 1")
+  })
+}
+
+test "a meter can't be given two counts" with scenarios {
+  input = """
+    source depot
+    tolerate 1
+    loss 20
+    link depot ash birch
+    link elm ash birch
+    link gorse elm
+    link hazel gorse
+    tolerate 0 at hazel
+    tolerate 0 at gorse hazel
+    """
+  with_tool(() => {
+    expect run_command("-", input: input)
+      == refusal("line 9: `hazel` already has a count of its own")
+  })
+}
+
+test "the warning leaves out liars, and meters whose counts are high enough" with scenarios {
+  input = """
+    source depot
+    tolerate 2
+    link depot oak ash birch elm fir
+    liar ash silent
+    tolerate 0 at ash
+    tolerate 1 at elm
+
+    """
+  with_tool(() => {
+    expect run_command("- --summary", input: input) == CommandResult {}
+    expect run_command("- --summary", input: "{input}liar fir silent\ntolerate 0 at oak").stdout
+      == "This network has 2 liars, but these meters tolerate fewer: oak, elm.\n"
+  })
+}

@@ -3,7 +3,7 @@ import graph
 import ./network { Network }
 import ./routes { NodeId, source }
 
-// Those of the meters that have one more separate path to the source than there may be liars, of
+// Those of the meters that have one more separate path to the source than their own count, of
 // any length, through honest meters alone.
 pub fn well_linked(network: Network, meters: [NodeId]) -> List<NodeId> {
   // The count of paths is a maximum flow, where each edge carries one. A liar has no way through.
@@ -16,7 +16,8 @@ pub fn well_linked(network: Network, meters: [NodeId]) -> List<NodeId> {
   map = graph.Network.from_edges(2 * network.meters.size, edges) else panic("too many links")
   capacities = List.filled(edges.size, u32(1))
   meters.filter(
-    id => map.max_flow(way_out(source), way_in(id), capacities).total > network.max_liars
+    id => map.max_flow(way_out(source), way_in(id), capacities).total
+      > network.meters[id].setup.max_liars
   )
 }
 

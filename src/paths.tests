@@ -23,3 +23,9 @@ test "a path through a liar doesn't count" {
   expect well_linked(Network(map, 1, [3]), [4, 5]) == [4]
   expect well_linked(Network(map, 0, [5]), [6, 8]) == [6]
 }
+
+test "each meter goes by its own count" {
+  expect well_linked(Network(map, 2, [], own_counts: Map.of_pairs([(5, 1), (8, 0), (9, 1)])), [
+    4, 5, 8, 9,
+  ]) == [5, 8]
+}

@@ -22,13 +22,8 @@ pub fn describe(simulation: Simulation, names: [Text]) -> Text {
 // The warning about too many liars, if there are, and what became of each order.
 pub fn describe_summary(simulation: Simulation, names: [Text]) -> Text {
   network = simulation.network
-  var text = ""
-  if network.liars.size > network.max_liars {
-    liars = network.liars.size.with_noun("liar")
-    text += "This network has {liars}, but its meters tolerate only {network.max_liars}.\n"
-  }
-
   honest = simulation.honest_meters()
+  var text = warn_of_liars(network, honest, names)
   held_back = find_held_back(network, honest)
   for verdict in judge_orders(simulation) {
     text += summarize(verdict, network, honest, names)
@@ -39,6 +34,19 @@ pub fn describe_summary(simulation: Simulation, names: [Text]) -> Text {
   }
 
   text
+}
+
+fn warn_of_liars(network: Network, honest: [Meter], names: [Text]) -> Text {
+  liars = network.liars.size.with_noun("liar")
+  if network.liars.size > network.max_liars {
+    return "This network has {liars}, but its meters tolerate only {network.max_liars}.\n"
+  }
+
+  at_risk = honest
+    .filter(meter => network.liars.size > meter.setup.max_liars)
+    .map(meter => names[meter.setup.id])
+  if at_risk.is_empty() { return "" }
+  "This network has {liars}, but these meters tolerate fewer: {at_risk.join(", ")}.\n"
 }
 
 // The honest meters that have missed a real order, although they need no other link.
@@ -197,11 +205,16 @@ fn forged_acceptances(history: [Entry]) -> Set<(NodeId, Order)> {
   forgeries
 }
 
-// The meters that haven't accepted the order, by how many separate routes they hold for it.
-fn group_doubters(order: Order, meters: [Meter]) -> Map<Size, List<NodeId>> {
-  claim every count, ids in result {
+// The meters that haven't accepted the order, by how many separate routes they hold for it, and how
+// many they need. Those that hold none are all under (0, 0).
+fn group_doubters(order: Order, meters: [Meter]) -> Map<(Size, Size), List<NodeId>> {
+  claim every (count, needed), ids in result {
     every id in ids {
-      any meter in meters { meter.setup.id == id and doubts_with(meter, order, count) }
+      any meter in meters {
+        meter.setup.id == id
+          and doubts_with(meter, order, count)
+          and needed == if count == 0 { 0 } else { meter.setup.max_liars + 1 }
+      }
     }
   }
 
@@ -209,10 +222,12 @@ fn group_doubters(order: Order, meters: [Meter]) -> Map<Size, List<NodeId>> {
     meter.has_accepted(order) or any _, ids in result { ids.has(meter.setup.id) }
   }
 
-  var doubters = Map<Size, List<NodeId>>()
+  var doubters = Map<(Size, Size), List<NodeId>>()
   for meter in meters {
     if meter.has_accepted(order) { continue }
-    doubters.get_or_insert(meter.count_separate(order), []).push(meter.setup.id)
+    count = meter.count_separate(order)
+    needed = if count == 0 { 0 } else { Int(meter.setup.max_liars) + 1 }
+    doubters.get_or_insert((count, needed), []).push(meter.setup.id)
   }
 
   doubters
@@ -238,14 +253,13 @@ fn summarize(verdict: Verdict, network: Network, honest: [Meter], names: [Text])
     text += "  Fooled before it was issued: {verdict.fooled_early.map(id => names[id]).join(", ")}\n"
   }
 
-  needed = Int(network.max_liars) + 1
   doubters = group_doubters(verdict.order, honest)
-  for count in reverse doubters.keys().sorted() {
+  for (count, needed) in reverse doubters.keys().sorted() {
     // On an estate, that would be most of the meters.
     if count == 0 and not verdict.is_real and network.vouch_limit is not none { continue }
 
     evidence = if count == 0 { "no route" } else { "only {count} of {needed} separate routes" }
-    text += "  With {evidence}: {doubters[count].map(id => names[id]).join(", ")}\n"
+    text += "  With {evidence}: {doubters[(count, needed)].map(id => names[id]).join(", ")}\n"
   }
 
   text
