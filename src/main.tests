@@ -118,6 +118,18 @@ test "a random run with vouching is the model's too" (seed: u64) with scenarios 
   })
 }
 
+test "a random run with own counts is the model's too" (seed: u64) with scenarios {
+  with_tool(() => {
+    for offset in 0..5 {
+      plan = model.random_plan_with_own_counts(seed +% u64(offset))
+      result = run_command("- --seed {seed}", input: plan.scenario())
+      plan.check_summary(result.stdout)
+      expect result.exit_code == plan.check_timeline(result.stdout)
+      expect result.exit_code == Int(result.stdout.lines().any(shows_harm))
+    }
+  })
+}
+
 fn shows_harm(summary_line: Str) -> Bool {
   summary_line.starts_with("  Fooled ")
     or (summary_line.starts_with("Forged ") and not summary_line.contains("accepted by 0 of"))

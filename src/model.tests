@@ -15,6 +15,7 @@ pub data Plan {
   restarts: List<Restart>,
   second_order_tick: Int,
   vouch_limit: Int? = none,
+  own_counts: Map<Int, Int> = Map(),
 }
 
 const real_orders: List<Order> = [
@@ -91,6 +92,28 @@ pub fn random_vouching_plan(seed: u64) -> Plan {
   plan
 }
 
+// Half of these have vouching.
+pub fn random_plan_with_own_counts(seed: u64) -> Plan {
+  var rng = random.new(seed ^ 0x5555)
+  var plan = if rng.below(2) == 0 { random_plan(seed) } else { random_vouching_plan(seed) }
+  plan.max_liars = max(plan.max_liars, 1)
+  percent = 20 + rng.below(70)
+  for id in reverse 1..plan.roles.size {
+    if rng.below(100) >= percent { continue }
+    plan.own_counts[id] = if rng.below(2) == 0 { 0 } else { rng.below(plan.max_liars + 1) }
+  }
+
+  plan
+}
+
+pub fn Plan.count_of(self, id: Int) -> Int { @own_counts.get(id) else @max_liars }
+
+pub fn Plan.honest_meters(self) -> List<Int> {
+  List.filled_by(@roles.size, id => id).filter(id => id != 0 and @roles[id] == :honest)
+}
+
+pub fn Plan.liar_count(self) -> Int { @roles.count(role => role != :honest) }
+
 pub fn Plan.scenario(self) -> Text {
   var text = "source m0\ntolerate {@max_liars}\nloss {@loss}\n"
   if @vouch_limit is some(limit) { text += "vouch {limit}\n" }
@@ -107,6 +130,7 @@ pub fn Plan.scenario(self) -> Text {
     }
   }
 
+  for id, count in @own_counts { text += "tolerate {count} at m{id}\n" }
   for restart in @restarts {
     text += "at {restart.tick} restart m{restart.id} for {restart.ticks}\n"
   }
@@ -116,22 +140,30 @@ pub fn Plan.scenario(self) -> Text {
 
 fn Order.label(self) -> Text { "order {@number} \"{@tariff}\"" }
 
-// A meter comes to hear an order by way of these relays, which are sorted.
-data Hearing { id: Int, order: Order, relays: List<Int> }
+// A meter comes to hear an order by way of these relays, which are sorted. Here full strength is
+// the plain count.
+data Hearing { id: Int, order: Order, relays: List<Int>, strength: Int }
 
-fn Plan.spread(self, from: Int, order: Order, relays: [Int], edit heard: Set<Hearing>) {
+fn Plan.spread(
+  self,
+  from: Int,
+  order: Order,
+  relays: [Int],
+  strength: Int,
+  edit heard: Set<Hearing>,
+) {
   if @vouch_limit is some(limit) and relays.size > limit { return }
   for id in @neighbors[from] {
     if id == 0 or relays.has(id) { continue }
-    if not heard.add(Hearing { id, order, relays: copy relays }) { continue }
-    @send(id, order, (relays + [id]).sorted(), edit heard)
+    if not heard.add(Hearing { id, order, relays: copy relays, strength }) { continue }
+    @send(id, order, (relays + [id]).sorted(), strength, edit heard)
   }
 }
 
-fn Plan.send(self, id: Int, order: Order, relays: [Int], edit heard: Set<Hearing>) {
+fn Plan.send(self, id: Int, order: Order, relays: [Int], strength: Int, edit heard: Set<Hearing>) {
   match @roles[id] {
-    :honest | :invents(_) => @spread(id, order, relays, edit heard)
-    :alters(tariff) => @spread(id, Order { ..order, tariff }, relays, edit heard)
+    :honest | :invents(_) => @spread(id, order, relays, strength, edit heard)
+    :alters(tariff) => @spread(id, Order { ..order, tariff }, relays, strength, edit heard)
     :silent => {}
   }
 }
@@ -139,16 +171,23 @@ fn Plan.send(self, id: Int, order: Order, relays: [Int], edit heard: Set<Hearing
 // All that honest meters hear. An inventor's longer false routes add nothing to its shortest.
 fn Plan.hearings(self) -> List<Hearing> {
   var heard = Set<Hearing>()
-  for order in real_orders { @spread(0, order, [], edit heard) }
+  for order in real_orders { @spread(0, order, [], @max_liars, edit heard) }
   for id, role in @roles {
-    if role is :invents(order) { @spread(id, order, [id], edit heard) }
+    if role is :invents(order) { @spread(id, order, [id], @max_liars, edit heard) }
   }
 
   // Here a voucher goes on relaying too, since those routes add nothing to its vouch.
   var known = 0
   while @vouch_limit is not none and known < heard.size {
     known = heard.size
-    for (id, order) in @acceptances(heard.keys()) { @send(id, order, [id], edit heard) }
+    so_far = heard.keys()
+    for (id, order) in @acceptances(so_far) {
+      for strength in @count_of(id)..=@max_liars {
+        if shortfall_at(so_far, id, order, strength) is none {
+          @send(id, order, [id], strength, edit heard)
+        }
+      }
+    }
   }
 
   heard.keys().filter(hearing => @roles[hearing.id] == :honest)
@@ -166,9 +205,16 @@ fn most_separate(routes: [List<Int>]) -> Int {
 
 // How many separate routes the meter is left with, or none if it accepts the order.
 fn Plan.shortfall(self, heard: [Hearing], id: Int, order: Order) -> Int? {
-  routes = heard.filter(one => one.id == id and one.order == order).map(one => one.relays)
-  count = most_separate(routes)
-  if routes.has([]) or count > @max_liars { none } else { count }
+  shortfall_at(heard, id, order, @count_of(id))
+}
+
+// The same, if the meter's count were this one.
+fn shortfall_at(heard: [Hearing], id: Int, order: Order, max_liars: Int) -> Int? {
+  routes = heard
+    .filter(one => one.id == id and one.order == order and one.strength >= max_liars)
+    .map(one => one.relays)
+  count = most_separate(Set.of(routes).keys())
+  if routes.has([]) or count > max_liars { none } else { count }
 }
 
 // The meters that missed the order, and would have had it with no limit and no help from liars.
@@ -186,7 +232,7 @@ fn Plan.held_back(self, heard: [Hearing], order: Order) -> List<Int> {
 
 // `check_timeline` checks the timeline's marks, which this takes as given.
 fn Plan.summary_of(self, heard: [Hearing], timeline: Str, order: Order) -> Text {
-  honest = List.filled_by(@roles.size, id => id).filter(id => id != 0 and @roles[id] == :honest)
+  honest = @honest_meters()
   believers = honest.count(id => @shortfall(heard, id, order) is none)
   kind = if real_orders.has(order) { "Real" } else { "Forged" }
   noun = if honest.size == 1 { "meter" } else { "meters" }
@@ -196,14 +242,18 @@ fn Plan.summary_of(self, heard: [Hearing], timeline: Str, order: Order) -> Text 
     text += "  Fooled before it was issued: {fooled.map(id => "m{id}").join(", ")}\n"
   }
 
-  for count in reverse 0..@max_liars + 1 {
-    names = honest.filter(id => @shortfall(heard, id, order) == count).map(id => "m{id}")
-    if names.is_empty() or (count == 0 and kind == "Forged" and @vouch_limit is not none) {
-      continue
+  for count in reverse 1..@max_liars + 1 {
+    doubters = honest.filter(id => @shortfall(heard, id, order) == count)
+    for needed in reverse 1..@max_liars + 2 {
+      names = doubters.filter(id => @count_of(id) + 1 == needed).map(id => "m{id}")
+      if names.is_empty() { continue }
+      text += "  With only {count} of {needed} separate routes: {names.join(", ")}\n"
     }
+  }
 
-    held = if count == 0 { "no route" } else { "only {count} of {@max_liars + 1} separate routes" }
-    text += "  With {held}: {names.join(", ")}\n"
+  unreached = honest.filter(id => @shortfall(heard, id, order) == 0).map(id => "m{id}")
+  if not unreached.is_empty() and (kind == "Real" or @vouch_limit is none) {
+    text += "  With no route: {unreached.join(", ")}\n"
   }
 
   held_back = @held_back(heard, order).map(id => "m{id}")
@@ -217,10 +267,14 @@ pub fn Plan.check_summary(self, report: Str) {
   (orders, some(_)) = summary.cut_text("Settled at tick ") else panic("a run settles")
 
   var start = ""
-  liar_count = @roles.count(role => role != :honest)
+  liar_count = @liar_count()
+  noun = if liar_count == 1 { "liar" } else { "liars" }
+  at_risk = @honest_meters().filter(id => @count_of(id) < liar_count).map(id => "m{id}")
   if liar_count > @max_liars {
-    noun = if liar_count == 1 { "liar" } else { "liars" }
     start = "This network has {liar_count} {noun}, but its meters tolerate only {@max_liars}.\n"
+  } else if not at_risk.is_empty() {
+    start = "This network has {liar_count} {noun}, but these meters tolerate fewer: "
+      + "{at_risk.join(", ")}.\n"
   }
 
   for order in real_orders { start += @summary_of(heard, timeline, order) }
@@ -294,12 +348,15 @@ fn Plan.check_routes(
 
     for relay in relays { expect visited.add(relay) }
     expect heard.any(
-      one => one.id == id and one.order == order and one.relays.all(relay => relays.has(relay))
+      one => one.id == id
+        and one.order == order
+        and one.strength >= @count_of(id)
+        and one.relays.all(relay => relays.has(relay))
     )
   }
 
   is_direct = lines.size == 1 and visited.size == 2
-  expect is_direct or lines.size == @max_liars + 1
+  expect is_direct or lines.size == @count_of(id) + 1
 }
 
 // Returns the exit code that the timeline calls for.
@@ -368,7 +425,7 @@ test "random plans with vouching have meters that are fooled, held back and help
     if not plan.held_back(heard, real_orders[0]).is_empty() { held_back += 1 }
 
     var without_vouches = Set<Hearing>()
-    plan.spread(0, real_orders[0], [], edit without_vouches)
+    plan.spread(0, real_orders[0], [], plan.max_liars, edit without_vouches)
     if accepted.any(
       ((id, order)) => order == real_orders[0]
         and plan.shortfall(without_vouches.keys(), id, order) is not none
@@ -378,4 +435,24 @@ test "random plans with vouching have meters that are fooled, held back and help
   }
 
   expect fooled >= 5 and held_back >= 5 and helped >= 5
+}
+
+test "random plans with own counts have weak vouches that help, and that would do harm" {
+  var helped = 0, refused = 0
+  for seed in 0..300 {
+    plan = random_plan_with_own_counts(u64(seed))
+    heard = plan.hearings()
+    accepted = plan.acceptances(heard)
+    strong = heard.filter(one => one.strength == plan.max_liars)
+    if plan.acceptances(strong) != accepted { helped += 1 }
+
+    trusted = heard.map(one => Hearing { ..one, strength: plan.max_liars })
+    if plan.acceptances(trusted).any(
+      ((id, order)) => not real_orders.has(order) and plan.count_of(id) >= plan.liar_count()
+    ) {
+      refused += 1
+    }
+  }
+
+  expect helped >= 5 and refused >= 5
 }

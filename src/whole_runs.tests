@@ -2,6 +2,7 @@
 import graph
 import random
 import ./meter { Order }
+import ./model
 import ./routes { NodeId, Route }
 import ./scenario { Scenario }
 import ./simulation { Simulation }
@@ -90,5 +91,24 @@ test "just the real orders are accepted, by just the meters that have enough pat
     finished = simulation.run(map, seed)
     check_acceptances(map, finished)
     check_reach(map, finished)
+  }
+}
+
+fn orders_accepted(finished: Simulation, id: NodeId) -> Set<Order> {
+  Set.of(finished.network.meters[id].accepted.map(acceptance => acceptance.order))
+}
+
+test "lower counts cost no meter an order, and change nothing for those with the plain count" (
+  seed: u64,
+) {
+  for offset in 0..5 {
+    plan = model.random_plan_with_own_counts(seed +% u64(offset))
+    map = scenario.parse(plan.scenario())
+    lowered = simulation.run(map, seed)
+    plain = simulation.run(Scenario { ..map, own_counts: Map() }, seed)
+    for id in plan.honest_meters() {
+      (gained, had) = (orders_accepted(lowered, id), orders_accepted(plain, id))
+      expect if plan.count_of(id) == plan.max_liars { gained == had } else { gained.has_all(had) }
+    }
   }
 }
