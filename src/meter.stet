@@ -35,7 +35,7 @@ pub type Meter {
   pub readonly setup: Setup,
   pub readonly collected: Map<Order, List<Route>> = Map(),
   pub readonly accepted: List<Acceptance> = [],
-  pub readonly vouches: Map<Order, Strength> = Map(),
+  pub readonly weak_vouches: Map<Order, Strength> = Map(),  // Its other vouches have full strength.
 }
   claim every _, kept in @collected {
     every route in kept { may_count(route.relays, @setup) }
@@ -43,13 +43,8 @@ pub type Meter {
   claim every acceptance in @accepted { is_enough(acceptance.routes, @setup) }
   claim @accepted.all_distinct(acceptance => acceptance.order)
 
-  // With vouching, a meter vouches for just what it has accepted, as strongly as its count at
-  // least.
-  claim every order: Order {
-    @vouches.has(order)
-      == (@setup.vouch_limit is not none and @accepted.any(acceptance => acceptance.order == order))
-  }
-  claim every _, strength in @vouches { strength >= @setup.max_liars }
+  // A vouch is always strong enough for a meter with the same count.
+  claim every _, strength in @weak_vouches { @setup.max_liars <= strength < @setup.plain_max_liars }
 
   // A meter never holds enough routes for an order without having accepted it, or enough for a
   // stronger vouch than it gives.
@@ -57,9 +52,7 @@ pub type Meter {
     @accepted.any(acceptance => acceptance.order == order) or falls_short(kept, @setup.max_liars)
   }
   claim every order, kept in @collected {
-    if @vouches.get(order) is some(strength) and strength < full_strength {
-      falls_short(kept, strength + 1)
-    }
+    if @weak_vouches.get(order) is some(strength) { falls_short(kept, strength + 1) }
   }
 
 // The order was heard directly, or by one more separate route than there may be liars, and that
@@ -160,7 +153,9 @@ pub spec fn Meter.passes_on(
 
 // The messages have each of the meter's vouches, and each route that no vouch stands in for.
 pub spec fn Meter.passes_on_all(self, messages: [Message]) -> Bool {
-  (every order, strength in @vouches { @passes_on(messages, order, [], strength) })
+  (every order: Order {
+    if @vouch_strength(order) is some(strength) { @passes_on(messages, order, [], strength) }
+  })
     and every order, kept in @collected {
       every route in kept {
         @vouches_for(order, route.strength)
@@ -175,9 +170,15 @@ pub fn Meter.has_accepted(self, order: Order) -> Bool {
   @accepted.any(acceptance => acceptance.order == order)
 }
 
+// The strength of the meter's vouch for the order, if it vouches for it.
+pub fn Meter.vouch_strength(self, order: Order) -> Strength? {
+  if @setup.vouch_limit is none or not @has_accepted(order) { return none }
+  @weak_vouches.get(order) else full_strength
+}
+
 // Whether the meter has a vouch for the order that's at least this strong.
 pub fn Meter.vouches_for(self, order: Order, strength: Strength) -> Bool {
-  @vouches.get(order) is some(own) and own >= strength
+  @vouch_strength(order) is some(own) and own >= strength
 }
 
 // The most routes for this order that count for the meter, and share no relay.
@@ -275,8 +276,8 @@ pub proof fn replacements_are_enough(meter: Meter, order: Order, support: List<R
 // vouch. One more route can't strengthen it by more than one, unless it's the direct route.
 fn Meter.next_goal(self, order: Order) -> u32? {
   if not @has_accepted(order) { return @setup.max_liars }
-  strength = try @vouches.get(order)
-  strength.checked_add(1)
+  strength = try @weak_vouches.get(order)
+  strength + 1
 }
 
 // If the route is kept, the caller should send what `relay` returns for it.
@@ -332,9 +333,10 @@ pub fn Meter.receive(edit self, message: Message) -> Outcome {
   kept.push(message.route)
 
   support = found else return :kept
-  if @setup.vouch_limit is not none {
-    is_full = message.route.relays.is_empty() or support.size > @setup.plain_max_liars
-    @vouches[message.order] = if is_full { full_strength } else { u32(support.size - 1) }
+  if message.route.relays.is_empty() or support.size > @setup.plain_max_liars {
+    _ = @weak_vouches.swap_remove(message.order)
+  } else if @setup.vouch_limit is not none {
+    @weak_vouches[message.order] = u32(support.size - 1)
   }
 
   if @has_accepted(message.order) { return :kept }
@@ -355,11 +357,11 @@ pub fn Meter.relay(self, order: Order, route: Route) -> List<Message> {
       and (@has_grounds_for(message) or not @holds(order, route))
   }
 
-  claim if @vouches.get(order) is some(strength) { @passes_on(result, order, [], strength) }
+  claim if @vouch_strength(order) is some(strength) { @passes_on(result, order, [], strength) }
   claim @vouches_for(order, route.strength)
     or @passes_on(result, order, route.relays, route.strength)
 
-  own = @vouches.get(order) else return @pass_on(order, route.relays, route.strength)
+  own = @vouch_strength(order) else return @pass_on(order, route.relays, route.strength)
   vouch = @vouch(order, own)
   if own >= route.strength { vouch } else { vouch + @pass_on(order, route.relays, route.strength) }
 }
@@ -395,20 +397,28 @@ pub fn Meter.repeat(self) -> List<Message> {
 
   var messages = List<Message>()
   for order, kept in @collected {
+    own = @vouch_strength(order)
+    if own == full_strength { continue }
     for route in kept {
-      if @vouches_for(order, route.strength) { continue }
+      if own is some(strength) and strength >= route.strength { continue }
       messages.append(@pass_on(order, route.relays, route.strength))
     }
   }
 
-  for order, strength in @vouches { messages.append(@vouch(order, strength)) }
+  // Vouches come from the acceptances, since a restart takes the routes.
+  if @setup.vouch_limit is not none {
+    for acceptance in @accepted {
+      order = acceptance.order
+      messages.append(@vouch(order, @weak_vouches.get(order) else full_strength))
+    }
+  }
 
   messages
 }
 
 pub fn Meter.restart(edit self) {
   claim @setup == old @setup and @accepted == old @accepted and @collected.size == 0
-  claim identical(@vouches, old @vouches)
+  claim identical(@weak_vouches, old @weak_vouches)
 
   @collected.clear()
 }

@@ -26,7 +26,11 @@ pub type Network {
   // A meter that they do fool can't help them, since they outnumber its vouch's strength too.
   claim if @liars.size <= @max_liars {
     every meter in @meters {
-      every order, strength in meter.vouches { strength < @liars.size or @issued.has(order) }
+      every order: Order {
+        if meter.vouch_strength(order) is some(strength) and strength >= @liars.size {
+          @issued.has(order)
+        }
+      }
     }
   }
 
