@@ -46,6 +46,10 @@ pub type Meter {
   // A vouch is always strong enough for a meter with the same count.
   claim every _, strength in @weak_vouches { @setup.max_liars <= strength < @setup.plain_max_liars }
 
+  claim every order, _ in @weak_vouches {
+    @setup.vouch_limit is not none and @accepted.any(acceptance => acceptance.order == order)
+  }
+
   // A meter never holds enough routes for an order without having accepted it, or enough for a
   // stronger vouch than it gives.
   claim every order, kept in @collected {
@@ -63,6 +67,13 @@ pub spec fn is_enough(support: [Route], setup: Setup) -> Bool {
     and every route in support {
       may_count(route.relays, setup) and route.strength >= setup.max_liars
     }
+}
+
+// This many liars can't be on all of the routes, and couldn't have fooled any of their vouchers.
+pub spec fn rules_out(support: [Route], max_liars: Int) -> Bool {
+  is_direct = support.size == 1 and support[0].relays.size == 0
+  (is_direct or (support.size > max_liars and are_separate(support)))
+    and every route in support { route.strength >= max_liars }
 }
 
 pub spec fn may_count(relays: [NodeId], setup: Setup) -> Bool {
@@ -261,6 +272,22 @@ fn find_support(kept: [Route], new_route: Route, max_liars: u32) -> List<Route>?
   others + [new_route]
 }
 
+// Routes that can't rule out some liars can't once a few are dropped. With one added, they still
+// can't rule out one more liar.
+proof fn still_falls_short(before: [Route], kept: [Route], added: Route, max_liars: Int) {
+  require max_liars >= 0, every route in kept { before.has(route) }
+  claim if before.size == 0 or falls_short(before, max_liars) {
+    falls_short(kept, max_liars)
+      and (added.relays.size == 0 or falls_short(kept + [added], max_liars + 1))
+  }
+
+  few = counting(kept, max_liars)
+  routes.fewer_are_too_few(few, counting(before, max_liars), max_liars + 1)
+  routes.fewer_are_too_few(few, few, max_liars + 2)
+  routes.still_too_few(few, added, few, max_liars + 2)
+  routes.fewer_are_too_few(counting(kept + [added], max_liars + 1), few + [added], max_liars + 2)
+}
+
 // Discarding costs nothing: where some routes would be enough, so are their replacements.
 pub proof fn replacements_are_enough(meter: Meter, order: Order, support: List<Route>) {
   require is_enough(support, meter.setup)
@@ -300,6 +327,20 @@ pub fn Meter.receive(edit self, message: Message) -> Outcome {
     @accepted == old @accepted
   }
 
+  // A vouch never weakens. It's gained or strengthened only on routes that bear it out.
+  claim every order: Order, strength: Strength {
+    if (old self).vouches_for(order, strength) { @vouches_for(order, strength) }
+  }
+
+  claim every order: Order {
+    if @vouch_strength(order) is some(strength) and (old self).vouch_strength(order) != strength {
+      order == message.order and any support: List<Route> {
+        rules_out(support, min(strength, @setup.plain_max_liars))
+          and every route in support { @holds(order, route) }
+      }
+    }
+  }
+
   claim if result is :kept | :accepted(_) { @holds(message.order, message.route) }
 
   // An admissible route is dropped only in favor of one whose relays are all on it, or of the
@@ -325,10 +366,13 @@ pub fn Meter.receive(edit self, message: Message) -> Outcome {
   }
 
   if @reason_to_discard(message) is some(reason) { return :discarded(reason) }
+  is_accepted = @has_accepted(message.order)
   goal = @next_goal(message.order)
 
   edit kept = @collected.get_or_insert(message.order, [])
+  spec before = kept
   kept.retain(other => not message.route.can_replace(other))
+  proof still_falls_short(before, kept, message.route, goal else 0)
   found = if goal is some(max_liars) { find_support(kept, message.route, max_liars) } else { none }
   kept.push(message.route)
 
@@ -339,7 +383,7 @@ pub fn Meter.receive(edit self, message: Message) -> Outcome {
     @weak_vouches[message.order] = u32(support.size - 1)
   }
 
-  if @has_accepted(message.order) { return :kept }
+  if is_accepted { return :kept }
   acceptance = Acceptance { order: message.order, routes: support }
   @accepted.push(acceptance)
   :accepted(acceptance)
@@ -407,7 +451,11 @@ pub fn Meter.repeat(self) -> List<Message> {
 
   // Vouches come from the acceptances, since a restart takes the routes.
   if @setup.vouch_limit is not none {
-    for acceptance in @accepted {
+    for at, acceptance in @accepted {
+      invariant every done in @accepted[..at] {
+        @passes_on(messages, done.order, [], @weak_vouches.get(done.order) else full_strength)
+      }
+
       order = acceptance.order
       messages.append(@vouch(order, @weak_vouches.get(order) else full_strength))
     }

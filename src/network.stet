@@ -275,11 +275,19 @@ pub fn Network.deliver(edit self, at: Size) -> Outcome {
   message = @in_flight.swap_remove(at)
   edit receiver = @meters[message.to]
   outcome = receiver.receive(message)
-  if outcome is :accepted(acceptance) {
-    proof routes.each_route_takes_a_blocker(acceptance.routes, @liars)
+  prove every support: List<Route> {
+    if routes.are_separate(support) and every route in support { route.passes_any(@liars) } {
+      support.size <= @liars.size
+    }
+  } by {
+    routes.each_route_takes_a_blocker(support, @liars)
   }
 
   if outcome is not :discarded(_) and not @liars.has(message.to) {
+    prove if @vouch_limit is not none and message.route.relays.size == 0 {
+      receiver.vouches_for(message.order, full_strength)
+    }
+
     @in_flight.append(receiver.relay(message.order, message.route))
   }
 
