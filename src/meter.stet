@@ -283,7 +283,6 @@ proof fn still_falls_short(before: [Route], kept: [Route], added: Route, max_lia
 
   few = counting(kept, max_liars)
   routes.fewer_are_too_few(few, counting(before, max_liars), max_liars + 1)
-  routes.fewer_are_too_few(few, few, max_liars + 2)
   routes.still_too_few(few, added, few, max_liars + 2)
   routes.fewer_are_too_few(counting(kept + [added], max_liars + 1), few + [added], max_liars + 2)
 }
