@@ -36,3 +36,19 @@ test "$(grep -c 'Held back' out)" = 0
 run_estate m15-15 1 'vouch 1\ntolerate 2'
 expect_line 'Real order 1 "peak": accepted by 4 of 899 honest meters.'
 test "$(grep 'Held back' out | tr ',' '\n' | wc -l)" -eq 891
+
+# A spur of 35 meters hangs from a corner. With a count of 0, the order reaches its end.
+spur=$(echo 'link m1-1 s1'; for place in $(seq 34); do echo "link s$place s$((place + 1))"; done)
+estate="vouch 4\ntolerate 1\n$spur"
+run_estate m15-15 1 "$estate"
+expect_line 'Real order 1 "peak": accepted by 899 of 934 honest meters.'
+estate="$estate\ntolerate 0 at $(seq -s ' ' -f 's%g' 35)"
+run_estate m15-15 1 "$estate"
+expect_line 'Real order 1 "peak": accepted by 934 of 934 honest meters.'
+
+# A liar near the corner fools the spur and two meters beside it, but their vouches fool no others.
+code=0
+run_estate m15-15 1 "$estate\ntolerate 0 at m2-3 m3-2\nliar m2-2 alters free" || code=$?
+test "$code" = 1
+expect_line 'Real order 1 "peak": accepted by 933 of 933 honest meters.'
+expect_line 'Forged order 1 "free": accepted by 37 of 933 honest meters.'
