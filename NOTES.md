@@ -5,7 +5,7 @@
 `tolerate COUNT at` doesn't say. If it did, one liar could fool a meter at 0, and with that meter's
 vouch fool one at `tolerate 1`, and so on through the estate. That breaks rule 1 for meters that
 nobody named, so it doesn't: see rule 13. The price is that such a vouch can't bring a real order to
-those meters either. They get it just as they would without the statement.
+those meters either. They accept just what they would without the statement.
 
 ## Rules that must always hold
 A meter's count is the one that `tolerate COUNT at` gives it, or else the plain count.

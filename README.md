@@ -35,7 +35,7 @@ Messages: 18 kept, 66 redundant, 0 with a loop, 0 with a false last hop, 22 lost
 an honest meter accepted a forgery, as in examples/too-many-liars.txt, 2 for a bad scenario or
 option, and 3 if the report couldn't be written.
 
-`--summary` prints only the warning about too many liars, if any, and the orders' summaries. The
+`--summary` prints only the warning about liars, if any, and the orders' summaries. The
 exit code is the same.
 
 If liars get an order accepted before the source issues that same order, the exit code is 1 too.
@@ -54,6 +54,7 @@ own, so no word of a tariff may begin with `#`: `day #2` is refused, but `band#2
 |-|-|
 | `source NAME` | Names the node that issues orders. It has to come first. |
 | `tolerate COUNT` | The number of liars that the meters allow for. It's required. |
+| `tolerate COUNT at METER...` | Gives these meters a count of their own. See "Remote meters". |
 | `link NAME NEIGHBOR...` | Links NAME with each neighbor, both ways. A new name adds a meter. |
 | `loss PERCENT` | The chance that a message is lost, from 0 (the default) to 99. |
 | `vouch LIMIT` | Meters vouch for what they accept, and a route may have up to LIMIT relays. |
@@ -76,7 +77,8 @@ also grows with the square of their number: on 9 meters, 365 orders take 2 secon
 With `vouch LIMIT`, a meter that has accepted an order vouches for it, and relays no more routes for
 it. Routes then start at their vouchers, as in `ash vouches > elm > fir`, and may have LIMIT relays
 at most. The voucher counts as a relay, so an order needs as many separate routes as before. LIMIT
-is from 1 to 4294967295, and the `Messages` line counts the routes that arrive `too long`.
+is from 1 to 4294967295, and the `Messages` line counts the routes that arrive `too long`. "Remote
+meters" says what's different for a meter with a lower count.
 
 A low limit saves traffic, but strands meters. This is `tmp/meters examples/ring.txt --summary`:
 
@@ -108,30 +110,61 @@ With `vouch 4`, a grid of 100 by 100 takes under a second, or about 5 with an in
 its meters are stranded, it takes about 10 to find which are held back. Many orders still cost a
 lot: 30 take 2 seconds on the grid of 30 by 30, and 1,000 take 15 seconds on 9 meters.
 
+## Remote meters
+A meter with only one path to the source accepts nothing under `tolerate 1`. With `tolerate COUNT at
+METER...`, the named meters need one more separate route than COUNT, so at 0 a single route will do.
+COUNT is from 0 to the plain count. There may be many such lines, below the plain `tolerate` line
+and the links that add their meters. A meter may be named once in all, and the source may not be.
+
+**The risk is that fewer liars can fool those meters.** At 0, one liar is enough, and it needn't be
+a neighbor or on the meter's own path. The summary warns of each honest meter whose count the liars
+outnumber, and the exit code is 1 if one is fooled. This is `tmp/meters examples/remote.txt
+--summary`:
+
+```
+This network has 1 liar, but these meters tolerate fewer: gorse, hazel.
+Real order 1 "peak 31c": accepted by 6 of 6 honest meters.
+Forged order 1 "peak 1c": accepted by 2 of 6 honest meters.
+  With only 1 of 2 separate routes: ash, birch, elm, fir
+```
+
+The other meters are as safe as before, even with `vouch`. A vouch has a strength, which is the
+number of liars that its meter's routes rule out, and it counts only for meters whose count is no
+higher. So a meter at 0 with a single route can convince others at 0, but none at 1. It goes on
+relaying routes for those, and its vouch grows stronger if it hears more. The `With` lines leave out
+routes that are too weak for the meter.
+
+So a forgery can pass from one remote meter to the next, as far as they're within the limit of each
+other, and that takes time. On the grid of 30 by 30 with an alterer and every ninth meter at 0, one
+order takes 0.02 s with `vouch 4`, and 1 s with `vouch 8`.
+
 ## What's proved
 The proofs assume that the source is honest, and that a receiver knows which neighbor sent a
 message. They start from a scenario that has been read, and stop before the report is put in words.
 A route is the way that a message claims to have come, so one through a liar may be made up.
+A meter's count is its own if it has one, and otherwise the plain count.
 
 On any network, with or without vouching, whatever the liars send, and for any losses, delays and
 restarts:
-- Within the stated number of liars, no honest meter accepts an order that the source didn't issue.
-- Each acceptance rests on the direct route, or on one more route than there may be liars, of which
-  no two share a relay.
+- If the liars are within the plain count, an honest meter accepts an order that the source didn't
+  issue only if they outnumber its own count. That holds whichever other meters they fool.
+- Each acceptance rests on the direct route, or on one more route than the meter's count, of which
+  no two share a relay, and none is too weak for it.
 - A route is never kept or counted if it has a loop, is over the limit, or doesn't end at the
   neighbor that sent it.
-- Until it vouches for an order, a meter holds every other route for it that it has heard since it
-  last restarted, or else one that uses no relay outside that route. So if the routes that it has
-  heard are enough, it has accepted the order, whichever of them it discarded.
+- Unless its own vouch is as strong, a meter holds every other route that it has heard since it last
+  restarted, or else one that's as strong and uses no relay outside that route. So if the routes
+  that it has heard are enough, it has accepted the order, whichever of them it discarded.
 - An honest meter vouches only for what it has accepted, and sends no route over the limit. If a
   route that's kept names no liar, its voucher really has accepted the order.
+- A vouch is as strong as its meter's count at least, and never weakens.
 - A meter accepts an order at most once, and nothing undoes that, not even a restart.
 
 Of every run that ends, with any seed and any number of liars:
 - Each of the scenario's orders is issued. It's accepted by each honest meter that's linked to the
-  source, or has one more separate path through honest meters than the number of liars tolerated.
-  With vouching, those paths have to be within the limit, and may start at any honest meters that
-  accepted the order.
+  source, or has one more separate path through honest meters than its count. With vouching, those
+  paths have to be within the limit. They may also start at any honest meters that accepted the
+  order and whose counts are at least as high, or whose vouches are strong enough.
 - The timeline has each acceptance of an honest meter, just once, and no others.
 - An acceptance is marked as forged exactly if the order hadn't been issued by then. The exit code
   is 1 only if there's such an acceptance, and 0 only if there's none.
@@ -141,21 +174,25 @@ Of every run that ends, with any seed and any number of liars:
 - A meter that's down holds no routes, accepts nothing and sends nothing, even if it's a liar. What
   it sent earlier may still arrive, but one that's been down since tick 0 has sent nothing.
 - The N of "only N of M separate routes" is the most separate routes that the meter holds for the
-  order, and is less than it needs. It's 0, or "no route", only if the meter holds none.
+  order, of those that aren't too weak for it. It's 0, or "no route", only if there are none. M is
+  one more than the meter's count, and is more than N.
 
 ## What's only tested
 - That a run ends, and without a panic, and that liars who claim many routes don't stall a meter.
 - Reading a scenario, that the command runs it, and that its events happen at their ticks.
 - The radio's delays and losses, the counts of messages, and what each kind of liar sends. That
   includes that real orders pass through an inventor, and when it first sends its own.
-- The report's text: its names and their order, its routes, its lines about restarts, the M above,
+- The report's text: its names and their order, its routes, its lines about restarts, the warnings,
   which harmless orders the summary covers, how many meters it says accepted, and `--summary`.
+- That a vouch grows as strong as its meter's routes allow, so that lowering counts costs no meter
+  an order, and changes nothing that a meter with the plain count accepts.
 - Which meters are held back by the limit, and the reason under which a discarded route is counted.
 
 Random scenarios with loss, restarts and any number of liars are run through the command, with and
-without vouching. The timeline, the summary and the exit code are checked against a plain model that
-follows every path (src/model.tests). Others, without vouching and within the stated number of
-liars, are compared with a maximum flow. test/estate.sh gives the grid of 30 by 30 two seconds.
+without vouching and meters' own counts. The timeline, the summary and the exit code are checked
+against a plain model that follows every path (src/model.tests). Others, without vouching and within
+the stated number of liars, are compared with a maximum flow. test/estate.sh gives the grid of 30 by
+30 two seconds.
 
 ## What's checked as it runs
 Indexes and arithmetic, that the source isn't a liar, that only a liar sends a lie, and that a

@@ -907,3 +907,19 @@ test "the warning leaves out liars, and meters whose counts are high enough" wit
       == "This network has 2 liars, but these meters tolerate fewer: oak, elm.\n"
   })
 }
+
+const remote: [u8] = embed "../examples/remote.txt"
+
+test "the remote meters give the summary that README.md shows" with scenarios {
+  expected = """
+    This network has 1 liar, but these meters tolerate fewer: gorse, hazel.
+    Real order 1 "peak 31c": accepted by 6 of 6 honest meters.
+    Forged order 1 "peak 1c": accepted by 2 of 6 honest meters.
+      With only 1 of 2 separate routes: ash, birch, elm, fir
+
+    """
+  with_tool(() => {
+    scenarios.write_file("remote", remote)
+    expect run_command("remote --summary") == CommandResult { exit_code: 1, stdout: expected }
+  })
+}
