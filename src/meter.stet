@@ -395,8 +395,14 @@ pub fn Meter.relay(self, order: Order, route: Route) -> List<Message> {
   claim every message in result {
     message.from == @setup.id
       and message.order == order
-      and (message.route.relays == [@setup.id]
-        or message.route.relays == route.relays + [@setup.id])
+      and message.route.relays
+        == if @vouches_for(order, message.route.strength) {
+          [@setup.id]
+        } else {
+          route.relays + [@setup.id]
+        }
+      and (message.route.strength == route.strength
+        or message.route.strength == @vouch_strength(order))
       and (@has_grounds_for(message) or not @holds(order, route))
   }
 

@@ -288,7 +288,19 @@ pub fn Network.deliver(edit self, at: Size) -> Outcome {
       receiver.vouches_for(message.order, full_strength)
     }
 
-    @in_flight.append(receiver.relay(message.order, message.route))
+    onward = receiver.relay(message.order, message.route)
+
+    // The prover can find this by itself, but only by a long search.
+    prove every sent in onward {
+      if sent.route.relays == [message.to] and @vouch_limit is not none {
+        receiver.vouches_for(message.order, sent.route.strength)
+      } else {
+        sent.route.relays == message.route.relays + [message.to]
+          and sent.route.strength == message.route.strength
+      }
+    }
+
+    @in_flight.append(onward)
   }
 
   outcome
