@@ -142,19 +142,22 @@ order takes 0.02 s with `vouch 4`, and 1 s with `vouch 8`.
 The proofs assume that the source is honest, and that a receiver knows which neighbor sent a
 message. They start from a scenario that has been read, and stop before the report is put in words.
 A route is the way that a message claims to have come, so one through a liar may be made up.
-A meter's count is its own if it has one, and otherwise the plain count.
+A meter's count is its own if it has one, and otherwise the plain count. A route is too weak for a
+meter if it starts at a vouch whose strength is below that count (see "Remote meters").
+
+Each order is judged by itself, so nothing is proved about which tariff a meter ends up on. It may
+accept an old order after a newer one, and a meter that's fooled may accept the real order too.
 
 On any network, with or without vouching, whatever the liars send, and for any losses, delays and
 restarts:
 - If the liars are within the plain count, an honest meter accepts an order that the source didn't
   issue only if they outnumber its own count. That holds whichever other meters they fool.
-- Each acceptance rests on the direct route, or on one more route than the meter's count, of which
-  no two share a relay, and none is too weak for it.
+- A meter accepts an order only if it heard the source directly, or has one more route than its
+  count. No two of those routes share a relay, and none is too weak for it.
 - A route is never kept or counted if it has a loop, is over the limit, or doesn't end at the
   neighbor that sent it.
-- Unless its own vouch is as strong, a meter holds every other route that it has heard since it last
-  restarted, or else one that's as strong and uses no relay outside that route. So if the routes
-  that it has heard are enough, it has accepted the order, whichever of them it discarded.
+- Discarding redundant routes never costs a meter an order. If the valid routes that it has heard
+  since it last restarted are enough, it has accepted the order.
 - An honest meter vouches only for what it has accepted, and sends no route over the limit. If a
   route that's kept names no liar, its voucher really has accepted the order.
 - A vouch is as strong as its meter's count at least, and never weakens.
@@ -163,19 +166,19 @@ restarts:
 Of every run that ends, with any seed and any number of liars:
 - Each of the scenario's orders is issued. It's accepted by each honest meter that's linked to the
   source, or has one more separate path through honest meters than its count. With vouching, those
-  paths have to be within the limit. They may also start at any honest meters that accepted the
-  order and whose counts are at least as high, or whose vouches are strong enough.
+  paths have to be within the limit, and may also start at honest meters that accepted the order,
+  unless their vouches are too weak for it.
 - The timeline has each acceptance of an honest meter, just once, and no others.
 - An acceptance is marked as forged exactly if the order hadn't been issued by then. The exit code
   is 1 only if there's such an acceptance, and 0 only if there's none.
 - There's such an acceptance exactly if the summary shows harm: a forged order that an honest meter
-  accepted, or a meter that was fooled before an order was issued. The meters that a real order
-  lists as fooled are just those whose acceptance of it is marked, and a forged order lists none.
+  accepted, or a `Fooled` line. That line lists just the honest meters that accepted a real order
+  before it was issued.
 - A meter that's down holds no routes, accepts nothing and sends nothing, even if it's a liar. What
   it sent earlier may still arrive, but one that's been down since tick 0 has sent nothing.
 - The N of "only N of M separate routes" is the most separate routes that the meter holds for the
-  order, of those that aren't too weak for it. It's 0, or "no route", only if there are none. M is
-  one more than the meter's count, and is more than N.
+  order. Routes that are too weak for it are left out, so a meter with "no route" may hold those,
+  but no others. M is one more than the meter's count, and is more than N.
 
 ## What's only tested
 - That a run ends, and without a panic, and that liars who claim many routes don't stall a meter.
@@ -183,7 +186,8 @@ Of every run that ends, with any seed and any number of liars:
 - The radio's delays and losses, the counts of messages, and what each kind of liar sends. That
   includes that real orders pass through an inventor, and when it first sends its own.
 - The report's text: its names and their order, its routes, its lines about restarts, the warnings,
-  which harmless orders the summary covers, how many meters it says accepted, and `--summary`.
+  which harmless orders the summary covers, the labels `Real` and `Forged`, how many meters it says
+  accepted, and `--summary`.
 - That a vouch grows as strong as its meter's routes allow, so that lowering counts costs no meter
   an order, and changes nothing that a meter with the plain count accepts.
 - Which meters are held back by the limit, and the reason under which a discarded route is counted.
