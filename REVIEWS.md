@@ -82,3 +82,68 @@ A high `tolerate` is slow too, which README.md doesn't say. Take a grid of 12 by
 the middle, links to the 20 nearest places, `vouch 4`, and no liar or loss. It took 2.5 s at
 `tolerate 10`, 6 s at 11, and 53 s at 12, for just 215,000 messages. A random estate of 300 with
 about 20 neighbors each took 2 minutes at `tolerate 10`. I don't know that seconds would do.
+
+## 2027-01-09, a second review, at d8640f9
+I found no wrong answer and no panic. There's one new bug, in speed. The code is as it was for the
+first review, so its bugs and questions are still open.
+
+### What I tried
+- About 40,000 random scenarios of up to 140 nodes, with own counts, limits, loss, all kinds of liars
+  and up to 40 restarts in shuffled lines. A model of my own, with no radio, worked out just who
+  accepts each real and forged order, and every `With` line. The program always agreed.
+- 40,000 networks of 12 to 60 meters with many liars, for stalls. The slowest took 4 s.
+- Each example cut short at every byte, and 20,000 of them with words or lines changed or moved.
+- Bad and repeated options, the ends of `--seed`, closed streams, and other ways to write a number.
+- README.md's times, with many seeds. Raising the limit until nobody is held back, on 24 estates of
+  300 with no liar: they needed from 2 to 13, and no run took over 7 s.
+- Rings of 1,000, hubs with 5,000 neighbors, 100 meters all linked, and a grid of 100 by 100 with a
+  power cut, 500 liars, or every meter at 0. Each took under 10 s.
+
+### Bugs
+**1. One inventor turns seconds into minutes, where README.md gives 7 s.** With
+this as grid.py:
+
+    import sys
+    n = int(sys.argv[1])
+    print("source m1-1\ntolerate 1\nloss 20\nat 0 order peak")
+    for x in range(1, n + 1):
+        for y in range(1, n): print(f"link m{x}-{y} m{x}-{y+1}\nlink m{y}-{x} m{y+1}-{x}")
+
+run this, and the other rows of the table likewise:
+
+    (python3 grid.py 30; printf 'vouch 10\nliar m15-15 invents 1 free\n') | tmp/main -
+
+| Grid | Limit | README.md says | It took | With `alters free` instead |
+|-|-|-|-|-|
+| 30 | 10 | 7 s | 318 s, and 261 s with `--seed 2` | 0.2 s |
+| 30 | 8 | 0.3 s | 13 s. Seeds 1 to 40 took from 0.7 to 45 s, half of them over 9 | 0.03 s |
+| 200 | 4 | nothing, but about 5 s for 100 by 100 | 447 s | 4 s |
+
+Each should take seconds. The first two rows are the very case of README.md's table, which doesn't
+say where the liar is, and an alterer in the same place takes about what that table says. With the
+inventor in a corner, at m30-30, a limit of 8 does usually take 0.3 s. The third row is at the low
+limit that README.md recommends. It isn't the first review's bug 2, since nobody is cut off. A
+planner who goes by the table would take these runs for a hang. Most of these times are from three
+runs at once on four cores, which added about a fifth.
+
+**More inputs for the first review's bug 1.** It isn't only spaces and carriage returns. On that
+`net`, with `liar birch alters free`, a zero-width space in `liar ash alters free\342\200\213` gives
+exit 0 and two forged orders that look alike. So do `caf\303\251` and `cafe\314\201`, the two ways
+to write "café", as the liars' tariffs. A form feed swallows the next statement, as a lone carriage
+return does.
+
+### Gaps for the owner to decide
+These follow from rules in README.md or NOTES.md, so I don't count them as bugs. Each adds to the
+first review's `net`.
+
+1. **Should a tariff's word be allowed to end in `#`?** `liar ash alters free# hacked in May` and
+   `liar birch alters free` exit with 0, since the comment becomes part of ash's tariff. With a space
+   before the `#` it's refused, and without the comment elm is fooled. Only `band#2` is documented.
+2. **Should a meter that only liars can reach count as accepting the real order?** Add `link oak
+   yew`, `tolerate 0 at oak` and `liar yew invents 1 peak`. Oak has no path to the source at all,
+   yet the summary says "4 of 4", with exit 0. It warns that oak tolerates fewer liars, but not that
+   oak is cut off. This is the first review's question 4 at its worst.
+3. **Should README.md say that exit 0 holds for one seed only?** Move the order to tick 5, and add
+   `loss 20`, `liar ash invents 1 peak` and `liar birch invents 1 peak`. Seed 1 fools elm and exits
+   with 1, and seed 2 exits with 0. Of seeds 1 to 100, 46 exit with 0. The warning about too many
+   liars is there in both, but a script that tries one seed and reads the code could pass the plan.
