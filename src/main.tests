@@ -923,3 +923,57 @@ test "the remote meters give the summary that README.md shows" with scenarios {
     expect run_command("remote --summary") == CommandResult { exit_code: 1, stdout: expected }
   })
 }
+
+const diamond = """
+  source depot
+  tolerate 1
+  link depot ash birch
+  link elm ash birch
+  at 0 order peak
+
+  """
+
+test "a character that can't be seen is refused, and doesn't hide a break-in" with scenarios {
+  (liars, reason) = each(
+    (
+      "liar ash alters free\u{a0}# hacked in May\nliar birch alters free\n",
+      "line 6: the tariff has U+00A0, which can't be seen",
+    ),
+    (
+      "liar ash alters free\nliar birch alters free\u{200b}\n",
+      "line 7: the tariff has U+200B, which can't be seen",
+    ),
+    (
+      "liar ash alters free\n# The second one.\rliar birch alters free\n",
+      "line 7: U+000D isn't allowed in a line",
+    ),
+    ("liar ash alters free\u{c}liar birch alters free\n", "line 6: U+000C isn't allowed in a line"),
+  )
+  with_tool(() => {
+    expect run_command("- --summary", input: diamond + liars) == refusal(reason)
+  })
+}
+
+test "two ways to write an accent tell the same lie" with scenarios {
+  input = "{diamond}liar ash alters caf\u{e9}\nliar birch alters cafe\u{301}\n"
+  expected = """
+    This network has 2 liars, but its meters tolerate only 1.
+    Real order 1 "peak": accepted by 0 of 1 honest meter.
+      With no route: elm
+    Forged order 1 "caf\u{e9}": accepted by 1 of 1 honest meter.
+
+    """
+  with_tool(() => {
+    expect run_command("- --summary", input: input)
+      == CommandResult { exit_code: 1, stdout: expected }
+  })
+}
+
+test "a byte-order mark, tabs, CR LF and a pasted comment are fine" with scenarios {
+  input = "\u{feff}source depot\r\ntolerate 1\r\n# Pasted\u{a0}from a\u{200b} page#\r\n"
+    + "link\tdepot ash birch\r\nlink elm ash birch\r\nat 0 order band#2\t0,31 €\r"
+  expected = "Real order 1 \"band#2 0,31 €\": accepted by 3 of 3 honest meters.\n"
+  with_tool(() => {
+    expect run_command("- --summary", input: input) == CommandResult { stdout: expected }
+  })
+}
