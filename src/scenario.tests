@@ -1,3 +1,5 @@
+import random
+import unicode
 import ./model
 
 // Why a scenario is refused if this is its third line.
@@ -153,4 +155,92 @@ test "a meter is named once in all, even with the plain count" {
 test "the plain count has to be above a meter's own" {
   expect complaint(each("tolerate 0 at ash", "tolerate 0 at ash\ntolerate 1"))
     == "expected a plain `tolerate COUNT` above"
+}
+
+// These ranges are written out from Unicode's tables, so that they share nothing with the parser.
+fn is_bad_in_a_line(code: Int) -> Bool {
+  code is 0..=8 | 0xb..=0x1f | 0x7f..=0x9f | 0x2028 | 0x2029
+}
+
+fn is_odd_space(code: Int) -> Bool {
+  code is 0xa0 | 0x1680 | 0x2000..=0x200a | 0x202f | 0x205f | 0x3000
+}
+
+fn is_ignorable(code: Int) -> Bool {
+  code is 0xad | 0x34f | 0x61c | 0x115f | 0x1160 | 0x17b4 | 0x17b5 | 0x180b..=0x180f
+    or code is 0x200b..=0x200f | 0x202a..=0x202e | 0x2060..=0x206f | 0x3164 | 0xfe00..=0xfe0f
+    or code is 0xfeff | 0xffa0 | 0xfff0..=0xfff8 | 0x1bca0..=0x1bca3 | 0x1d173..=0x1d17a
+    or code is 0xe0000..=0xe0fff
+}
+
+fn label(code: Int) -> Text { "U+{code.hex(4).upper_ascii()}" }
+
+test "no line has a character that could hide a statement, wherever it's put" (seed: u64) {
+  var rng = random.new(seed)
+  lines =
+    "# A note.\n\n{model.random_plan(seed).scenario()}# The end.".lines().map(line => "{line}")
+  for code in 0..=0x2029 {
+    if not is_bad_in_a_line(code) { continue }
+    char = Char.of(u32(code)) else panic("surrogates come later")
+    at = rng.below(lines.size)
+    place = rng.below(lines[at].size + 1)
+    var marked = lines.map(line => if rng.below(2) == 0 { line } else { "{line}\r" })
+    marked[at].insert(place, "{char}")
+    if marked[at] == "{lines[at]}\r" {
+      expect parse(marked.join("\n")) == parse(lines.join("\n"))
+    } else {
+      expect parse(marked.join("\n")) fails Invalid { reason, line_number: some(number) }
+        and number == at + 1
+        and reason.contains(label(code))
+    }
+  }
+}
+
+test "only a line's last character may be a carriage return" {
+  line = each("", "# A note.", "at 0 order peak")
+  expect complaint("{line}\r\ntolerate 0") == "none"
+  expect complaint("{line}{each("\r\r", "\r ", "\r\t")}") == "U+000D isn't allowed in a line"
+}
+
+// The tariff of a scenario whose third line is this statement.
+fn tariff_of(line: Str) -> Text {
+  match parse("source depot\nlink depot ash\n{line}\ntolerate 0") {
+    Scenario { script: [Cue { action: :issue(tariff), .. }], .. } => tariff
+    Scenario { liars: [Liar { lie: :alters(tariff), .. }], .. } => tariff
+    Scenario { liars: [Liar { lie: :invents(order), .. }], .. } => order.tariff
+    else => panic("the line has no tariff")
+  }
+}
+
+// Those of Unicode's planes that have more than ideographs and private characters.
+const planes: List<Int> = [0, 1, 14]
+
+test "a tariff has only characters that can be seen, and one spelling of each" {
+  set_time_limit(120s)
+  statement = each("at 0 order", "liar ash alters", "liar ash invents 1")
+  for plane in planes {
+    for code in max(plane << 16, 0x21)..(plane + 1) << 16 {
+      char = Char.of(u32(code)) else continue
+      if is_bad_in_a_line(code) { continue }
+      if is_odd_space(code) or is_ignorable(code) {
+        for tariff in ["{char}", "{char}free", "fr{char}ee", "free{char}", "free {char}"] {
+          expect complaint("{statement} {tariff}").contains(label(code))
+        }
+
+        expect complaint("# A{char}note.{char}\ntolerate 0") == "none"
+      } else {
+        apart = unicode.nfd("({char})")
+        expect tariff_of("{statement} ({char})") == unicode.nfc(apart)
+        if apart != "({char})" {
+          expect tariff_of("{statement} {apart}") == unicode.nfc(apart)
+        }
+      }
+    }
+  }
+}
+
+test "other tariffs that look alike stay different" {
+  tariff =
+    each("free", "Free", "fr\u{435}e", "\u{ff46}ree", "\u{fb01}xed", "m\u{b2}", "free\u{2800}")
+  expect tariff_of("at 0 order {tariff}") == tariff
 }
