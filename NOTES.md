@@ -32,6 +32,8 @@ A meter's count is the one that `tolerate COUNT at` gives it, or else the plain 
 12. An honest meter vouches only for what it has accepted, and sends no route over the limit.
 13. A vouch's strength is the number of liars that its meter's evidence rules out. A route counts
     for a meter only if it starts at the source, or at a vouch as strong as that meter's count.
+14. A scenario that's run has no statement hidden in another line, and no unseen character in a
+    tariff.
 
 ## Other rules
 - There's one source, which is honest and never restarts. A forged order is one whose number and
@@ -83,5 +85,8 @@ A meter's count is the one that `tolerate COUNT at` gives it, or else the plain 
   through a liar doesn't count for it, even if the liar is an inventor, which relays faithfully.
 - A name has ASCII letters, digits, `-` and `_`. A meter has to be in a `link` line before a `liar`
   or `restart` line names it, and has one way of lying at most.
-- A tariff is the rest of its line, with one space between words and no control characters. Numbers
-  in a scenario have to fit in 32 bits.
+- A tariff is the rest of its line, with one space between words. It may not have the private
+  characters U+10FE80 to U+10FEFF, which aren't safe to print. Numbers in a scenario have to fit in
+  32 bits.
+- A refusal names the first bad character of the first bad line. One that no line may have comes
+  before one that no tariff may have, and both come before a misplaced comment.

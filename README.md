@@ -50,6 +50,16 @@ Real order 1 "peak": accepted by 3 of 4 honest meters.
 Each line is a statement, a comment that begins with `#`, or blank. A comment needs a line of its
 own, so no word of a tariff may begin with `#`: `day #2` is refused, but `band#2` is a tariff.
 
+What can't be seen is refused, with its line and its code, as in `U+00A0`:
+- No line, even a comment, may have a control character, U+2028 or U+2029. Tabs are fine, and so is
+  a carriage return as the line's last character. The scenario may begin with a byte-order mark.
+- A tariff may have no space but the plain one and the tab, and no character that Unicode calls
+  default ignorable, such as a zero-width space or a soft hyphen. Comments may have these.
+
+Tariffs are compared and printed in Unicode's composed form (NFC), so both ways to write `café` are
+one tariff. **Other look-alikes stay different,** such as `free` with a Latin and with a Cyrillic `e`.
+Liars whose tariffs differ like that don't help each other, and the summary shows two forged orders.
+
 | Statement | Meaning |
 |-|-|
 | `source NAME` | Names the node that issues orders. It has to come first. |

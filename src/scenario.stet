@@ -1,4 +1,5 @@
 // Reads the text that describes a network and what happens to it. README.md gives the format.
+import unicode
 import ./liar { Liar, Lie }
 import ./meter { Order, VouchLimit }
 import ./routes { NodeId, source }
@@ -48,7 +49,11 @@ pub fn parse(text: Str) -> Scenario {
   claim if succeeds { ends_each_restart(result.script) }
 
   var scenario = Scenario {}, settings_seen = Set<Text>()
-  for index, line in text.lines() {
+  for index, line in split_lines(text) {
+    if line.chars.first_where(may_hide_a_statement) is some(char) {
+      fail Invalid { reason: "{code_point(char)} isn't allowed in a line", line_number: index + 1 }
+    }
+
     words = line.words().list()
     keyword = words.first() else continue
     if keyword.starts_with("#") { continue }
@@ -71,6 +76,19 @@ pub fn parse(text: Str) -> Scenario {
   scenario.script.sort_by(cue => cue.tick)
   scenario
 }
+
+// Each line loses one carriage return at its end, and no more. `Str.lines` would leave the last
+// line's, and that couldn't be told from the first of two.
+fn split_lines(text: Str) -> List<Str> {
+  text.trim_prefix("\u{feff}").split('\n').map(line => line.trim_suffix("\r"))
+}
+
+// An editor may show such a character as the end of a line, or not at all.
+fn may_hide_a_statement(char: Char) -> Bool {
+  char != '\t' and unicode.category(char) is :control | :line_separator | :paragraph_separator
+}
+
+fn code_point(char: Char) -> Text { "U+{Int(char).hex(4).upper_ascii()}" }
 
 fn Scenario.add_statement(edit self, words: [Str]) {
   claim if succeeds and ends_each_restart(old @script) { ends_each_restart(@script) }
@@ -184,15 +202,23 @@ fn parse_number(word: Str, most: u32 = u32.max_value()) -> u32 {
   fail Invalid { reason: "`{word}` isn't a number from 0 to {most}" }
 }
 
+// Liars help each other only if their tariffs are equal, so a difference that the scenario's author
+// can't see would hide a break-in.
 fn parse_tariff(words: [Str]) -> Text {
+  tariff = words.join(" ")
+  if tariff.chars.first_where(is_unseen) is some(char) {
+    fail Invalid { reason: "the tariff has {code_point(char)}, which can't be seen" }
+  }
+
   if words.any(word => word.starts_with("#")) {
     fail Invalid { reason: "a comment needs a line of its own" }
   }
 
-  tariff = words.join(" ")
-  if tariff.chars.any(char => char.is_unsafe_to_print()) {
-    fail Invalid { reason: "the tariff has a control character" }
-  }
+  unicode.nfc(tariff)
+}
 
-  tariff
+fn is_unseen(char: Char) -> Bool {
+  (char.is_space() and char != ' ')
+    or unicode.is_default_ignorable(char)
+    or char.is_unsafe_to_print()
 }

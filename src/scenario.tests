@@ -49,7 +49,8 @@ test "a bad line is explained" {
   expect complaint("link ash") == "expected `link NAME NEIGHBOR...`"
   expect complaint("link ash ash") == "`ash` can't be its own neighbor"
   expect complaint("link ash elm # far") == "`#` isn't a name: use ASCII letters, digits, - and _"
-  expect complaint("at 0 order \u{1b}[2J") == "the tariff has a control character"
+  expect complaint("at 0 order \u{1b}[2J") == "U+001B isn't allowed in a line"
+  expect complaint("at 0 order \u{10fe80}") == "the tariff has U+10FE80, which can't be seen"
   expect complaint("at 0 order").starts_with("expected `at TICK order TARIFF`")
   expect complaint("tolerate") == "expected `tolerate COUNT`"
   expect complaint("loss 1 2") == "expected `loss PERCENT`"
