@@ -977,3 +977,11 @@ test "a byte-order mark, tabs, CR LF and a pasted comment are fine" with scenari
     expect run_command("- --summary", input: input) == CommandResult { stdout: expected }
   })
 }
+
+test "a comment that touches a tariff is refused" with scenarios {
+  input = "{diamond}liar ash alters free# hacked in May\nliar birch alters free\n"
+  with_tool(() => {
+    expect run_command("- --summary", input: input)
+      == refusal("line 6: a comment needs a line of its own")
+  })
+}
