@@ -92,7 +92,7 @@ test "each liar has one way of lying" {
 }
 
 test "no kind of statement takes a comment after it" (seed: u64) {
-  comment = each(" #", " # a note", "\t#note", "  ## 2")
+  comment = each(" #", " # a note", "\t#note", "  ## 2", "#", "# a note", "##\t2")
   lines = model.random_plan(seed).scenario().lines().map(line => "{line}")
   for at in 0..lines.size {
     var commented = copy lines
@@ -102,12 +102,13 @@ test "no kind of statement takes a comment after it" (seed: u64) {
   }
 }
 
-test "a tariff is refused exactly if one of its words begins with #" {
+test "a tariff is refused unless each # in it is inside a word" {
   statement = each("at 0 order", "liar ash alters", "liar ash invents 1")
-  words = List.filled_by(each(1..=3), _ => each("day", "band#2", "band#", "#", "#2"))
+  words =
+    List.filled_by(each(1..=3), _ => each("day", "band#2", "a##b", "band#", "a#b#", "#", "#2"))
   reason = complaint("{statement} {words.join(" ")}\ntolerate 0")
-  expect reason
-    == if words.has("#") or words.has("#2") { "a comment needs a line of its own" } else { "none" }
+  is_tariff = words.all(word => word is "day" | "band#2" | "a##b")
+  expect reason == if is_tariff { "none" } else { "a comment needs a line of its own" }
 }
 
 test "vouching is off unless it's asked for, anywhere after the source" {
