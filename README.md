@@ -48,7 +48,8 @@ Real order 1 "peak": accepted by 3 of 4 honest meters.
 
 ## Scenarios
 Each line is a statement, a comment that begins with `#`, or blank. A comment needs a line of its
-own, so no word of a tariff may begin with `#`: `day #2` is refused, but `band#2` is a tariff.
+own, so no word of a tariff may begin or end with `#`: `day #2` and `free# hacked` are refused. But
+`band#2` is a tariff, and so is `free#hacked`.
 
 What can't be seen is refused, with its line and its code, as in `U+00A0`:
 - No line, even a comment, may have a control character, U+2028 or U+2029. Tabs are fine, and so is

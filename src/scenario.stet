@@ -210,7 +210,7 @@ fn parse_tariff(words: [Str]) -> Text {
     fail Invalid { reason: "the tariff has {code_point(char)}, which can't be seen" }
   }
 
-  if words.any(word => word.starts_with("#")) {
+  if words.any(word => word.starts_with("#") or word.ends_with("#")) {
     fail Invalid { reason: "a comment needs a line of its own" }
   }
 
