@@ -985,3 +985,22 @@ test "a comment that touches a tariff is refused" with scenarios {
       == refusal("line 6: a comment needs a line of its own")
   })
 }
+
+// The source has all of the meters as its neighbors, and the first of them are silent.
+fn star(honest_count: Size, liar_count: Size) -> Text {
+  names = List.filled_by(liar_count + honest_count, at => "m{at}")
+  liars = names[..liar_count].map(name => "liar {name} silent\n")
+  "source depot\nlink depot {names.join(" ")}\n{liars.join("")}at 0 order peak\n"
+}
+
+test "a thousand is written in plain digits" with scenarios {
+  expected = """
+    This network has 1000 liars, but its meters tolerate only 1.
+    Real order 1 "peak": accepted by 1000 of 1000 honest meters.
+
+    """
+  with_tool(() => {
+    expect run_command("- --summary", input: "{star(1000, 1000)}tolerate 1")
+      == CommandResult { stdout: expected }
+  })
+}
