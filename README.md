@@ -36,7 +36,7 @@ an honest meter accepted a forgery, as in examples/too-many-liars.txt, 2 for a b
 option, and 3 if the report couldn't be written.
 
 `--summary` prints only the warning about liars, if any, and the orders' summaries. The
-exit code is the same.
+exit code is the same. Each of the report's numbers is in plain digits, as in `1000`.
 
 If liars get an order accepted before the source issues that same order, the exit code is 1 too.
 The summary then names the honest meters that they fooled:

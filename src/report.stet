@@ -37,7 +37,7 @@ pub fn describe_summary(simulation: Simulation, names: [Text]) -> Text {
 }
 
 fn warn_of_liars(network: Network, honest: [Meter], names: [Text]) -> Text {
-  liars = network.liars.size.with_noun("liar")
+  liars = describe_count(network.liars.size, "liar")
   if network.liars.size > network.max_liars {
     return "This network has {liars}, but its meters tolerate only {network.max_liars}.\n"
   }
@@ -79,6 +79,10 @@ fn describe_event(event: Event, names: [Text]) -> Text {
     :went_down(meter) => "{names[meter]} goes down, and forgets its routes"
     :came_back(meter) => "{names[meter]} is back"
   }
+}
+
+fn describe_count(count: Size, noun: Str) -> Text {
+  if count == 1 { "1 {noun}" } else { "{count} {noun}s" }
 }
 
 fn describe_order(order: Order) -> Text { "order {order.number} \"{order.tariff}\"" }
@@ -248,7 +252,7 @@ spec fn doubts_with(meter: Meter, order: Order, count: Int) -> Bool {
 fn summarize(verdict: Verdict, network: Network, honest: [Meter], names: [Text]) -> Text {
   kind = if verdict.is_real { "Real" } else { "Forged" }
   var text = "{kind} {describe_order(verdict.order)}: "
-    + "accepted by {verdict.believers} of {honest.size.with_noun("honest meter")}.\n"
+    + "accepted by {verdict.believers} of {describe_count(honest.size, "honest meter")}.\n"
   if not verdict.fooled_early.is_empty() {
     text += "  Fooled before it was issued: {verdict.fooled_early.map(id => names[id]).join(", ")}\n"
   }
