@@ -1,3 +1,6 @@
+import graph
+import random
+
 // Meter 5's shortest path is 0-1-4-5, which crosses both of its separate ones, 0-1-3-6-5 and
 // 0-2-7-4-5. Meters 8 and 9 have two neighbors each, but all of their paths pass 5.
 const map: List<List<NodeId>> = [
@@ -28,4 +31,51 @@ test "each meter goes by its own count" {
   expect well_linked(Network(map, 2, [], own_counts: Map.of_pairs([(5, 1), (8, 0), (9, 1)])), [
     4, 5, 8, 9,
   ]) == [5, 8]
+}
+
+// Links join meters whose ids are near, so there are narrow places with many meters behind them.
+fn random_network(edit rng: random.Rng) -> Network {
+  size = 2 + rng.below(60)
+  reach = 2 + rng.below(each(4, 60))
+  var neighbors = List.filled(size, List<NodeId>()), own_counts = Map<NodeId, u32>()
+  for _ in 0..size * (1 + rng.below(5)) {
+    id = rng.below(size)
+    other = (id + rng.below(reach + 1)) % size
+    if id == other { continue }
+    neighbors[id].push_unique(other)
+    neighbors[other].push_unique(id)
+  }
+
+  max_liars = rng.below(5)
+  meters = List.filled_by(size - 1, at => NodeId(at + 1))
+  for id in rng.sample(meters, rng.below(size)) { own_counts[id] = u32(rng.below(max_liars + 1)) }
+  Network(
+    neighbors,
+    u32(max_liars),
+    rng.sample(meters, rng.below(1 + size / 8)),
+    own_counts: own_counts,
+  )
+}
+
+// A maximum flow of its own for each meter, where a node is an edge from 2 * id to 2 * id + 1.
+fn count_paths(network: Network, target: NodeId) -> Int {
+  var edges = List<(Int, Int)>()
+  for id, meter in network.meters {
+    if not network.liars.has(id) { edges.push((2 * id, 2 * id + 1)) }
+    for neighbor in meter.setup.neighbors { edges.push((2 * id + 1, 2 * neighbor)) }
+  }
+
+  flows = graph.Network.from_edges(2 * network.meters.size, edges) else panic("links join nodes")
+  flows.max_flow(1, 2 * target, List.filled(edges.size, u32(1))).total
+}
+
+test "each meter is judged as if it were the only one asked about" (seed: u64) {
+  var rng = random.new(seed)
+  network = random_network(edit rng)
+  honest = List
+    .filled_by(network.meters.size - 1, at => NodeId(at + 1))
+    .filter(id => not network.liars.has(id))
+  asked = rng.sample(honest, each(honest.size, honest.size / 3))
+  expect well_linked(network, asked)
+    == asked.filter(id => count_paths(network, id) > network.meters[id].setup.max_liars)
 }

@@ -30,3 +30,37 @@ expect_held_back 0
 run_estate 'source m100-100\ntolerate 2\nvouch 1\nloss 20'
 grep -q 'accepted by 4 of 39999 ' out
 expect_held_back 39991
+
+# Takes an awk statement that prints the links of meter i, which is one of n.
+link_each() {
+  awk "function link(to) { if (to % n != i) print \"link m\" i, \"m\" to % n }
+    BEGIN { n = 40000; for (i = 0; i < n; i++) { $1 } }" > links
+}
+
+# A line, where each meter cuts off the rest.
+link_each 'if (i > 0) link(i - 1)'
+run_estate 'source m0\ntolerate 1\nvouch 1'
+expect_held_back 0
+
+# A ring, where a meter's second path goes all the way round.
+link_each 'link(i + 1)'
+run_estate 'source m0\ntolerate 1\nvouch 1'
+expect_held_back 39997
+
+# Two rings with rungs between them, which give three paths but not four.
+link_each 'link(i + 2); if (i % 2) link(i - 1)'
+run_estate 'source m0\ntolerate 2\nvouch 1'
+expect_held_back 39996
+run_estate 'source m0\ntolerate 3\nvouch 1' "tolerate 2 at $(seq -s ' ' -f 'm%g' 10 10 39990)"
+expect_held_back 3999
+
+# A ring of hamlets, each with four meters and two ways in.
+link_each 'link(i + 1); for (to = i + 2; to < i - i % 4 + 4; to++) link(to)'
+run_estate 'source m0\ntolerate 2\nvouch 1'
+expect_held_back 0
+
+# A ring with links from all over it to all over it, and few short cycles.
+link_each 'link(i + 1); link(i * 7919 + 20011)'
+run_estate 'source m0\ntolerate 1\nvouch 1'
+grep -q 'accepted by 4 of 39999 ' out
+expect_held_back 39995
