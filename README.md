@@ -117,8 +117,8 @@ times for one order on a grid of 30 by 30, with `tolerate 1` and a loss of 20%:
 | 12 | 0.01 s | 2 s | over 40 s |
 | 14 | 0.02 s | 23 s, and 13 million messages | |
 
-With `vouch 4`, a grid of 100 by 100 takes under a second, or about 5 with an inventor. If most of
-its meters are stranded, it takes about 10 to find which are held back. Many orders still cost a
+With `vouch 4`, a grid of 100 by 100 takes under a second, or about 5 with an inventor. Finding which
+meters are held back takes under a second, even if 40,000 are stranded. Many orders still cost a
 lot: 30 take 2 seconds on the grid of 30 by 30, and 1,000 take 15 seconds on 9 meters.
 
 ## Remote meters
