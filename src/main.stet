@@ -43,10 +43,11 @@ fn main() -> u8 {
   }
 
   finished = simulation.run(chosen, options.seed)
+  names = chosen.names.keys()
   text = if options.summary {
-    report.describe_summary(finished, chosen.names)
+    report.describe_summary(finished, names)
   } else {
-    report.describe(finished, chosen.names)
+    report.describe(finished, names)
   }
 
   io.with_stdout(add => add(text)) catch e { return io.report(3, "meters: output was lost: {e}") }

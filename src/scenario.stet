@@ -12,7 +12,7 @@ pub type Action = issue(tariff: Text) | begin_outage(NodeId) | end_outage(NodeId
 pub data Cue { tick: Size, action: Action }
 
 pub data Scenario {
-  names: List<Text> = [],  // This and `neighbors` are indexed by id, so the source is first.
+  names: Set<Text> = Set(),  // This and `neighbors` are in order of id, so the source is first.
   neighbors: List<List<NodeId>> = [],
   max_liars: u32 = 0,
   own_counts: Map<NodeId, u32> = Map(),  // For these meters, it takes the place of `max_liars`.
@@ -124,18 +124,18 @@ table expected_form(keyword: Str) -> Str {
 }
 
 fn Scenario.find_or_add_node(edit self, name: Str) -> NodeId {
-  if @names.find(name) is some(id) { return id }
+  if @names.position(name) is some(id) { return id }
   if not name.bytes.all(byte => byte.is_letter() or byte.is_digit() or byte is '-' | '_') {
     fail Invalid { reason: "`{name}` isn't a name: use ASCII letters, digits, - and _" }
   }
 
-  @names.push(name)
+  @names.add(name)
   @neighbors.push([])
   @names.size - 1
 }
 
 fn Scenario.find_meter(self, name: Str) -> NodeId {
-  id = @names.find(name) else fail Invalid { reason: "`{name}` isn't in any link above" }
+  id = @names.position(name) else fail Invalid { reason: "`{name}` isn't in any link above" }
   if id == source {
     fail Invalid { reason: "`{name}` is the source, not a meter" }
   }

@@ -24,8 +24,9 @@ test "links go both ways, once, and the script is sorted" {
     at 2 order day#2
     at 7 order last
     """)
+  expect scenario.names.keys() == ["depot", "ash", "birch"]
   expect scenario == Scenario {
-    names: ["depot", "ash", "birch"],
+    names: Set.of(["depot", "ash", "birch"]),
     neighbors: [[1, 2], [0, 2], [0, 1]],
     max_liars: 1,
     script: [
