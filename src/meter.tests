@@ -1,3 +1,5 @@
+import random
+
 const peak = Order { number: 1, tariff: "peak 31c" }
 const free = Order { number: 1, tariff: "free" }
 const own_id = 9
@@ -228,4 +230,52 @@ test "a meter with a limit accepts exactly when the routes within it are enough"
     if route.size <= limit { heard.push_unique(route) }
     expect meter.has_accepted(peak) == can_add(heard, [], max_liars + 1)
   }
+}
+
+// A few liars, who are the meter's neighbors, claim to have heard from each of many others.
+test "liars don't stall a meter, or cost it an order, however many routes they claim" {
+  liar_count = each(1, 2)
+  plain = u32(each(liar_count, liar_count + 1))
+  var meter = meter_tolerating(u32(liar_count), each(none, 3), plain)
+  for relay in 100..60_100 {
+    expect meter.hear([relay, 4 + relay % 3, 1 + relay % liar_count]) == :kept
+  }
+
+  // A weak route that goes round them changes nothing, and each shorter route replaces one.
+  expect meter.hear([3], strength: 0) == :kept
+  for relay in 100..60_100 {
+    liar = 1 + relay % liar_count
+    expect meter.hear([relay, liar]) == :kept
+    expect meter.hear([relay, 7, liar]) == :discarded(:redundant)
+  }
+
+  expect meter.hear([100, 3]) is :accepted(acceptance) and acceptance.routes.size == liar_count + 1
+}
+
+// Relays whose ids differ by 64 share a bit of a fingerprint.
+const relay_pool: List<NodeId> = [1, 2, 3, 4, 5, 6, 7, 8, 65, 66, 68, 69, 132]
+
+test "a meter relays what a plain list of routes would hold, in the order heard" (seed: u64) {
+  var rng = random.new(seed), held = List<Route>()
+  var meter =
+    Meter(Setup { id: own_id, neighbors: relay_pool + [10], max_liars: 20, plain_max_liars: 20 })
+  for step in 0..100 {
+    // Routes get shorter, so the later ones replace many. Some start at a relay that's seldom
+    // named.
+    relays = rng.sample(relay_pool, 1 + rng.below(2) + (100 - step) / 25)
+    route = Route(
+      if rng.below(2) == 0 { relays } else { [20 + rng.below(4)] + relays },
+      u32(rng.below(2)),
+    )
+    is_news = not held.any(other => other.can_replace(route))
+    if is_news {
+      held = held.filter(other => not route.can_replace(other)) + [route]
+    }
+
+    outcome = meter.hear(route.relays, strength: route.strength)
+    expect outcome == if is_news { :kept } else { :discarded(:redundant) }
+  }
+
+  expect meter.repeat().filter(message => message.to == 10).map(message => message.route)
+    == held.map(route => Route(route.relays + [own_id], route.strength))
 }
