@@ -16,7 +16,7 @@ A meter's count is the one that `tolerate COUNT at` gives it, or else the plain 
    own count. Routes are separate if they share no relay, and a voucher counts as a relay.
 3. A route that contains a loop, or has more relays than the `vouch` limit, never counts.
 4. A route counts only if it ends at the neighbor that really sent it.
-5. Discarding a redundant route never costs a meter an acceptance.
+5. Discarding routes never costs a meter an order, however many a liar claims.
 6. A real order reaches every honest meter that has that many separate honest paths to the source,
    despite loss, restarts and liars. With vouching, the paths have to be within the limit, and may
    start at any honest meters that accepted the order, if their vouches are strong enough. That of a

@@ -214,8 +214,9 @@ Indexes and arithmetic, that the source isn't a liar, that only a liar sends a l
 restart begins before it ends. If one of those failed, the program would panic.
 
 ## The code
-src/routes.stet and src/meter.stet are the rules that a meter follows. src/network.stet joins the
-meters, and has the claim about forgeries. src/simulation.stet drives it with a radio and the liars
-of src/liar.stet. src/scenario.stet reads the input, and src/report.stet writes the output.
+src/routes.stet and src/meter.stet are the rules that a meter follows, and src/evidence.stet indexes
+the routes that it holds. src/network.stet joins the meters, and has the claim about forgeries.
+src/simulation.stet drives it with a radio and the liars of src/liar.stet. src/scenario.stet reads
+the input, and src/report.stet writes the output.
 src/paths.stet finds the meters that have enough links, for the line about the limit.
 The claims about a whole run are on `Simulation` and `run`, and src/proofs/ has the longer proofs.

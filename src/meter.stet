@@ -1,4 +1,5 @@
 // The rules that each meter follows. A meter knows nothing of the network but its own neighbors.
+import ./evidence { Evidence }
 import ./routes {
   NodeId, Route, Strength, are_separate, counting, full_strength, has_separate, has_too_few,
   is_loop_free, is_most_separate, source,
@@ -33,12 +34,12 @@ pub type Outcome =
 
 pub type Meter {
   pub readonly setup: Setup,
-  pub readonly collected: Map<Order, List<Route>> = Map(),
+  pub readonly collected: Map<Order, Evidence> = Map(),
   pub readonly accepted: List<Acceptance> = [],
   pub readonly weak_vouches: Map<Order, Strength> = Map(),  // Its other vouches have full strength.
 }
   claim every _, kept in @collected {
-    every route in kept { may_count(route.relays, @setup) }
+    every route in kept.routes() { may_count(route.relays, @setup) }
   }
   claim every acceptance in @accepted { is_enough(acceptance.routes, @setup) }
   claim @accepted.all_distinct(acceptance => acceptance.order)
@@ -53,10 +54,11 @@ pub type Meter {
   // A meter never holds enough routes for an order without having accepted it, or enough for a
   // stronger vouch than it gives.
   claim every order, kept in @collected {
-    @accepted.any(acceptance => acceptance.order == order) or falls_short(kept, @setup.max_liars)
+    @accepted.any(acceptance => acceptance.order == order)
+      or falls_short(kept.routes(), @setup.max_liars)
   }
   claim every order, kept in @collected {
-    if @weak_vouches.get(order) is some(strength) { falls_short(kept, strength + 1) }
+    if @weak_vouches.get(order) is some(strength) { falls_short(kept.routes(), strength + 1) }
   }
 
 // The order was heard directly, or by one more separate route than there may be liars, and that
@@ -90,7 +92,7 @@ pub spec fn falls_short(kept: [Route], max_liars: Int) -> Bool {
 }
 
 pub spec fn Meter.holds(self, order: Order, route: Route) -> Bool {
-  @collected.get(order) is some(kept) and kept.has(route)
+  @collected.get(order) is some(kept) and kept.routes().has(route)
 }
 
 // The route has no loop, isn't too long, and ends at the neighbor that sent it.
@@ -107,7 +109,7 @@ pub spec fn Meter.holds_replacement(
   relays: [NodeId],
   strength: Strength,
 ) -> Bool {
-  @collected.get(order) is some(kept) and any other in kept {
+  @collected.get(order) is some(kept) and any other in kept.routes() {
     other.strength >= strength and every relay in other.relays { relays.has(relay) }
   }
 }
@@ -168,7 +170,7 @@ pub spec fn Meter.passes_on_all(self, messages: [Message]) -> Bool {
     if @vouch_strength(order) is some(strength) { @passes_on(messages, order, [], strength) }
   })
     and every order, kept in @collected {
-      every route in kept {
+      every route in kept.routes() {
         @vouches_for(order, route.strength)
           or @passes_on(messages, order, route.relays, route.strength)
       }
@@ -195,7 +197,7 @@ pub fn Meter.vouches_for(self, order: Order, strength: Strength) -> Bool {
 // The most routes for this order that count for the meter, and share no relay.
 pub fn Meter.count_separate(self, order: Order) -> Size {
   claim if @collected.get(order) is some(kept) {
-    is_most_separate(result, counting(kept, @setup.max_liars))
+    is_most_separate(result, counting(kept.routes(), @setup.max_liars))
   } else {
     result == 0
   }
@@ -208,11 +210,12 @@ pub fn Meter.count_separate(self, order: Order) -> Size {
     }
   } by {
     if @collected.get(order) is some(kept) and @holds(order, route) and not @has_accepted(order) {
-      prove routes.is_pick([route], counting(kept, @setup.max_liars))
+      prove routes.is_pick([route], counting(kept.routes(), @setup.max_liars))
     }
   }
 
-  kept = routes.strong_enough(@collected.get(order) else return 0, @setup.max_liars)
+  held = @collected.get(order) else return 0
+  kept = routes.strong_enough(held.list(), @setup.max_liars)
   var count = 0
   while routes.find_separate(kept, count + 1) is not none {
     invariant has_separate(kept, count)
@@ -234,7 +237,7 @@ fn Meter.is_too_long(self, relay_count: Int) -> Bool {
 
 fn Meter.is_redundant(self, order: Order, route: Route) -> Bool {
   @vouches_for(order, route.strength)
-    or (@collected.get(order) is some(kept) and kept.any(other => other.can_replace(route)))
+    or (@collected.get(order) is some(kept) and kept.can_replace(route))
 }
 
 // Why the meter would discard this message, or none if it would keep the route.
@@ -248,10 +251,11 @@ pub fn Meter.reason_to_discard(self, message: Message) -> Discard? {
 
 // Finds enough routes to rule out this many liars. They have to include the new route, or they
 // would have been found without it.
-fn find_support(kept: [Route], new_route: Route, max_liars: u32) -> List<Route>? {
+fn find_support(edit kept: Evidence, new_route: Route, max_liars: u32) -> List<Route>? {
+  claim kept.routes() == (old kept).routes()
   claim if result is some(support) {
     every route in support {
-      route.strength >= max_liars and (route == new_route or kept.has(route))
+      route.strength >= max_liars and (route == new_route or kept.routes().has(route))
     }
   }
 
@@ -260,31 +264,41 @@ fn find_support(kept: [Route], new_route: Route, max_liars: u32) -> List<Route>?
       or (support.size == max_liars + 1 and are_separate(support))
   }
 
-  claim if result is none and falls_short(kept, max_liars) {
-    falls_short(kept + [new_route], max_liars)
+  claim if result is none and falls_short(all_but(kept.routes(), new_route), max_liars) {
+    falls_short(kept.routes(), max_liars)
   }
 
   if new_route.relays.is_empty() { return [new_route] }
-  if new_route.strength < max_liars { return none }
-  candidates = routes.strong_enough(routes.separate_from(kept, new_route), max_liars)
-  proof routes.still_too_few(counting(kept, max_liars), new_route, candidates, max_liars + 1)
+  spec earlier = counting(all_but(kept.routes(), new_route), max_liars)
+  proof routes.fewer_are_too_few(
+    counting(kept.routes(), max_liars),
+    if new_route.strength < max_liars { earlier } else { earlier + [new_route] },
+    max_liars + 1,
+  )
+  if new_route.strength < max_liars or kept.is_blocked(max_liars) { return none }
+  candidates = routes.strong_enough(kept.separate_from(new_route), max_liars)
+  proof routes.still_too_few(earlier, new_route, candidates, max_liars + 1)
   others = try routes.find_separate(candidates, max_liars)
   others + [new_route]
+}
+
+spec fn all_but(kept: [Route], left_out: Route) -> [Route] {
+  kept.filter(route => route != left_out)
 }
 
 // Routes that can't rule out some liars can't once a few are dropped. With one added, they still
 // can't rule out one more liar.
 proof fn still_falls_short(before: [Route], kept: [Route], added: Route, max_liars: Int) {
-  require max_liars >= 0, every route in kept { before.has(route) }
+  require max_liars >= 0, every route in kept { route == added or before.has(route) }
   claim if before.size == 0 or falls_short(before, max_liars) {
-    falls_short(kept, max_liars)
-      and (added.relays.size == 0 or falls_short(kept + [added], max_liars + 1))
+    falls_short(all_but(kept, added), max_liars)
+      and (added.relays.size == 0 or falls_short(kept, max_liars + 1))
   }
 
-  few = counting(kept, max_liars)
+  few = counting(all_but(kept, added), max_liars)
   routes.fewer_are_too_few(few, counting(before, max_liars), max_liars + 1)
   routes.still_too_few(few, added, few, max_liars + 2)
-  routes.fewer_are_too_few(counting(kept + [added], max_liars + 1), few + [added], max_liars + 2)
+  routes.fewer_are_too_few(counting(kept, max_liars + 1), few + [added], max_liars + 2)
 }
 
 // Discarding costs nothing: where some routes would be enough, so are their replacements.
@@ -294,7 +308,7 @@ pub proof fn replacements_are_enough(meter: Meter, order: Order, support: List<R
   claim meter.has_accepted(order)
 
   if meter.collected.get(order) is some(kept) and not meter.has_accepted(order) {
-    routes.replacements_are_a_pick(support, counting(kept, meter.setup.max_liars))
+    routes.replacements_are_a_pick(support, counting(kept.routes(), meter.setup.max_liars))
   }
 }
 
@@ -368,12 +382,15 @@ pub fn Meter.receive(edit self, message: Message) -> Outcome {
   is_accepted = @has_accepted(message.order)
   goal = @next_goal(message.order)
 
-  edit kept = @collected.get_or_insert(message.order, [])
-  spec before = kept
-  kept.retain(other => not message.route.can_replace(other))
-  proof still_falls_short(before, kept, message.route, goal else 0)
-  found = if goal is some(max_liars) { find_support(kept, message.route, max_liars) } else { none }
-  kept.push(message.route)
+  edit kept = @collected.get_or_insert(message.order, Evidence())
+  spec before = kept.routes()
+  kept.add(message.route)
+  proof still_falls_short(before, kept.routes(), message.route, goal else 0)
+  found = if goal is some(max_liars) {
+    find_support(edit kept, message.route, max_liars)
+  } else {
+    none
+  }
 
   support = found else return :kept
   if message.route.relays.is_empty() or support.size > @setup.plain_max_liars {
@@ -448,7 +465,17 @@ pub fn Meter.repeat(self) -> List<Message> {
   for order, kept in @collected {
     own = @vouch_strength(order)
     if own == full_strength { continue }
-    for route in kept {
+    spec earlier = messages
+    for at, slot in kept.slots {
+      invariant earlier.is_prefix_of(messages)
+      invariant every done in kept.slots[..at] {
+        if done is some(route) {
+          @vouches_for(order, route.strength)
+            or @passes_on(messages, order, route.relays, route.strength)
+        }
+      }
+
+      route = slot else continue
       if own is some(strength) and strength >= route.strength { continue }
       messages.append(@pass_on(order, route.relays, route.strength))
     }

@@ -72,7 +72,7 @@ test "a shorter route replaces those that it makes redundant" {
   var meter = meter_tolerating(1)
   expect meter.hear([4, 5, 1]) == :kept and meter.hear([6, 1]) == :kept
   expect meter.hear([4, 1]) == :kept
-  expect meter.collected[peak] == [Route([6, 1]), Route([4, 1])]
+  expect meter.collected[peak].list() == [Route([6, 1]), Route([4, 1])]
   expect meter.hear([4, 5, 1]) == :discarded(:redundant)
 }
 
@@ -161,8 +161,8 @@ test "a weak route doesn't replace a stronger one" {
   expect meter.hear([4, 1]) == :kept and meter.hear([1], strength: 0) == :kept
   expect meter.hear([5, 1]) == :kept
   expect meter.hear([6, 1], strength: 0) == :discarded(:redundant)
-  expect meter.collected[peak] == [Route([4, 1]), Route([1], 0), Route([5, 1])]
-  expect meter.hear([1]) == :kept and meter.collected[peak] == [Route([1])]
+  expect meter.collected[peak].list() == [Route([4, 1]), Route([1], 0), Route([5, 1])]
+  expect meter.hear([1]) == :kept and meter.collected[peak].list() == [Route([1])]
 }
 
 test "a meter with a lower count vouches weakly, and still relays what's stronger" {

@@ -65,7 +65,8 @@ test "a fooled meter vouches for the forgery" {
   }
 
   network.deliver_all()
-  expect network.believers(forgery) == [3] and network.meters[4].collected[forgery] == [Route([3])]
+  expect network.believers(forgery) == [3]
+    and network.meters[4].collected[forgery].list() == [Route([3])]
 }
 
 test "a restart takes one meter's routes, and nobody's acceptances" {

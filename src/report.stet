@@ -241,7 +241,7 @@ spec fn doubts_with(meter: Meter, order: Order, count: Int) -> Bool {
   not meter.has_accepted(order)
     and count <= meter.setup.max_liars
     and if meter.collected.get(order) is some(kept) {
-      is_most_separate(count, counting(kept, meter.setup.max_liars))
+      is_most_separate(count, counting(kept.routes(), meter.setup.max_liars))
     } else {
       count == 0
     }

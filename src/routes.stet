@@ -18,7 +18,7 @@ pub const full_strength: Strength = u32.max_value()
 pub type Route {
   pub readonly relays: List<NodeId>,
   pub readonly strength: Strength,
-  fingerprint: u64,  // Settles most comparisons without a look at the relays.
+  pub readonly fingerprint: u64,  // Settles most comparisons without a look at the relays.
 }
   claim @fingerprint == fingerprint_of(@relays)
   claim @relays.size > 0 or @strength == full_strength
@@ -84,6 +84,7 @@ pub fn has_loop(route: [NodeId], receiver: NodeId) -> Bool {
 pub fn Route.can_replace(self, other: Route) -> Bool {
   claim result
     == (@strength >= other.strength and every relay in @relays { other.relays.has(relay) })
+  claim if result { (@fingerprint & ~other.fingerprint) == 0 }
 
   proof fewer_relays_set_fewer_bits(@relays, other.relays)
   (@fingerprint & ~other.fingerprint) == 0
@@ -152,7 +153,7 @@ spec fn evades_any(routes: [Route], limit: Int) -> Bool {
 }
 
 // Looks for at most `limit` relays such that every route has one.
-fn find_blockers(routes: [Route], limit: Size) -> List<NodeId>? {
+pub fn find_blockers(routes: [Route], limit: Size) -> List<NodeId>? {
   claim if result is some(found) {
     found.size <= limit and every route in routes { route.passes_any(found) }
   }

@@ -35,7 +35,7 @@ proof fn order_follows_path(
     before = relays[..relays.size - 1]
     order_follows_path(network, down, order, before, strength, last)
     if sender.collected.get(order) is some(kept)
-        and kept.first_where(
+        and kept.routes().first_where(
           route => route.strength >= strength and route.relays.all(relay => before.has(relay))
         ) is some(held) {
       prove sender.passes_on(network.in_flight, order, held.relays, held.strength)

@@ -27,7 +27,7 @@ pub proof fn each_route_takes_a_blocker(routes: [Route], blockers: [NodeId]) {
   }
 }
 
-proof fn too_few_if_blocked(routes: [Route], blockers: [NodeId], count: Int) {
+pub proof fn too_few_if_blocked(routes: [Route], blockers: [NodeId], count: Int) {
   require blockers.size < count, every route in routes { route.passes_any(blockers) }
   claim has_too_few(routes, count)
 

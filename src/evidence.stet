@@ -1,0 +1,194 @@
+// The routes that a meter holds for one order. A liar can claim any number of them, and none may be
+// dropped for that. So they're indexed, and a new route is compared with just a few of the others.
+import ./routes { NodeId, Route, counting, has_too_few, shares_no_relay, source }
+
+pub type Evidence {
+  pub readonly slots: List<Route?> = [],  // In the order heard. One that's replaced leaves a gap.
+  gap_count: Size = 0,
+  by_start: Map<NodeId, List<Card>> = Map(),
+  later_relays: Set<NodeId> = Set(),   // Each relay that some route has after its first.
+  last_search: BlockerSearch? = none,  // It's forgotten when a route gets round its blockers.
+}
+  claim every at, slot in @slots {
+    if slot is some(route) {
+      @by_start.get(start_of(route)) is some(cards)
+        and cards.has(Card { at, fingerprint: route.fingerprint })
+    }
+  }
+  claim every slot in @slots {
+    if slot is some(route) {
+      every relay in route.relays { relay == start_of(route) or @later_relays.has(relay) }
+    }
+  }
+  claim if @last_search is some(search) and search.blockers is some(blockers) {
+    blockers.size <= search.max_liars and every slot in @slots {
+      if slot is some(route) and route.strength >= search.max_liars { route.passes_any(blockers) }
+    }
+  }
+
+// Points to a slot. The fingerprint saves a look at most of the routes.
+data Card { at: Size, fingerprint: u64 }
+
+// A search for at most `max_liars` relays, such that each route that's this strong has one.
+data BlockerSearch { max_liars: u32, blockers: List<NodeId>? }
+
+fn start_of(route: Route) -> NodeId { route.relays.first() else source }
+
+pub spec fn Evidence.routes(self) -> [Route] {
+  claim every route: Route { result.has(route) == @slots.has(some(route)) }
+
+  @slots.filter_map(slot => slot)
+}
+
+pub fn Evidence.new() -> Evidence {
+  claim result.routes().size == 0
+
+  Evidence {}
+}
+
+// A copy of the routes, in the order heard.
+pub fn Evidence.list(self) -> List<Route> {
+  claim result == @routes()
+
+  @slots.filter_map(slot => slot)
+}
+
+// The routes that share no relay with `chosen`, in the order heard.
+pub fn Evidence.separate_from(self, chosen: Route) -> List<Route> {
+  claim every route: Route {
+    result.has(route) == (@routes().has(route) and shares_no_relay(chosen, route))
+  }
+
+  var found = List<Route>()
+  for slot in @slots {
+    if slot is some(route) and chosen.is_separate_from(route) { found.push(route) }
+  }
+
+  found
+}
+
+// Whether a route that's held can replace this one. Such a route starts somewhere on it.
+pub fn Evidence.can_replace(self, route: Route) -> Bool {
+  claim result == any held in @routes() { held.can_replace(route) }
+
+  route.relays.any(relay => @can_replace_from(relay, route)) or @can_replace_from(source, route)
+}
+
+fn Evidence.can_replace_from(self, start: NodeId, route: Route) -> Bool {
+  claim if result {
+    any held in @routes() { held.can_replace(route) }
+  }
+
+  claim every held in @routes() {
+    if start_of(held) == start and held.can_replace(route) { result }
+  }
+
+  @by_start.get(start) is some(cards)
+    and cards.any(
+      card => (card.fingerprint & ~route.fingerprint) == 0
+        and @slots[card.at] is some(held)
+        and held.can_replace(route)
+    )
+}
+
+// Holds the route, in place of those that it can replace.
+pub fn Evidence.add(edit self, route: Route) {
+  claim every other: Route {
+    @routes().has(other)
+      == (other == route or ((old self).routes().has(other) and not route.can_replace(other)))
+  }
+
+  replaced = @find_replaced(route)
+  for done, at in replaced {
+    invariant @slots.size == (old @slots).size and every place, slot in @slots {
+      slot == if replaced[..done].has(place) { none } else { (old @slots)[place] }
+    }
+
+    @slots[at] = none
+    @gap_count += 1
+  }
+
+  prove every other: Route {
+    @slots.has(some(other)) == ((old @slots).has(some(other)) and not route.can_replace(other))
+  }
+
+  if @gap_count > @slots.size / 2 { @close_gaps() }
+  @push(route)
+}
+
+// The slots of the routes that this one can replace. Each of those has its first relay, and a relay
+// that a liar made up is seldom anywhere but at the start.
+fn Evidence.find_replaced(self, route: Route) -> List<Size> {
+  claim every at: Size {
+    result.has(at) == (at < @slots.size and @slots[at] is some(held) and route.can_replace(held))
+  }
+
+  var found = List<Size>()
+  if route.relays.is_empty() or @later_relays.has(start_of(route)) {
+    for at, slot in @slots {
+      if slot is some(held) and route.can_replace(held) { found.push(at) }
+    }
+  } else if @by_start.get(start_of(route)) is some(cards) {
+    for done, card in cards {
+      invariant every at in found {
+        at < @slots.size and @slots[at] is some(held) and route.can_replace(held)
+      }
+
+      invariant every at, slot in @slots {
+        if slot is some(held)
+            and route.can_replace(held)
+            and cards[..done].has(Card { at, fingerprint: held.fingerprint }) {
+          found.has(at)
+        }
+      }
+
+      if (route.fingerprint & ~card.fingerprint) == 0
+          and @slots[card.at] is some(held)
+          and route.can_replace(held) {
+        found.push(card.at)
+      }
+    }
+  }
+
+  found
+}
+
+fn Evidence.close_gaps(edit self) {
+  claim every route: Route { @routes().has(route) == (old self).routes().has(route) }
+
+  held = @list()
+  self = Evidence { last_search: @last_search }
+  for route in take held { @push(route) }
+}
+
+fn Evidence.push(edit self, take route: Route) {
+  claim @slots == old @slots + [some(old route)]
+
+  card = Card { at: @slots.size, fingerprint: route.fingerprint }
+  @by_start.get_or_insert(start_of(route), []).push(card)
+  for at in 1..route.relays.size { @later_relays.add(route.relays[at]) }
+  if @last_search is some(search)
+      and search.blockers is some(blockers)
+      and route.strength >= search.max_liars
+      and not route.relays.any(relay => blockers.has(relay)) {
+    @last_search = none
+  }
+
+  @slots.push(route)
+}
+
+// Whether this many liars could be on all of the routes that count. Once they can't, no new route
+// changes that. While they can, they're searched for again only if a new route avoids them.
+pub fn Evidence.is_blocked(edit self, max_liars: u32) -> Bool {
+  claim identical(@slots, old @slots)
+  claim if result { has_too_few(counting(@routes(), max_liars), max_liars + 1) }
+
+  if @last_search?.max_liars != max_liars {
+    blockers = routes.find_blockers(routes.strong_enough(@list(), max_liars), max_liars)
+    @last_search = BlockerSearch { max_liars, blockers }
+  }
+
+  some(blockers) = @last_search?.blockers else return false
+  proof routes.too_few_if_blocked(counting(@routes(), max_liars), blockers, max_liars + 1)
+  true
+}

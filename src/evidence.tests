@@ -1,0 +1,27 @@
+fn evidence_of(lists: [List<NodeId>]) -> Evidence {
+  var evidence = Evidence()
+  for relays in lists { evidence.add(Route(relays)) }
+  evidence
+}
+
+test "a route replaces others wherever they have its first relay" {
+  expect evidence_of([[1, 2, 3], [4, 3], [1, 3]]).list() == [Route([4, 3]), Route([1, 3])]
+  expect evidence_of([[2, 1, 3], [4, 3], [1, 3]]).list() == [Route([4, 3]), Route([1, 3])]
+  expect evidence_of([[1, 2], [3], []]).list() == [Route([])]
+}
+
+test "the gaps that replaced routes leave don't pile up" {
+  var evidence = evidence_of([[1]])
+  for relay in 100..200 { evidence.add(Route([relay, 2])) }
+  evidence.add(Route([2]))
+  expect evidence.slots == [some(Route([1])), some(Route([2]))]
+}
+
+test "other blockers are found when a route gets round the first" {
+  var evidence = evidence_of([[1, 2]])
+  expect evidence.is_blocked(1)
+  evidence.add(Route([3, each(1, 2)]))
+  expect evidence.is_blocked(1)
+  evidence.add(Route([4], 1))
+  expect not evidence.is_blocked(1) and evidence.is_blocked(2)
+}
