@@ -2,6 +2,9 @@
 // dropped for that. So they're indexed, and a new route is compared with just a few of the others.
 import ./routes { NodeId, Route, counting, has_too_few, shares_no_relay, source }
 
+// It's quicker to look at this many than to use the index.
+const few_slots = 32
+
 pub type Evidence {
   pub readonly slots: List<Route?> = [],  // In the order heard. One that's replaced leaves a gap.
   gap_count: Size = 0,
@@ -70,6 +73,10 @@ pub fn Evidence.separate_from(self, chosen: Route) -> List<Route> {
 // Whether a route that's held can replace this one. Such a route starts somewhere on it.
 pub fn Evidence.can_replace(self, route: Route) -> Bool {
   claim result == any held in @routes() { held.can_replace(route) }
+
+  if @slots.size <= few_slots {
+    return @slots.any(slot => slot is some(held) and held.can_replace(route))
+  }
 
   route.relays.any(relay => @can_replace_from(relay, route)) or @can_replace_from(source, route)
 }
