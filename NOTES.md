@@ -1,11 +1,7 @@
 # Notes
 
 ## Open questions about the spec
-**Should the vouch of a meter with a lower count convince meters with a higher one?** The ticket for
-`tolerate COUNT at` doesn't say. If it did, one liar could fool a meter at 0, and with that meter's
-vouch fool one at `tolerate 1`, and so on through the estate. That breaks rule 1 for meters that
-nobody named, so it doesn't: see rule 13. The price is that such a vouch can't bring a real order to
-those meters either. They accept just what they would without the statement.
+None.
 
 ## Rules that must always hold
 A meter's count is the one that `tolerate COUNT at` gives it, or else the plain count.
@@ -50,6 +46,8 @@ A meter's count is the one that `tolerate COUNT at` gives it, or else the plain 
   Until then the meter goes on collecting and relaying the routes that are stronger than its vouch,
   and sends its vouch again with each. A restart doesn't weaken a vouch.
 - A meter keeps and relays routes that are too weak for it, since they may count further on.
+- A weak vouch never convinces a meter with a higher count, even of a real order. So meters with the
+  plain count accept just what they would if no meter had a count of its own.
 - Liars vouch and keep to the limit as others do, and then lie. So an alterer vouches for its own
   tariff, and an inventor sends the same false routes. A fooled meter vouches for the forgery.
   An alterer leaves a route's strength as it is, and an inventor claims full strength.

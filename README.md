@@ -78,11 +78,14 @@ Liars whose tariffs differ like that don't help each other, and the summary show
 To have an inventor attack later, keep it down from the start, as in `at 0 restart elm for 1000`. It
 first sends its order in the round of repeats that follows its return. Those come every 10 ticks.
 
-Without vouching, keep networks small, since the number of routes grows exponentially. With a loss
-of 20% and a liar, a grid of 6 by 6 takes a second or two, and 30 meters with six neighbors each
-take up to a minute. So does that grid with a loss of 99%. Old orders are repeated for good, so time
-also grows with the square of their number: on 9 meters, 365 orders take 2 seconds, and 3,000 take
-5 minutes.
+Times here are for a loss of 20% and `tolerate 1`. On a grid, the source is in a corner and any liar
+is in the middle. A range is over seeds 1 to 10, or over fewer for the slowest runs.
+
+Without vouching, keep networks small, since the number of routes grows exponentially. With a liar,
+a grid of 6 by 6 takes 1 to 2 seconds, and 30 meters with six neighbors each take up to a minute.
+That grid takes 1 to 2 minutes with a loss of 99%. Old orders are repeated for good, so time also
+grows with the square of their number: on 9 meters, 365 orders take 2 to 5 seconds, and 3,000 take
+about 5 minutes.
 
 ## Vouching
 With `vouch LIMIT`, a meter that has accepted an order vouches for it, and relays no more routes for
@@ -107,19 +110,24 @@ code. With vouching, a forged order has no `With no route` line.
 **A high limit costs time and memory exponentially.** Meters that don't accept an order relay every
 route for it up to the limit. That's so of any forgery that fools nobody, and of a real order where
 links are too few. So start low, and raise the limit only while meters are held back. These are
-times for one order on a grid of 30 by 30, with `tolerate 1` and a loss of 20%:
+times for one order:
 
-| Limit | No liar | An alterer | An inventor |
-|-|-|-|-|
-| 4 | 0.01 s | 0.01 s | 0.03 s, and 0.3 s with bad luck |
-| 8 | 0.01 s | 0.02 s | 0.3 s |
-| 10 | 0.01 s | 0.1 s | 7 s |
-| 12 | 0.01 s | 2 s | over 40 s |
-| 14 | 0.02 s | 23 s, and 13 million messages | |
+| Grid | Limit | No liar | An alterer | An inventor |
+|-|-|-|-|-|
+| 30 by 30 | 4 | 0.01 to 0.02 s | 0.01 to 0.02 s | 0.02 to 0.04 s |
+| 30 by 30 | 8 | 0.01 to 0.04 s | 0.03 to 0.05 s | 0.5 to 2 s |
+| 30 by 30 | 10 | 0.01 to 0.02 s | 0.2 to 0.4 s | 4 to 30 s, and 2 to 11 million messages |
+| 30 by 30 | 12 | 0.01 to 0.03 s | 2 to 3 s | about 3 minutes, and 37 million messages |
+| 30 by 30 | 14 | 0.01 to 0.08 s | 29 to 36 s | |
+| 100 by 100 | 4 | 0.2 to 0.3 s | 0.3 to 0.5 s | 0.9 to 1.6 s |
+| 200 by 200 | 4 | about 3 s | about 3 s | 7 to 10 s, and 25 to 28 million messages |
 
-With `vouch 4`, a grid of 100 by 100 takes under a second, or about 5 with an inventor. Finding which
-meters are held back takes under a second, even if 40,000 are stranded. Many orders still cost a
-lot: 30 take 2 seconds on the grid of 30 by 30, and 1,000 take 15 seconds on 9 meters.
+An inventor's time depends most on the seed. It claims a route from every meter, and those spread
+until its own shorter route catches up with them.
+
+Finding which meters are held back takes under a second, even if 40,000 are stranded. Many orders
+still cost a lot: with `vouch 4`, 30 take 3 to 5 seconds on the grid of 30 by 30. On 9 meters, 1,000
+take about 25 seconds, or minutes with an alterer.
 
 ## Remote meters
 A meter with only one path to the source accepts nothing under `tolerate 1`. With `tolerate COUNT at
@@ -147,7 +155,7 @@ routes that are too weak for the meter.
 
 So a forgery can pass from one remote meter to the next, as far as they're within the limit of each
 other, and that takes time. On the grid of 30 by 30 with an alterer and every ninth meter at 0, one
-order takes 0.02 s with `vouch 4`, and 1 s with `vouch 8`.
+order takes 0.05 to 0.1 s with `vouch 4`, and 2 to 3 s with `vouch 8`, or 3 to 7 s with an inventor.
 
 ## What's proved
 The proofs assume that the source is honest, and that a receiver knows which neighbor sent a
@@ -193,7 +201,9 @@ Of every run that ends, with any seed and any number of liars:
 
 ## What's only tested
 - That a run ends, and without a panic, and that liars who claim many routes don't stall a meter.
-- Reading a scenario, that the command runs it, and that its events happen at their ticks.
+- Reading a scenario, that the command runs it, and that its events happen at their ticks. That
+  includes refusing characters that can't be seen, and composing tariffs.
+- The order in which a meter holds and relays its routes.
 - The radio's delays and losses, the counts of messages, and what each kind of liar sends. That
   includes that real orders pass through an inventor, and when it first sends its own.
 - The report's text: its names and their order, its routes, its lines about restarts, the warnings,
@@ -207,7 +217,7 @@ Random scenarios with loss, restarts and any number of liars are run through the
 without vouching and meters' own counts. The timeline, the summary and the exit code are checked
 against a plain model that follows every path (src/model.tests). Others, without vouching and within
 the stated number of liars, are compared with a maximum flow. test/estate.sh gives the grid of 30 by
-30 two seconds.
+30 two seconds. test/inventor.sh and test/cut_off.sh time estates of up to 40,000 meters.
 
 ## What's checked as it runs
 Indexes and arithmetic, that the source isn't a liar, that only a liar sends a lie, and that a
