@@ -58,8 +58,9 @@ What can't be seen is refused, with its line and its code, as in `U+00A0`:
   default ignorable, such as a zero-width space or a soft hyphen. Comments may have these.
 
 Tariffs are compared and printed in Unicode's composed form (NFC), so both ways to write `café` are
-one tariff. **Other look-alikes stay different,** such as `free` with a Latin and with a Cyrillic `e`.
-Liars whose tariffs differ like that don't help each other, and the summary shows two forged orders.
+one tariff. **Other look-alikes stay different,** such as `free` with a Latin and with a Cyrillic
+`e`. Liars whose tariffs differ like that don't help each other, and the summary shows two forged
+orders.
 
 | Statement | Meaning |
 |-|-|
