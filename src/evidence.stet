@@ -1,6 +1,6 @@
 // The routes that a meter holds for one order. A liar can claim any number of them, and none may be
 // dropped for that. So they're indexed, and a new route is compared with just a few of the others.
-import ./routes { NodeId, Route, counting, has_too_few, shares_no_relay, source }
+import ./routes { NodeId, Route, Strength, counting, has_too_few, shares_no_relay, source }
 
 // It's quicker to look at this many than to use the index.
 const few_slots = 32
@@ -24,16 +24,16 @@ pub type Evidence {
     }
   }
   claim if @last_search is some(search) and search.blockers is some(blockers) {
-    blockers.size <= search.max_liars and every slot in @slots {
-      if slot is some(route) and route.strength >= search.max_liars { route.passes_any(blockers) }
+    blockers.size <= search.goal and every slot in @slots {
+      if slot is some(route) and route.strength >= search.goal { route.passes_any(blockers) }
     }
   }
 
 // Points to a slot. The fingerprint saves a look at most of the routes.
 data Card { at: Size, fingerprint: u64 }
 
-// A search for at most `max_liars` relays, such that each route that's this strong has one.
-data BlockerSearch { max_liars: u32, blockers: List<NodeId>? }
+// A search for at most `goal` relays, such that each route that's this strong has one.
+data BlockerSearch { goal: Strength, blockers: List<NodeId>? }
 
 fn start_of(route: Route) -> NodeId { route.relays.first() else source }
 
@@ -176,7 +176,7 @@ fn Evidence.push(edit self, take route: Route) {
   for at in 1..route.relays.size { @later_relays.add(route.relays[at]) }
   if @last_search is some(search)
       and search.blockers is some(blockers)
-      and route.strength >= search.max_liars
+      and route.strength >= search.goal
       and not route.relays.any(relay => blockers.has(relay)) {
     @last_search = none
   }
@@ -186,16 +186,16 @@ fn Evidence.push(edit self, take route: Route) {
 
 // Whether this many liars could be on all of the routes that count. Once they can't, no new route
 // changes that. While they can, they're searched for again only if a new route avoids them.
-pub fn Evidence.is_blocked(edit self, max_liars: u32) -> Bool {
+pub fn Evidence.is_blocked(edit self, goal: Strength) -> Bool {
   claim identical(@slots, old @slots)
-  claim if result { has_too_few(counting(@routes(), max_liars), max_liars + 1) }
+  claim if result { has_too_few(counting(@routes(), goal), goal + 1) }
 
-  if @last_search?.max_liars != max_liars {
-    blockers = routes.find_blockers(routes.strong_enough(@list(), max_liars), max_liars)
-    @last_search = BlockerSearch { max_liars, blockers }
+  if @last_search?.goal != goal {
+    blockers = routes.find_blockers(routes.strong_enough(@list(), goal), goal)
+    @last_search = BlockerSearch { goal, blockers }
   }
 
   some(blockers) = @last_search?.blockers else return false
-  proof routes.too_few_if_blocked(counting(@routes(), max_liars), blockers, max_liars + 1)
+  proof routes.too_few_if_blocked(counting(@routes(), goal), blockers, goal + 1)
   true
 }

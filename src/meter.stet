@@ -20,8 +20,8 @@ pub type VouchLimit = u32 where it >= 1
 pub data Setup {
   id: NodeId,
   neighbors: List<NodeId>,
-  max_liars: u32,
-  plain_max_liars: u32,             // No meter of the network allows for more.
+  own_count: u32,                   // The liars that this meter allows for.
+  plain_count: u32,                 // No meter of the network allows for more.
   vouch_limit: VouchLimit? = none,  // Without one, the meter doesn't vouch, and any length will do.
 }
 
@@ -45,7 +45,7 @@ pub type Meter {
   claim @accepted.all_distinct(acceptance => acceptance.order)
 
   // A vouch is always strong enough for a meter with the same count.
-  claim every _, strength in @weak_vouches { @setup.max_liars <= strength < @setup.plain_max_liars }
+  claim every _, strength in @weak_vouches { @setup.own_count <= strength < @setup.plain_count }
 
   claim every order, _ in @weak_vouches {
     @setup.vouch_limit is not none and @accepted.any(acceptance => acceptance.order == order)
@@ -55,7 +55,7 @@ pub type Meter {
   // stronger vouch than it gives.
   claim every order, kept in @collected {
     @accepted.any(acceptance => acceptance.order == order)
-      or falls_short(kept.routes(), @setup.max_liars)
+      or falls_short(kept.routes(), @setup.own_count)
   }
   claim every order, kept in @collected {
     if @weak_vouches.get(order) is some(strength) { falls_short(kept.routes(), strength + 1) }
@@ -65,30 +65,29 @@ pub type Meter {
 // many couldn't have fooled any of the vouchers.
 pub spec fn is_enough(support: [Route], setup: Setup) -> Bool {
   is_direct = support.size == 1 and support[0].relays.size == 0
-  (is_direct or (support.size == setup.max_liars + 1 and are_separate(support)))
+  (is_direct or (support.size == setup.own_count + 1 and are_separate(support)))
     and every route in support {
-      may_count(route.relays, setup) and route.strength >= setup.max_liars
+      may_count(route.relays, setup) and route.strength >= setup.own_count
     }
 }
 
-// This many liars can't be on all of the routes, and couldn't have fooled any of their vouchers.
-pub spec fn rules_out(support: [Route], max_liars: Int) -> Bool {
+// `strength` liars can't be on all of the routes, and couldn't have fooled any of their vouchers.
+pub spec fn rules_out(support: [Route], strength: Int) -> Bool {
   is_direct = support.size == 1 and support[0].relays.size == 0
-  (is_direct or (support.size > max_liars and are_separate(support)))
-    and every route in support { route.strength >= max_liars }
+  (is_direct or (support.size > strength and are_separate(support)))
+    and every route in support { route.strength >= strength }
 }
 
 pub spec fn may_count(relays: [NodeId], setup: Setup) -> Bool {
-  is_loop_free(relays, setup.id) and is_within(relays.size, setup.vouch_limit)
+  is_loop_free(relays, setup.id) and is_within_limit(relays.size, setup.vouch_limit)
 }
 
-pub spec fn is_within(relay_count: Int, limit: VouchLimit?) -> Bool {
+pub spec fn is_within_limit(relay_count: Int, limit: VouchLimit?) -> Bool {
   if limit is some(most) { relay_count <= most } else { true }
 }
 
-pub spec fn falls_short(kept: [Route], max_liars: Int) -> Bool {
-  has_too_few(counting(kept, max_liars), max_liars + 1)
-    and every route in kept { route.relays.size > 0 }
+pub spec fn falls_short(kept: [Route], goal: Int) -> Bool {
+  has_too_few(counting(kept, goal), goal + 1) and every route in kept { route.relays.size > 0 }
 }
 
 pub spec fn Meter.holds(self, order: Order, route: Route) -> Bool {
@@ -126,7 +125,7 @@ pub spec fn Meter.has_grounds_for(self, message: Message) -> Bool {
     return message.route.relays == [@setup.id]
   }
 
-  is_within(message.route.relays.size, @setup.vouch_limit) and any route: Route {
+  is_within_limit(message.route.relays.size, @setup.vouch_limit) and any route: Route {
     @holds(message.order, route)
       and message.route.relays == route.relays + [@setup.id]
       and message.route.strength == route.strength
@@ -159,7 +158,7 @@ pub spec fn Meter.passes_on(
   relays: [NodeId],
   strength: Strength,
 ) -> Bool {
-  not is_within(relays.size + 1, @setup.vouch_limit) or every to in @setup.neighbors {
+  not is_within_limit(relays.size + 1, @setup.vouch_limit) or every to in @setup.neighbors {
     to == source or relays.has(to) or offers(messages, to, order, relays + [@setup.id], strength)
   }
 }
@@ -197,25 +196,25 @@ pub fn Meter.vouches_for(self, order: Order, strength: Strength) -> Bool {
 // The most routes for this order that count for the meter, and share no relay.
 pub fn Meter.count_separate(self, order: Order) -> Size {
   claim if @collected.get(order) is some(kept) {
-    is_most_separate(result, counting(kept.routes(), @setup.max_liars))
+    is_most_separate(result, counting(kept.routes(), @setup.own_count))
   } else {
     result == 0
   }
 
   // A meter that's in doubt has fewer than it needs, and none only if no route counts for it.
-  claim if not @has_accepted(order) { result <= @setup.max_liars }
+  claim if not @has_accepted(order) { result <= @setup.own_count }
   claim every route: Route {
-    if @holds(order, route) and route.strength >= @setup.max_liars and not @has_accepted(order) {
+    if @holds(order, route) and route.strength >= @setup.own_count and not @has_accepted(order) {
       result > 0
     }
   } by {
     if @collected.get(order) is some(kept) and @holds(order, route) and not @has_accepted(order) {
-      prove routes.is_pick([route], counting(kept.routes(), @setup.max_liars))
+      prove routes.is_pick([route], counting(kept.routes(), @setup.own_count))
     }
   }
 
   held = @collected.get(order) else return 0
-  kept = routes.strong_enough(held.list(), @setup.max_liars)
+  kept = routes.strong_enough(held.list(), @setup.own_count)
   var count = 0
   while routes.find_separate(kept, count + 1) is not none {
     invariant has_separate(kept, count)
@@ -249,36 +248,36 @@ pub fn Meter.reason_to_discard(self, message: Message) -> Discard? {
   none
 }
 
-// Finds enough routes to rule out this many liars. They have to include the new route, or they
+// Finds enough routes to rule out `goal` liars. They have to include the new route, or they
 // would have been found without it.
-fn find_support(edit kept: Evidence, new_route: Route, max_liars: u32) -> List<Route>? {
+fn find_support(edit kept: Evidence, new_route: Route, goal: Strength) -> List<Route>? {
   claim kept.routes() == (old kept).routes()
   claim if result is some(support) {
     every route in support {
-      route.strength >= max_liars and (route == new_route or kept.routes().has(route))
+      route.strength >= goal and (route == new_route or kept.routes().has(route))
     }
   }
 
   claim if result is some(support) {
     (support == [new_route] and new_route.relays.size == 0)
-      or (support.size == max_liars + 1 and are_separate(support))
+      or (support.size == goal + 1 and are_separate(support))
   }
 
-  claim if result is none and falls_short(all_but(kept.routes(), new_route), max_liars) {
-    falls_short(kept.routes(), max_liars)
+  claim if result is none and falls_short(all_but(kept.routes(), new_route), goal) {
+    falls_short(kept.routes(), goal)
   }
 
   if new_route.relays.is_empty() { return [new_route] }
-  spec earlier = counting(all_but(kept.routes(), new_route), max_liars)
+  spec earlier = counting(all_but(kept.routes(), new_route), goal)
   proof routes.fewer_are_too_few(
-    counting(kept.routes(), max_liars),
-    if new_route.strength < max_liars { earlier } else { earlier + [new_route] },
-    max_liars + 1,
+    counting(kept.routes(), goal),
+    if new_route.strength < goal { earlier } else { earlier + [new_route] },
+    goal + 1,
   )
-  if new_route.strength < max_liars or kept.is_blocked(max_liars) { return none }
-  candidates = routes.strong_enough(kept.separate_from(new_route), max_liars)
-  proof routes.still_too_few(earlier, new_route, candidates, max_liars + 1)
-  others = try routes.find_separate(candidates, max_liars)
+  if new_route.strength < goal or kept.is_blocked(goal) { return none }
+  candidates = routes.strong_enough(kept.separate_from(new_route), goal)
+  proof routes.still_too_few(earlier, new_route, candidates, goal + 1)
+  others = try routes.find_separate(candidates, goal)
   others + [new_route]
 }
 
@@ -288,17 +287,17 @@ spec fn all_but(kept: [Route], left_out: Route) -> [Route] {
 
 // Routes that can't rule out some liars can't once a few are dropped. With one added, they still
 // can't rule out one more liar.
-proof fn still_falls_short(before: [Route], kept: [Route], added: Route, max_liars: Int) {
-  require max_liars >= 0, every route in kept { route == added or before.has(route) }
-  claim if before.size == 0 or falls_short(before, max_liars) {
-    falls_short(all_but(kept, added), max_liars)
-      and (added.relays.size == 0 or falls_short(kept, max_liars + 1))
+proof fn still_falls_short(before: [Route], kept: [Route], added: Route, goal: Int) {
+  require goal >= 0, every route in kept { route == added or before.has(route) }
+  claim if before.size == 0 or falls_short(before, goal) {
+    falls_short(all_but(kept, added), goal)
+      and (added.relays.size == 0 or falls_short(kept, goal + 1))
   }
 
-  few = counting(all_but(kept, added), max_liars)
-  routes.fewer_are_too_few(few, counting(before, max_liars), max_liars + 1)
-  routes.still_too_few(few, added, few, max_liars + 2)
-  routes.fewer_are_too_few(counting(kept, max_liars + 1), few + [added], max_liars + 2)
+  few = counting(all_but(kept, added), goal)
+  routes.fewer_are_too_few(few, counting(before, goal), goal + 1)
+  routes.still_too_few(few, added, few, goal + 2)
+  routes.fewer_are_too_few(counting(kept, goal + 1), few + [added], goal + 2)
 }
 
 // Discarding costs nothing: where some routes would be enough, so are their replacements.
@@ -308,14 +307,14 @@ pub proof fn replacements_are_enough(meter: Meter, order: Order, support: List<R
   claim meter.has_accepted(order)
 
   if meter.collected.get(order) is some(kept) and not meter.has_accepted(order) {
-    routes.replacements_are_a_pick(support, counting(kept.routes(), meter.setup.max_liars))
+    routes.replacements_are_a_pick(support, counting(kept.routes(), meter.setup.own_count))
   }
 }
 
 // How many liars the meter has to rule out next: to accept the order, or then to strengthen its
 // vouch. One more route can't strengthen it by more than one, unless it's the direct route.
-fn Meter.next_goal(self, order: Order) -> u32? {
-  if not @has_accepted(order) { return @setup.max_liars }
+fn Meter.next_goal(self, order: Order) -> Strength? {
+  if not @has_accepted(order) { return @setup.own_count }
   strength = try @weak_vouches.get(order)
   strength + 1
 }
@@ -348,7 +347,7 @@ pub fn Meter.receive(edit self, message: Message) -> Outcome {
   claim every order: Order {
     if @vouch_strength(order) is some(strength) and (old self).vouch_strength(order) != strength {
       order == message.order and any support: List<Route> {
-        rules_out(support, min(strength, @setup.plain_max_liars))
+        rules_out(support, min(strength, @setup.plain_count))
           and every route in support { @holds(order, route) }
       }
     }
@@ -386,14 +385,14 @@ pub fn Meter.receive(edit self, message: Message) -> Outcome {
   spec before = kept.routes()
   kept.add(message.route)
   proof still_falls_short(before, kept.routes(), message.route, goal else 0)
-  found = if goal is some(max_liars) {
-    find_support(edit kept, message.route, max_liars)
+  found = if goal is some(strength) {
+    find_support(edit kept, message.route, strength)
   } else {
     none
   }
 
   support = found else return :kept
-  if message.route.relays.is_empty() or support.size > @setup.plain_max_liars {
+  if message.route.relays.is_empty() or support.size > @setup.plain_count {
     _ = @weak_vouches.swap_remove(message.order)
   } else if @setup.vouch_limit is not none {
     @weak_vouches[message.order] = u32(support.size - 1)
@@ -444,7 +443,7 @@ fn Meter.pass_on(self, order: Order, relays: [NodeId], strength: Strength) -> Li
       and message.order == order
       and message.route.relays == relays + [@setup.id]
       and message.route.strength == strength
-      and is_within(message.route.relays.size, @setup.vouch_limit)
+      and is_within_limit(message.route.relays.size, @setup.vouch_limit)
   }
 
   claim @passes_on(result, order, relays, strength)

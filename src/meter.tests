@@ -4,9 +4,9 @@ const peak = Order { number: 1, tariff: "peak 31c" }
 const free = Order { number: 1, tariff: "free" }
 const own_id = 9
 
-fn meter_tolerating(max_liars: u32, vouch_limit: VouchLimit? = none, plain: u32? = none) -> Meter {
-  plain_max_liars = plain else max_liars
-  Meter(Setup { id: own_id, neighbors: [source, 1, 2, 3], max_liars, plain_max_liars, vouch_limit })
+fn meter_tolerating(own_count: u32, vouch_limit: VouchLimit? = none, plain: u32? = none) -> Meter {
+  plain_count = plain else own_count
+  Meter(Setup { id: own_id, neighbors: [source, 1, 2, 3], own_count, plain_count, vouch_limit })
 }
 
 // Receives a route from the node that it ends at.
@@ -208,27 +208,27 @@ fn can_add(heard: [List<NodeId>], used: List<NodeId>, count: Int) -> Bool {
 }
 
 test "a meter accepts exactly when one that discards nothing would" (messages: List<Heard>) {
-  max_liars = u32(each(0..=2))
-  var meter = meter_tolerating(max_liars), heard = List<List<NodeId>>()
+  own_count = u32(each(0..=2))
+  var meter = meter_tolerating(own_count), heard = List<List<NodeId>>()
   for message in messages {
     route = message.before.map(relay => NodeId(relay)) + [message.last]
     _ = meter.hear(route)
     heard.push(route)
-    expect meter.has_accepted(peak) == can_add(heard, [], max_liars + 1)
+    expect meter.has_accepted(peak) == can_add(heard, [], own_count + 1)
   }
 }
 
 test "a meter with a limit accepts exactly when the routes within it are enough" (
   messages: List<Heard>,
 ) {
-  max_liars = u32(each(0..=2))
+  own_count = u32(each(0..=2))
   limit = VouchLimit(each(1..=3))
-  var meter = meter_tolerating(max_liars, limit), heard = List<List<NodeId>>()
+  var meter = meter_tolerating(own_count, limit), heard = List<List<NodeId>>()
   for message in messages {
     route = message.before.map(relay => NodeId(relay)) + [message.last]
     _ = meter.hear(route)
     if route.size <= limit { heard.push_unique(route) }
-    expect meter.has_accepted(peak) == can_add(heard, [], max_liars + 1)
+    expect meter.has_accepted(peak) == can_add(heard, [], own_count + 1)
   }
 }
 
@@ -258,7 +258,7 @@ const relay_pool: List<NodeId> = [1, 2, 3, 4, 5, 6, 7, 8, 65, 66, 68, 69, 132]
 test "a meter relays what a plain list of routes would hold, in the order heard" (seed: u64) {
   var rng = random.new(seed), held = List<Route>()
   var meter =
-    Meter(Setup { id: own_id, neighbors: relay_pool + [10], max_liars: 20, plain_max_liars: 20 })
+    Meter(Setup { id: own_id, neighbors: relay_pool + [10], own_count: 20, plain_count: 20 })
   for step in 0..100 {
     // Routes get shorter, so the later ones replace many. Some start at a relay that's seldom
     // named.

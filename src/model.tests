@@ -10,7 +10,7 @@ data Restart { id: Int, tick: Int, ticks: Int }
 pub data Plan {
   neighbors: List<List<Int>>,
   roles: List<Role>,
-  max_liars: Int,
+  plain_count: Int,
   loss: Int,
   restarts: List<Restart>,
   second_order_tick: Int,
@@ -55,11 +55,11 @@ pub fn random_plan(seed: u64) -> Plan {
     }
   }
 
-  max_liars = rng.below(4)
+  plain_count = rng.below(4)
   Plan {
     neighbors,
     roles,
-    max_liars,
+    plain_count,
     loss: rng.below(60),
     restarts,
     second_order_tick: rng.below(40),
@@ -75,7 +75,7 @@ pub fn random_vouching_plan(seed: u64) -> Plan {
   if rng.below(2) == 0 { return plan }
 
   size = 8 + rng.below(5)
-  plan.max_liars = 1
+  plan.plain_count = 1
   plan.neighbors = List.filled_by(size, id => [(id + size - 1) % size, (id + 1) % size])
   for _ in 0..rng.below(5) {
     (id, other) = (rng.below(size), rng.below(size))
@@ -96,17 +96,17 @@ pub fn random_vouching_plan(seed: u64) -> Plan {
 pub fn random_plan_with_own_counts(seed: u64) -> Plan {
   var rng = random.new(seed ^ 0x5555)
   var plan = if rng.below(2) == 0 { random_plan(seed) } else { random_vouching_plan(seed) }
-  plan.max_liars = max(plan.max_liars, 1)
+  plan.plain_count = max(plan.plain_count, 1)
   percent = 20 + rng.below(70)
   for id in reverse 1..plan.roles.size {
     if rng.below(100) >= percent { continue }
-    plan.own_counts[id] = if rng.below(2) == 0 { 0 } else { rng.below(plan.max_liars + 1) }
+    plan.own_counts[id] = if rng.below(2) == 0 { 0 } else { rng.below(plan.plain_count + 1) }
   }
 
   plan
 }
 
-pub fn Plan.count_of(self, id: Int) -> Int { @own_counts.get(id) else @max_liars }
+pub fn Plan.count_of(self, id: Int) -> Int { @own_counts.get(id) else @plain_count }
 
 pub fn Plan.honest_meters(self) -> List<Int> {
   List.filled_by(@roles.size, id => id).filter(id => id != 0 and @roles[id] == :honest)
@@ -115,7 +115,7 @@ pub fn Plan.honest_meters(self) -> List<Int> {
 pub fn Plan.liar_count(self) -> Int { @roles.count(role => role != :honest) }
 
 pub fn Plan.scenario(self) -> Text {
-  var text = "source m0\ntolerate {@max_liars}\nloss {@loss}\n"
+  var text = "source m0\ntolerate {@plain_count}\nloss {@loss}\n"
   if @vouch_limit is some(limit) { text += "vouch {limit}\n" }
   for id, neighbors in @neighbors {
     for other in neighbors.filter(node => node < id) { text += "link m{id} m{other}\n" }
@@ -171,9 +171,9 @@ fn Plan.send(self, id: Int, order: Order, relays: [Int], strength: Int, edit hea
 // All that honest meters hear. An inventor's longer false routes add nothing to its shortest.
 fn Plan.hearings(self) -> List<Hearing> {
   var heard = Set<Hearing>()
-  for order in real_orders { @spread(0, order, [], @max_liars, edit heard) }
+  for order in real_orders { @spread(0, order, [], @plain_count, edit heard) }
   for id, role in @roles {
-    if role is :invents(order) { @spread(id, order, [id], @max_liars, edit heard) }
+    if role is :invents(order) { @spread(id, order, [id], @plain_count, edit heard) }
   }
 
   // Here a voucher goes on relaying too, since those routes add nothing to its vouch.
@@ -182,7 +182,7 @@ fn Plan.hearings(self) -> List<Hearing> {
     known = heard.size
     so_far = heard.keys()
     for (id, order) in @acceptances(so_far) {
-      for strength in @count_of(id)..=@max_liars {
+      for strength in @count_of(id)..=@plain_count {
         if shortfall_at(so_far, id, order, strength) is none {
           @send(id, order, [id], strength, edit heard)
         }
@@ -209,12 +209,12 @@ fn Plan.shortfall(self, heard: [Hearing], id: Int, order: Order) -> Int? {
 }
 
 // The same, if the meter's count were this one.
-fn shortfall_at(heard: [Hearing], id: Int, order: Order, max_liars: Int) -> Int? {
+fn shortfall_at(heard: [Hearing], id: Int, order: Order, own_count: Int) -> Int? {
   routes = heard
-    .filter(one => one.id == id and one.order == order and one.strength >= max_liars)
+    .filter(one => one.id == id and one.order == order and one.strength >= own_count)
     .map(one => one.relays)
   count = most_separate(Set.of(routes).keys())
-  if routes.has([]) or count > max_liars { none } else { count }
+  if routes.has([]) or count > own_count { none } else { count }
 }
 
 // The meters that missed the order, and would have had it with no limit and no help from liars.
@@ -242,9 +242,9 @@ fn Plan.summary_of(self, heard: [Hearing], timeline: Str, order: Order) -> Text 
     text += "  Fooled before it was issued: {fooled.map(id => "m{id}").join(", ")}\n"
   }
 
-  for count in reverse 1..@max_liars + 1 {
+  for count in reverse 1..@plain_count + 1 {
     doubters = honest.filter(id => @shortfall(heard, id, order) == count)
-    for needed in reverse 1..@max_liars + 2 {
+    for needed in reverse 1..@plain_count + 2 {
       names = doubters.filter(id => @count_of(id) + 1 == needed).map(id => "m{id}")
       if names.is_empty() { continue }
       text += "  With only {count} of {needed} separate routes: {names.join(", ")}\n"
@@ -270,8 +270,8 @@ pub fn Plan.check_summary(self, report: Str) {
   liar_count = @liar_count()
   noun = if liar_count == 1 { "liar" } else { "liars" }
   at_risk = @honest_meters().filter(id => @count_of(id) < liar_count).map(id => "m{id}")
-  if liar_count > @max_liars {
-    start = "This network has {liar_count} {noun}, but its meters tolerate only {@max_liars}.\n"
+  if liar_count > @plain_count {
+    start = "This network has {liar_count} {noun}, but its meters tolerate only {@plain_count}.\n"
   } else if not at_risk.is_empty() {
     start = "This network has {liar_count} {noun}, but these meters tolerate fewer: "
       + "{at_risk.join(", ")}.\n"
@@ -425,7 +425,7 @@ test "random plans with vouching have meters that are fooled, held back and help
     if not plan.held_back(heard, real_orders[0]).is_empty() { held_back += 1 }
 
     var without_vouches = Set<Hearing>()
-    plan.spread(0, real_orders[0], [], plan.max_liars, edit without_vouches)
+    plan.spread(0, real_orders[0], [], plan.plain_count, edit without_vouches)
     if accepted.any(
       ((id, order)) => order == real_orders[0]
         and plan.shortfall(without_vouches.keys(), id, order) is not none
@@ -443,10 +443,10 @@ test "random plans with own counts have weak vouches that help, and that would d
     plan = random_plan_with_own_counts(u64(seed))
     heard = plan.hearings()
     accepted = plan.acceptances(heard)
-    strong = heard.filter(one => one.strength == plan.max_liars)
+    strong = heard.filter(one => one.strength == plan.plain_count)
     if plan.acceptances(strong) != accepted { helped += 1 }
 
-    trusted = heard.map(one => Hearing { ..one, strength: plan.max_liars })
+    trusted = heard.map(one => Hearing { ..one, strength: plan.plain_count })
     if plan.acceptances(trusted).any(
       ((id, order)) => not real_orders.has(order) and plan.count_of(id) >= plan.liar_count()
     ) {

@@ -1,7 +1,8 @@
 // A whole network, and each thing that can happen to it. The caller chooses what happens and in
 // what order, including all that the liars say, so the claims here cover every run and every lie.
 import ./meter {
-  Message, Meter, Order, Outcome, Setup, VouchLimit, is_admissible, is_enough, is_within, offers,
+  Message, Meter, Order, Outcome, Setup, VouchLimit, is_admissible, is_enough, is_within_limit,
+  offers,
 }
 import ./routes { NodeId, Route, Strength, full_strength, is_loop_free, source }
 
@@ -10,7 +11,7 @@ part proofs/network
 pub type Network {
   // Indexed by id. The source's entry only lists its neighbors, since any route to it is a loop.
   pub readonly meters: List<Meter>,
-  pub readonly max_liars: u32,  // The plain count. A meter's own may be lower.
+  pub readonly plain_count: u32,  // The liars that it tolerates. A meter's own count may be lower.
   pub readonly vouch_limit: VouchLimit?,
   pub readonly liars: List<NodeId>,
   pub readonly issued: List<Order> = [],
@@ -24,7 +25,7 @@ pub type Network {
   }
 
   // A meter that they do fool can't help them, since they outnumber its vouch's strength too.
-  claim if @liars.size <= @max_liars {
+  claim if @liars.size <= @plain_count {
     every meter in @meters {
       every order: Order {
         if meter.vouch_strength(order) is some(strength) and strength >= @liars.size {
@@ -52,12 +53,12 @@ pub type Network {
   claim every message in @in_flight {
     @liars.has(message.from)
       or (message.route.last_hop() == message.from
-        and is_within(message.route.relays.size, @vouch_limit))
+        and is_within_limit(message.route.relays.size, @vouch_limit))
   }
   claim not @liars.has(source)
   claim every id, meter in @meters {
     meter.setup.id == id
-      and meter.setup.plain_max_liars == @max_liars
+      and meter.setup.plain_count == @plain_count
       and meter.setup.vouch_limit == @vouch_limit
   }
   claim every at, order in @issued { order.number == at + 1 }
@@ -71,8 +72,8 @@ pub type Network {
 // The liars outnumber neither the plain count nor this meter's.
 pub spec fn Network.is_safe(self, id: Int) -> Bool {
   0 <= id < @meters.size
-    and @liars.size <= @max_liars
-    and @liars.size <= @meters[id].setup.max_liars
+    and @liars.size <= @plain_count
+    and @liars.size <= @meters[id].setup.own_count
 }
 
 // The route's voucher has accepted the order, and vouches as strongly as the route says. If it has
@@ -88,7 +89,7 @@ pub spec fn Network.starts_truly(self, order: Order, route: Route) -> Bool {
 }
 
 pub spec fn Network.carries_on_from(self, earlier: Network) -> Bool {
-  @max_liars == earlier.max_liars
+  @plain_count == earlier.plain_count
     and @vouch_limit == earlier.vouch_limit
     and @liars == earlier.liars
     and @meters.size == earlier.meters.size
@@ -174,30 +175,30 @@ pub spec fn Network.has_reached_all(self, down: [NodeId]) -> Bool {
 // `neighbors` has a list for each node, starting with the source.
 pub fn Network.new(
   neighbors: [List<NodeId>],
-  max_liars: u32,
+  plain_count: u32,
   take liars: List<NodeId>,
   vouch_limit: VouchLimit? = none,
   own_counts: Map<NodeId, u32> = Map(),
 ) -> Network {
   require not liars.has(source)
-  claim result.max_liars == max_liars and result.liars == liars and result.issued.size == 0
+  claim result.plain_count == plain_count and result.liars == liars and result.issued.size == 0
   claim result.vouch_limit == vouch_limit
   claim result.meters.size == neighbors.size and result.in_flight.size == 0
   claim every id, meter in result.meters {
     meter.setup.neighbors == neighbors[id]
-      and meter.setup.max_liars == (own_counts.get(id) else max_liars)
+      and meter.setup.own_count == (own_counts.get(id) else plain_count)
       and meter.accepted.size == 0
   }
 
   meters = List.filled_by(neighbors.size, id => Meter(Setup {
     id,
     neighbors: neighbors[id],
-    max_liars: own_counts.get(id) else max_liars,
-    plain_max_liars: max_liars,
+    own_count: own_counts.get(id) else plain_count,
+    plain_count,
     vouch_limit,
   }))
 
-  Network { meters, max_liars, vouch_limit, liars }
+  Network { meters, plain_count, vouch_limit, liars }
 }
 
 fn Network.announcements(self, order: Order) -> List<Message> {

@@ -18,11 +18,11 @@ pub fn well_linked(network: Network, meters: [NodeId]) -> List<NodeId> {
   in_turn = depth_first
     .map(id => NodeId(id))
     .filter(id => asked.has(id))
-    .sorted_by(id => -Int(network.meters[id].setup.max_liars))
+    .sorted_by(id => -Int(network.meters[id].setup.own_count))
 
   var flow = Flow(links), found = Set<NodeId>()
   for id in in_turn {
-    if flow.brings(way_in(id), Int(network.meters[id].setup.max_liars) + 1) { found.add(id) }
+    if flow.brings(way_in(id), Int(network.meters[id].setup.own_count) + 1) { found.add(id) }
   }
 
   meters.filter(id => found.has(id))

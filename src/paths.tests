@@ -46,12 +46,12 @@ fn random_network(edit rng: random.Rng) -> Network {
     neighbors[other].push_unique(id)
   }
 
-  max_liars = rng.below(5)
+  plain_count = rng.below(5)
   meters = List.filled_by(size - 1, at => NodeId(at + 1))
-  for id in rng.sample(meters, rng.below(size)) { own_counts[id] = u32(rng.below(max_liars + 1)) }
+  for id in rng.sample(meters, rng.below(size)) { own_counts[id] = u32(rng.below(plain_count + 1)) }
   Network(
     neighbors,
-    u32(max_liars),
+    u32(plain_count),
     rng.sample(meters, rng.below(1 + size / 8)),
     own_counts: own_counts,
   )
@@ -77,5 +77,5 @@ test "each meter is judged as if it were the only one asked about" (seed: u64) {
     .filter(id => not network.liars.has(id))
   asked = rng.sample(honest, each(honest.size, honest.size / 3))
   expect well_linked(network, asked)
-    == asked.filter(id => count_paths(network, id) > network.meters[id].setup.max_liars)
+    == asked.filter(id => count_paths(network, id) > network.meters[id].setup.own_count)
 }

@@ -38,12 +38,12 @@ pub fn describe_summary(simulation: Simulation, names: [Text]) -> Text {
 
 fn warn_of_liars(network: Network, honest: [Meter], names: [Text]) -> Text {
   liars = describe_count(network.liars.size, "liar")
-  if network.liars.size > network.max_liars {
-    return "This network has {liars}, but its meters tolerate only {network.max_liars}.\n"
+  if network.liars.size > network.plain_count {
+    return "This network has {liars}, but its meters tolerate only {network.plain_count}.\n"
   }
 
   at_risk = honest
-    .filter(meter => network.liars.size > meter.setup.max_liars)
+    .filter(meter => network.liars.size > meter.setup.own_count)
     .map(meter => names[meter.setup.id])
   if at_risk.is_empty() { return "" }
   "This network has {liars}, but these meters tolerate fewer: {at_risk.join(", ")}.\n"
@@ -217,7 +217,7 @@ fn group_doubters(order: Order, meters: [Meter]) -> Map<(Size, Size), List<NodeI
       any meter in meters {
         meter.setup.id == id
           and doubts_with(meter, order, count)
-          and needed == if count == 0 { 0 } else { meter.setup.max_liars + 1 }
+          and needed == if count == 0 { 0 } else { meter.setup.own_count + 1 }
       }
     }
   }
@@ -230,7 +230,7 @@ fn group_doubters(order: Order, meters: [Meter]) -> Map<(Size, Size), List<NodeI
   for meter in meters {
     if meter.has_accepted(order) { continue }
     count = meter.count_separate(order)
-    needed = if count == 0 { 0 } else { Int(meter.setup.max_liars) + 1 }
+    needed = if count == 0 { 0 } else { Int(meter.setup.own_count) + 1 }
     doubters.get_or_insert((count, needed), []).push(meter.setup.id)
   }
 
@@ -239,9 +239,9 @@ fn group_doubters(order: Order, meters: [Meter]) -> Map<(Size, Size), List<NodeI
 
 spec fn doubts_with(meter: Meter, order: Order, count: Int) -> Bool {
   not meter.has_accepted(order)
-    and count <= meter.setup.max_liars
+    and count <= meter.setup.own_count
     and if meter.collected.get(order) is some(kept) {
-      is_most_separate(count, counting(kept.routes(), meter.setup.max_liars))
+      is_most_separate(count, counting(kept.routes(), meter.setup.own_count))
     } else {
       count == 0
     }

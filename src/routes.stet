@@ -107,16 +107,16 @@ pub fn separate_from(routes: [Route], chosen: Route) -> List<Route> {
   routes.filter(route => chosen.is_separate_from(route))
 }
 
-// The routes that count where there may be this many liars.
-pub fn strong_enough(take routes: List<Route>, max_liars: u32) -> List<Route> {
-  claim result == counting(old routes, max_liars)
+// The routes that count toward ruling out `goal` liars.
+pub fn strong_enough(take routes: List<Route>, goal: Strength) -> List<Route> {
+  claim result == counting(old routes, goal)
 
-  routes.retain(route => route.strength >= max_liars)
+  routes.retain(route => route.strength >= goal)
   routes
 }
 
-pub spec fn counting(routes: [Route], max_liars: Int) -> [Route] {
-  routes.filter(route => route.strength >= max_liars)
+pub spec fn counting(routes: [Route], goal: Int) -> [Route] {
+  routes.filter(route => route.strength >= goal)
 }
 
 // Some routes that are separate. It takes each one that fits, so there may be a larger set.

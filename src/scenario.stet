@@ -14,8 +14,8 @@ pub data Cue { tick: Size, action: Action }
 pub data Scenario {
   names: Set<Text> = Set(),  // This and `neighbors` are in order of id, so the source is first.
   neighbors: List<List<NodeId>> = [],
-  max_liars: u32 = 0,
-  own_counts: Map<NodeId, u32> = Map(),  // For these meters, it takes the place of `max_liars`.
+  plain_count: u32 = 0,
+  own_counts: Map<NodeId, u32> = Map(),  // For these meters, it replaces the plain count.
   vouch_limit: VouchLimit? = none,
   liars: List<Liar> = [],
   loss_percent: LossPercent = 0,
@@ -96,7 +96,7 @@ fn Scenario.add_statement(edit self, words: [Str]) {
   match words {
     ["source", name] => _ = @find_or_add_node(name)
     _ if @names.is_empty() => fail Invalid { reason: "expected `source NAME` first" }
-    ["tolerate", count] => @max_liars = parse_number(count)
+    ["tolerate", count] => @plain_count = parse_number(count)
     ["tolerate", count, "at", ..] => @add_own_counts(count, words[3..])
     ["loss", percent] => @loss_percent = parse_loss(percent)
     ["vouch", limit] => @vouch_limit = parse_limit(limit)
@@ -159,7 +159,7 @@ fn Scenario.add_own_counts(edit self, word: Str, names: [Str]) {
     fail Invalid { reason: "expected `tolerate COUNT at METER...`" }
   }
 
-  count = parse_number(word, @max_liars)
+  count = parse_number(word, @plain_count)
   for name in names {
     id = @find_meter(name)
     if @own_counts.has(id) {

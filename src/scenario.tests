@@ -28,7 +28,7 @@ test "links go both ways, once, and the script is sorted" {
   expect scenario == Scenario {
     names: Set.of(["depot", "ash", "birch"]),
     neighbors: [[1, 2], [0, 2], [0, 1]],
-    max_liars: 1,
+    plain_count: 1,
     script: [
       Cue { tick: 2, action: :issue("day#2") },
       Cue { tick: 7, action: :issue("night rate") },
@@ -131,7 +131,7 @@ const three_meters = "source s\ntolerate 2\nlink s a b at\nliar b silent\n"
 test "meters can be given counts of their own, on any number of lines" {
   expect parse(three_meters).own_counts.is_empty()
   scenario = parse("{three_meters}tolerate 0 at at b\ntolerate 2 at a")
-  expect scenario.max_liars == 2 and scenario.own_counts == Map.of_pairs([(1, 2), (2, 0), (3, 0)])
+  expect scenario.plain_count == 2 and scenario.own_counts == Map.of_pairs([(1, 2), (2, 0), (3, 0)])
 }
 
 test "a bad count of a meter's own is explained" {

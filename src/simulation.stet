@@ -123,17 +123,17 @@ pub spec fn is_genuine_if_safe(event: Event, network: Network) -> Bool {
 }
 
 spec fn count_of(scenario: Scenario, id: NodeId) -> u32 {
-  scenario.own_counts.get(id) else scenario.max_liars
+  scenario.own_counts.get(id) else scenario.plain_count
 }
 
 pub spec fn is_built_from(network: Network, scenario: Scenario) -> Bool {
-  network.max_liars == scenario.max_liars
+  network.plain_count == scenario.plain_count
     and network.vouch_limit == scenario.vouch_limit
     and network.liars == scenario.liars.map(liar => liar.id)
     and network.meters.size == scenario.neighbors.size
     and every id, meter in network.meters {
       meter.setup.neighbors == scenario.neighbors[id]
-        and meter.setup.max_liars == count_of(scenario, id)
+        and meter.setup.own_count == count_of(scenario, id)
     }
 }
 
@@ -144,7 +144,7 @@ pub spec fn tariffs_in(script: [Cue]) -> [Text] {
 // Runs until the script has ended and no meter has anything left to learn.
 pub fn run(scenario: Scenario, seed: u64) -> Simulation {
   // A meter is fooled only if the liars outnumber its own count, whoever else they fool.
-  claim if scenario.liars.size <= scenario.max_liars {
+  claim if scenario.liars.size <= scenario.plain_count {
     every entry in result.history {
       if entry.event is :accepted(id, acceptance, is_forged)
           and scenario.liars.size <= count_of(scenario, id) {
@@ -167,8 +167,8 @@ pub fn run(scenario: Scenario, seed: u64) -> Simulation {
       is_enough(acceptance.routes, Setup {
         id,
         neighbors,
-        max_liars: count_of(scenario, id),
-        plain_max_liars: scenario.max_liars,
+        own_count: count_of(scenario, id),
+        plain_count: scenario.plain_count,
         vouch_limit: scenario.vouch_limit,
       })
     }
@@ -185,7 +185,7 @@ pub fn run(scenario: Scenario, seed: u64) -> Simulation {
   liar_ids = scenario.liars.map(liar => liar.id)
   var simulation = Simulation {
     network: Network(
-      scenario.neighbors, scenario.max_liars, liar_ids, scenario.vouch_limit, scenario.own_counts,
+      scenario.neighbors, scenario.plain_count, liar_ids, scenario.vouch_limit, scenario.own_counts,
     ),
     liars: scenario.liars,
     loss_percent: scenario.loss_percent,

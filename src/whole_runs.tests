@@ -13,9 +13,9 @@ const lies: List<Text> = ["silent", "alters free", "alters free", "invents 1 fre
 fn random_scenario(seed: u64) -> Scenario {
   var rng = random.new(seed)
   meter_count = 2 + rng.below(9)
-  max_liars = rng.below(min(4, meter_count))
+  plain_count = rng.below(min(4, meter_count))
   link_percent = 10 + rng.below(50)
-  var text = "source m0\ntolerate {max_liars}\nloss {rng.below(60)}\n"
+  var text = "source m0\ntolerate {plain_count}\nloss {rng.below(60)}\n"
   for id in 1..=meter_count {
     text += "link m{id} m{rng.below(id)}\n"
     for other in 0..id {
@@ -27,7 +27,7 @@ fn random_scenario(seed: u64) -> Scenario {
     }
   }
 
-  for id in rng.sample(List.filled_by(meter_count, at => at + 1), rng.below(max_liars + 1)) {
+  for id in rng.sample(List.filled_by(meter_count, at => at + 1), rng.below(plain_count + 1)) {
     text += "liar m{id} {lies[rng.below(lies.size)]}\n"
   }
 
@@ -64,7 +64,7 @@ fn check_acceptances(map: Scenario, finished: Simulation) {
     order = acceptance.order
     expect not is_forged and (order.number, order.tariff[..]) is (1, "peak") | (2, "night")
     expect seen.add((id, order))
-    expect acceptance.routes == [Route([])] or acceptance.routes.size == map.max_liars + 1
+    expect acceptance.routes == [Route([])] or acceptance.routes.size == map.plain_count + 1
 
     var visited = Set.of([0, id])
     for route in acceptance.routes {
@@ -79,7 +79,7 @@ fn check_reach(map: Scenario, finished: Simulation) {
   blockers = map.liars.filter(liar => liar.lie is not :invents(_)).map(liar => liar.id)
   for id in 1..map.names.size {
     if map.liars.any(liar => liar.id == id) { continue }
-    is_in_reach = map.neighbors[0].has(id) or separate_paths(map, id, blockers) > map.max_liars
+    is_in_reach = map.neighbors[0].has(id) or separate_paths(map, id, blockers) > map.plain_count
     shown = finished.history.count(entry => entry.event is :accepted(meter, _, _) and meter == id)
     expect shown == if is_in_reach { 2 } else { 0 }
   }
@@ -108,7 +108,7 @@ test "lower counts cost no meter an order, and change nothing for those with the
     plain = simulation.run(Scenario { ..map, own_counts: Map() }, seed)
     for id in plan.honest_meters() {
       (gained, had) = (orders_accepted(lowered, id), orders_accepted(plain, id))
-      expect if plan.count_of(id) == plan.max_liars { gained == had } else { gained.has_all(had) }
+      expect if plan.count_of(id) == plan.plain_count { gained == had } else { gained.has_all(had) }
     }
   }
 }

@@ -20,7 +20,7 @@ proof fn order_follows_path(
   require network.is_settled(down), network.issued.has(order)
   require network.is_sound_path(order, relays, strength, receiver, down),
     is_loop_free(relays, receiver)
-  require is_within(relays.size, network.vouch_limit)
+  require is_within_limit(relays.size, network.vouch_limit)
   claim network.meters[receiver].has_no_use_for(order, relays, strength)
   decreases relays.size
 

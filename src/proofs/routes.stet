@@ -126,16 +126,16 @@ proof fn rest_is_separate(picked: [Route], place: Int) {
   claim every route in picked.without(place) { shares_no_relay(picked[place], route) }
 }
 
-spec fn Route.is_within(self, other: Route) -> Bool {
+spec fn Route.uses_only_relays_of(self, other: Route) -> Bool {
   every relay in @relays { other.relays.has(relay) }
 }
 
 spec fn Route.replacement_in(self, kept: [Route]) -> Route {
-  claim if any other in kept { other.is_within(self) } {
-    kept.has(result) and result.is_within(self)
+  claim if any other in kept { other.uses_only_relays_of(self) } {
+    kept.has(result) and result.uses_only_relays_of(self)
   }
 
-  kept.first_where(other => other.is_within(self)) else self
+  kept.first_where(other => other.uses_only_relays_of(self)) else self
 }
 
 // Routes that are separate have replacements that are separate too.
@@ -151,7 +151,10 @@ pub proof fn replacements_are_a_pick(routes: List<Route>, kept: [Route]) {
   claim every route in routes { route.relays.size > 0 }
 
   picked = routes.map(route => route.replacement_in(kept))
-  prove every at, route in routes { kept.has(picked[at]) and picked[at].is_within(route) }
+  prove every at, route in routes {
+    kept.has(picked[at]) and picked[at].uses_only_relays_of(route)
+  }
+
   prove every at, route in routes { route.relays.has(picked[at].relays[0]) }
   prove is_pick(picked, kept)
 }
