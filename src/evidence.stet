@@ -1,6 +1,8 @@
 // The routes that a meter holds for one order. A liar can claim any number of them, and none may be
 // dropped for that. So they're indexed, and a new route is compared with just a few of the others.
-import ./routes { NodeId, Route, Strength, counting, has_too_few, shares_no_relay, source }
+import ./routes {
+  NodeId, Route, Strength, counting, has_too_few, may_be_subset, shares_no_relay, source,
+}
 
 // It's quicker to look at this many than to use the index.
 const few_slots = 32
@@ -92,7 +94,7 @@ fn Evidence.can_replace_from(self, start: NodeId, route: Route) -> Bool {
 
   @by_start.get(start) is some(cards)
     and cards.any(
-      card => (card.fingerprint & ~route.fingerprint) == 0
+      card => may_be_subset(card.fingerprint, route.fingerprint)
         and @slots[card.at] is some(held)
         and held.can_replace(route)
     )
@@ -149,7 +151,7 @@ fn Evidence.find_replaced(self, route: Route) -> List<Size> {
         }
       }
 
-      if (route.fingerprint & ~card.fingerprint) == 0
+      if may_be_subset(route.fingerprint, card.fingerprint)
           and @slots[card.at] is some(held)
           and route.can_replace(held) {
         found.push(card.at)

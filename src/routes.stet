@@ -33,6 +33,10 @@ spec fn fingerprint_of(relays: [NodeId]) -> u64 {
   fingerprint_of(relays[..relays.size - 1]) | bit_of(last)
 }
 
+// A quick test of two fingerprints. If it's false, the first route has a relay that the second
+// lacks. If it's true, only the relays can tell.
+pub fn may_be_subset(few: u64, many: u64) -> Bool { (few & ~many) == 0 }
+
 pub fn Route.new(take relays: List<NodeId>, strength: Strength = full_strength) -> Route {
   proved require relays.size > 0 or strength == full_strength
   claim result.relays == relays and result.strength == strength
@@ -84,10 +88,10 @@ pub fn has_loop(route: [NodeId], receiver: NodeId) -> Bool {
 pub fn Route.can_replace(self, other: Route) -> Bool {
   claim result
     == (@strength >= other.strength and every relay in @relays { other.relays.has(relay) })
-  claim if result { (@fingerprint & ~other.fingerprint) == 0 }
+  claim if result { may_be_subset(@fingerprint, other.fingerprint) }
 
   proof fewer_relays_set_fewer_bits(@relays, other.relays)
-  (@fingerprint & ~other.fingerprint) == 0
+  may_be_subset(@fingerprint, other.fingerprint)
     and @strength >= other.strength
     and @relays.all(relay => other.relays.has(relay))
 }

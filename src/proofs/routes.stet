@@ -3,7 +3,7 @@ part of routes
 
 proof fn fewer_relays_set_fewer_bits(few: [NodeId], many: [NodeId]) {
   claim if every relay in few { many.has(relay) } {
-    (fingerprint_of(few) & ~fingerprint_of(many)) == 0
+    may_be_subset(fingerprint_of(few), fingerprint_of(many))
   }
 
   if few.size > 0 { fewer_relays_set_fewer_bits(few[..few.size - 1], many) }
