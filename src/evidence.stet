@@ -1,8 +1,6 @@
 // The routes that a meter holds for one order. A liar can claim any number of them, and none may be
 // dropped for that. So they're indexed, and a new route is compared with just a few of the others.
-import ./routes {
-  NodeId, Route, Strength, counting, has_too_few, may_be_subset, shares_no_relay, source,
-}
+import ./routes { NodeId, Route, Strength, counting, has_too_few, may_be_subset, shares_no_relay }
 
 // It's quicker to look at this many than to use the index.
 const few_slots = 32
@@ -10,19 +8,21 @@ const few_slots = 32
 pub type Evidence {
   pub readonly slots: List<Route?> = [],  // In the order heard. One that's replaced leaves a gap.
   gap_count: Size = 0,
-  by_start: Map<NodeId, List<Card>> = Map(),
+  has_direct_route: Bool = false,  // It has no relay to be indexed by.
+  by_first_relay: Map<NodeId, List<Card>> = Map(),
   later_relays: Set<NodeId> = Set(),   // Each relay that some route has after its first.
   last_search: BlockerSearch? = none,  // It's forgotten when a route gets round its blockers.
 }
+  claim @has_direct_route == any slot in @slots { slot is some(route) and route.is_direct() }
   claim every at, slot in @slots {
-    if slot is some(route) {
-      @by_start.get(start_of(route)) is some(cards)
+    if slot is some(route) and route.relays.first() is some(first) {
+      @by_first_relay.get(first) is some(cards)
         and cards.has(Card { at, fingerprint: route.fingerprint })
     }
   }
   claim every slot in @slots {
     if slot is some(route) {
-      every relay in route.relays { relay == start_of(route) or @later_relays.has(relay) }
+      every relay in route.relays { relay == route.relays.first() or @later_relays.has(relay) }
     }
   }
   claim if @last_search is some(search) and search.blockers is some(blockers) {
@@ -36,8 +36,6 @@ data Card { at: Size, fingerprint: u64 }
 
 // A search for at most `goal` relays, such that each route that's this strong has one.
 data BlockerSearch { goal: Strength, blockers: List<NodeId>? }
-
-fn start_of(route: Route) -> NodeId { route.relays.first() else source }
 
 pub spec fn Evidence.routes(self) -> [Route] {
   claim every route: Route { result.has(route) == @slots.has(some(route)) }
@@ -72,7 +70,8 @@ pub fn Evidence.separate_from(self, chosen: Route) -> List<Route> {
   found
 }
 
-// Whether a route that's held can replace this one. Such a route starts somewhere on it.
+// Whether a route that's held can replace this one. Such a route is direct, or has its
+// first relay somewhere on this one.
 pub fn Evidence.can_replace(self, route: Route) -> Bool {
   claim result == any held in @routes() { held.can_replace(route) }
 
@@ -80,19 +79,19 @@ pub fn Evidence.can_replace(self, route: Route) -> Bool {
     return @slots.any(slot => slot is some(held) and held.can_replace(route))
   }
 
-  route.relays.any(relay => @can_replace_from(relay, route)) or @can_replace_from(source, route)
+  @has_direct_route or route.relays.any(relay => @can_replace_from(relay, route))
 }
 
-fn Evidence.can_replace_from(self, start: NodeId, route: Route) -> Bool {
+fn Evidence.can_replace_from(self, first: NodeId, route: Route) -> Bool {
   claim if result {
     any held in @routes() { held.can_replace(route) }
   }
 
   claim every held in @routes() {
-    if start_of(held) == start and held.can_replace(route) { result }
+    if held.relays.first() == first and held.can_replace(route) { result }
   }
 
-  @by_start.get(start) is some(cards)
+  @by_first_relay.get(first) is some(cards)
     and cards.any(
       card => may_be_subset(card.fingerprint, route.fingerprint)
         and @slots[card.at] is some(held)
@@ -105,6 +104,17 @@ pub fn Evidence.add(edit self, route: Route) {
   claim every other: Route {
     @routes().has(other)
       == (other == route or ((old self).routes().has(other) and not route.can_replace(other)))
+  }
+
+  // The direct route replaces every other.
+  if route.is_direct() { self = Evidence() } else { @drop_replaced(route) }
+  @push(route)
+}
+
+fn Evidence.drop_replaced(edit self, route: Route) {
+  proved require not route.is_direct()
+  claim every other: Route {
+    @routes().has(other) == ((old self).routes().has(other) and not route.can_replace(other))
   }
 
   replaced = @find_replaced(route)
@@ -122,22 +132,23 @@ pub fn Evidence.add(edit self, route: Route) {
   }
 
   if @gap_count > @slots.size / 2 { @close_gaps() }
-  @push(route)
 }
 
 // The slots of the routes that this one can replace. Each of those has its first relay, and a relay
 // that a liar made up is seldom anywhere but at the start.
 fn Evidence.find_replaced(self, route: Route) -> List<Size> {
+  proved require not route.is_direct()
   claim every at: Size {
     result.has(at) == (at < @slots.size and @slots[at] is some(held) and route.can_replace(held))
   }
 
+  first = route.relays[0]
   var found = List<Size>()
-  if route.relays.is_empty() or @later_relays.has(start_of(route)) {
+  if @later_relays.has(first) {
     for at, slot in @slots {
       if slot is some(held) and route.can_replace(held) { found.push(at) }
     }
-  } else if @by_start.get(start_of(route)) is some(cards) {
+  } else if @by_first_relay.get(first) is some(cards) {
     for done, card in cards {
       invariant every at in found {
         at < @slots.size and @slots[at] is some(held) and route.can_replace(held)
@@ -173,8 +184,13 @@ fn Evidence.close_gaps(edit self) {
 fn Evidence.push(edit self, take route: Route) {
   claim @slots == old @slots + [some(old route)]
 
-  card = Card { at: @slots.size, fingerprint: route.fingerprint }
-  @by_start.get_or_insert(start_of(route), []).push(card)
+  if route.relays.first() is some(first) {
+    card = Card { at: @slots.size, fingerprint: route.fingerprint }
+    @by_first_relay.get_or_insert(first, []).push(card)
+  } else {
+    @has_direct_route = true
+  }
+
   for at in 1..route.relays.size { @later_relays.add(route.relays[at]) }
   if @last_search is some(search)
       and search.blockers is some(blockers)

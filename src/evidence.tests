@@ -10,6 +10,12 @@ test "a route replaces others wherever they have its first relay" {
   expect evidence_of([[1, 2], [3], []]).list() == [Route([])]
 }
 
+test "the direct route can replace any, however many others are held" {
+  var evidence = evidence_of([[]])
+  for relay in 0..each(0, 2 * few_slots) { evidence.add(Route([100 + relay, 2])) }
+  expect evidence.can_replace(Route(each([], [1], [3, 1])))
+}
+
 test "the gaps that replaced routes leave don't pile up" {
   var evidence = evidence_of([[1]])
   for relay in 100..200 { evidence.add(Route([relay, 2])) }

@@ -267,7 +267,7 @@ fn find_support(edit kept: Evidence, new_route: Route, goal: Strength) -> List<R
     falls_short(kept.routes(), goal)
   }
 
-  if new_route.relays.is_empty() { return [new_route] }
+  if new_route.is_direct() { return [new_route] }
   spec earlier = counting(all_but(kept.routes(), new_route), goal)
   proof routes.fewer_are_too_few(
     counting(kept.routes(), goal),
@@ -392,7 +392,7 @@ pub fn Meter.receive(edit self, message: Message) -> Outcome {
   }
 
   support = found else return :kept
-  if message.route.relays.is_empty() or support.size > @setup.plain_count {
+  if message.route.is_direct() or support.size > @setup.plain_count {
     _ = @weak_vouches.swap_remove(message.order)
   } else if @setup.vouch_limit is not none {
     @weak_vouches[message.order] = u32(support.size - 1)

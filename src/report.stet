@@ -89,7 +89,7 @@ fn describe_order(order: Order) -> Text { "order {order.number} \"{order.tariff}
 
 fn describe_route(route: Route, receiver: NodeId, is_vouching: Bool, names: [Text]) -> Text {
   onward = (route.relays + [receiver]).map(id => names[id])
-  if is_vouching and not route.relays.is_empty() {
+  if is_vouching and not route.is_direct() {
     "{onward[0]} vouches > {onward[1..].join(" > ")}"
   } else {
     "{names[source]} > {onward.join(" > ")}"

@@ -47,6 +47,8 @@ pub fn Route.new(take relays: List<NodeId>, strength: Strength = full_strength) 
   Route { relays, strength, fingerprint }
 }
 
+pub fn Route.is_direct(self) -> Bool { @relays.is_empty() }
+
 // The node that the receiver should have heard the order from.
 pub fn Route.last_hop(self) -> NodeId { @relays.last() else source }
 
