@@ -202,17 +202,21 @@ fn Evidence.push(edit self, take route: Route) {
   @slots.push(route)
 }
 
-// Whether this many liars could be on all of the routes that count. Once they can't, no new route
-// changes that. While they can, they're searched for again only if a new route avoids them.
-pub fn Evidence.is_blocked(edit self, goal: Strength) -> Bool {
+// Searches for `goal` liars that could be on all of the routes that count. Once there are none, no
+// new route changes that. While there are, they're searched for again only if a route avoids them.
+pub fn Evidence.update_blockers(edit self, goal: Strength) {
   claim identical(@slots, old @slots)
+
+  if @last_search?.goal == goal { return }
+  blockers = routes.find_blockers(routes.strong_enough(@list(), goal), goal)
+  @last_search = BlockerSearch { goal, blockers }
+}
+
+// Whether `update_blockers` has found such liars, and no route has got round them since.
+pub fn Evidence.has_blockers(self, goal: Strength) -> Bool {
   claim if result { has_too_few(counting(@routes(), goal), goal + 1) }
 
-  if @last_search?.goal != goal {
-    blockers = routes.find_blockers(routes.strong_enough(@list(), goal), goal)
-    @last_search = BlockerSearch { goal, blockers }
-  }
-
+  if @last_search?.goal != goal { return false }
   some(blockers) = @last_search?.blockers else return false
   proof routes.too_few_if_blocked(counting(@routes(), goal), blockers, goal + 1)
   true

@@ -23,11 +23,23 @@ test "the gaps that replaced routes leave don't pile up" {
   expect evidence.slots == [some(Route([1])), some(Route([2]))]
 }
 
+fn Evidence.finds_blockers(edit self, goal: Strength) -> Bool {
+  @update_blockers(goal)
+  @has_blockers(goal)
+}
+
 test "other blockers are found when a route gets round the first" {
   var evidence = evidence_of([[1, 2]])
-  expect evidence.is_blocked(1)
+  expect evidence.finds_blockers(1)
   evidence.add(Route([3, each(1, 2)]))
-  expect evidence.is_blocked(1)
+  expect evidence.finds_blockers(1)
   evidence.add(Route([4], 1))
-  expect not evidence.is_blocked(1) and evidence.is_blocked(2)
+  expect not evidence.finds_blockers(1) and evidence.finds_blockers(2)
+}
+
+test "blockers hold only for their own goal, and until a route gets round them" {
+  var evidence = evidence_of([[1], [2]])
+  expect evidence.finds_blockers(2) and not evidence.has_blockers(1)
+  evidence.add(Route([3]))
+  expect not evidence.has_blockers(2)
 }

@@ -250,8 +250,7 @@ pub fn Meter.reason_to_discard(self, message: Message) -> Discard? {
 
 // Finds enough routes to rule out `goal` liars. They have to include the new route, or they
 // would have been found without it.
-fn find_support(edit kept: Evidence, new_route: Route, goal: Strength) -> List<Route>? {
-  claim kept.routes() == (old kept).routes()
+fn find_support(kept: Evidence, new_route: Route, goal: Strength) -> List<Route>? {
   claim if result is some(support) {
     every route in support {
       route.strength >= goal and (route == new_route or kept.routes().has(route))
@@ -274,7 +273,7 @@ fn find_support(edit kept: Evidence, new_route: Route, goal: Strength) -> List<R
     if new_route.strength < goal { earlier } else { earlier + [new_route] },
     goal + 1,
   )
-  if new_route.strength < goal or kept.is_blocked(goal) { return none }
+  if new_route.strength < goal or kept.has_blockers(goal) { return none }
   candidates = routes.strong_enough(kept.separate_from(new_route), goal)
   proof routes.still_too_few(earlier, new_route, candidates, goal + 1)
   others = try routes.find_separate(candidates, goal)
@@ -384,14 +383,10 @@ pub fn Meter.receive(edit self, message: Message) -> Outcome {
   edit kept = @collected.get_or_insert(message.order, Evidence())
   spec before = kept.routes()
   kept.add(message.route)
-  proof still_falls_short(before, kept.routes(), message.route, goal else 0)
-  found = if goal is some(strength) {
-    find_support(edit kept, message.route, strength)
-  } else {
-    none
-  }
-
-  support = found else return :kept
+  sought = goal else return :kept
+  proof still_falls_short(before, kept.routes(), message.route, sought)
+  kept.update_blockers(sought)
+  support = find_support(kept, message.route, sought) else return :kept
   if message.route.is_direct() or support.size > @setup.plain_count {
     _ = @weak_vouches.swap_remove(message.order)
   } else if @setup.vouch_limit is not none {
