@@ -6,7 +6,7 @@ import ./routes { NodeId, Route, Strength, counting, has_too_few, may_be_subset,
 const few_slots = 32
 
 pub type Evidence {
-  pub readonly slots: List<Route?> = [],  // In the order heard. One that's replaced leaves a gap.
+  slots: List<Route?> = [],  // In the order heard. One that's replaced leaves a gap.
   gap_count: Size = 0,
   has_direct_route: Bool = false,  // It has no relay to be indexed by.
   by_first_relay: Map<NodeId, List<Card>> = Map(),
@@ -54,6 +54,28 @@ pub fn Evidence.list(self) -> List<Route> {
   claim result == @routes()
 
   @slots.filter_map(slot => slot)
+}
+
+// The routes in the order heard, without copying them.
+pub fn Evidence.iter(self) -> HeldRoutes {
+  claim result.remaining() == @routes()
+
+  HeldRoutes { slots: @slots }
+}
+
+pub type HeldRoutes { slots: [Route?] }
+
+pub spec fn HeldRoutes.remaining(self) -> [Route] { @slots.filter_map(slot => slot) }
+
+pub HeldRoutes is Iterator {
+  fn next(edit self) -> read Route? {
+    claim (old self).remaining() == if result is some(route) { [route] + @remaining() } else { [] }
+
+    at = try @slots.find_where(slot => slot is not none)
+    rest = @slots[at..]
+    @slots = rest[1..]
+    rest[0]
+  }
 }
 
 // The routes that share no relay with `chosen`, in the order heard.

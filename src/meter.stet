@@ -459,17 +459,7 @@ pub fn Meter.repeat(self) -> List<Message> {
   for order, kept in @collected {
     own = @vouch_strength(order)
     if own == full_strength { continue }
-    spec earlier = messages
-    for at, slot in kept.slots {
-      invariant earlier.is_prefix_of(messages)
-      invariant every done in kept.slots[..at] {
-        if done is some(route) {
-          @vouches_for(order, route.strength)
-            or @passes_on(messages, order, route.relays, route.strength)
-        }
-      }
-
-      route = slot else continue
+    for route in kept.iter() {
       if own is some(strength) and strength >= route.strength { continue }
       messages.append(@pass_on(order, route.relays, route.strength))
     }
