@@ -5,6 +5,8 @@ import ./routes {
   is_loop_free, is_most_separate, source,
 }
 
+part proofs/meter
+
 // Evidence is collected for each order as a whole, so an altered copy is another order.
 pub data Order { number: Size, tariff: Text }
 
@@ -284,32 +286,6 @@ spec fn all_but(kept: [Route], left_out: Route) -> [Route] {
   kept.filter(route => route != left_out)
 }
 
-// Routes that can't rule out some liars can't once a few are dropped. With one added, they still
-// can't rule out one more liar.
-proof fn still_falls_short(before: [Route], kept: [Route], added: Route, goal: Int) {
-  require goal >= 0, every route in kept { route == added or before.has(route) }
-  claim if before.size == 0 or falls_short(before, goal) {
-    falls_short(all_but(kept, added), goal)
-      and (added.relays.size == 0 or falls_short(kept, goal + 1))
-  }
-
-  few = counting(all_but(kept, added), goal)
-  routes.fewer_are_too_few(few, counting(before, goal), goal + 1)
-  routes.still_too_few(few, added, few, goal + 2)
-  routes.fewer_are_too_few(counting(kept, goal + 1), few + [added], goal + 2)
-}
-
-// Discarding costs nothing: where some routes would be enough, so are their replacements.
-pub proof fn replacements_are_enough(meter: Meter, order: Order, support: List<Route>) {
-  require is_enough(support, meter.setup)
-  require every route in support { meter.has_no_use_for(order, route.relays, route.strength) }
-  claim meter.has_accepted(order)
-
-  if meter.collected.get(order) is some(kept) and not meter.has_accepted(order) {
-    routes.replacements_are_a_pick(support, counting(kept.routes(), meter.setup.own_count))
-  }
-}
-
 // How many liars the meter has to rule out next: to accept the order, or then to strengthen its
 // vouch. One more route can't strengthen it by more than one, unless it's the direct route.
 fn Meter.next_goal(self, order: Order) -> Strength? {
@@ -356,10 +332,6 @@ pub fn Meter.receive(edit self, message: Message) -> Outcome {
 
   // An admissible route is dropped only in favor of one whose relays are all on it, or of the
   // meter's own vouch, and only if that's as strong.
-  claim every order: Order, route: Route {
-    if (old self).holds(order, route) { @holds_replacement(order, route.relays, route.strength) }
-  }
-
   claim every order: Order, relays: List<NodeId>, strength: Strength {
     if (old self).holds_replacement(order, relays, strength) {
       @holds_replacement(order, relays, strength)
