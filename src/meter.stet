@@ -38,7 +38,7 @@ pub type Meter {
   pub readonly setup: Setup,
   pub readonly collected: Map<Order, Evidence> = Map(),
   pub readonly accepted: List<Acceptance> = [],
-  pub readonly weak_vouches: Map<Order, Strength> = Map(),  // Its other vouches have full strength.
+  pub readonly vouches: Map<Order, Strength> = Map(),  // In the order accepted.
 }
   claim every _, kept in @collected {
     every route in kept.routes() { may_count(route.relays, @setup) }
@@ -46,11 +46,15 @@ pub type Meter {
   claim every acceptance in @accepted { is_enough(acceptance.routes, @setup) }
   claim @accepted.all_distinct(acceptance => acceptance.order)
 
-  // A vouch is always strong enough for a meter with the same count.
-  claim every _, strength in @weak_vouches { @setup.own_count <= strength < @setup.plain_count }
+  // With vouching, it vouches for just the orders that it has accepted.
+  claim every order: Order {
+    @vouches.has(order)
+      == (@setup.vouch_limit is not none and @accepted.any(acceptance => acceptance.order == order))
+  }
 
-  claim every order, _ in @weak_vouches {
-    @setup.vouch_limit is not none and @accepted.any(acceptance => acceptance.order == order)
+  // A vouch is always strong enough for a meter with the same count.
+  claim every _, strength in @vouches {
+    strength == full_strength or @setup.own_count <= strength < @setup.plain_count
   }
 
   // A meter never holds enough routes for an order without having accepted it, or enough for a
@@ -60,7 +64,9 @@ pub type Meter {
       or falls_short(kept.routes(), @setup.own_count)
   }
   claim every order, kept in @collected {
-    if @weak_vouches.get(order) is some(strength) { falls_short(kept.routes(), strength + 1) }
+    if @vouches.get(order) is some(strength) and strength != full_strength {
+      falls_short(kept.routes(), strength + 1)
+    }
   }
 
 // The order was heard directly, or by one more separate route than there may be liars, and that
@@ -168,7 +174,7 @@ pub spec fn Meter.passes_on(
 // The messages have each of the meter's vouches, and each route that no vouch stands in for.
 pub spec fn Meter.passes_on_all(self, messages: [Message]) -> Bool {
   (every order: Order {
-    if @vouch_strength(order) is some(strength) { @passes_on(messages, order, [], strength) }
+    if @vouches.get(order) is some(strength) { @passes_on(messages, order, [], strength) }
   })
     and every order, kept in @collected {
       every route in kept.routes() {
@@ -184,15 +190,9 @@ pub fn Meter.has_accepted(self, order: Order) -> Bool {
   @accepted.any(acceptance => acceptance.order == order)
 }
 
-// The strength of the meter's vouch for the order, if it vouches for it.
-pub fn Meter.vouch_strength(self, order: Order) -> Strength? {
-  if @setup.vouch_limit is none or not @has_accepted(order) { return none }
-  @weak_vouches.get(order) else full_strength
-}
-
 // Whether the meter has a vouch for the order that's at least this strong.
 pub fn Meter.vouches_for(self, order: Order, strength: Strength) -> Bool {
-  @vouch_strength(order) is some(own) and own >= strength
+  @vouches.get(order) is some(own) and own >= strength
 }
 
 // The most routes for this order that count for the meter, and share no relay.
@@ -290,8 +290,8 @@ spec fn all_but(kept: [Route], left_out: Route) -> [Route] {
 // vouch. One more route can't strengthen it by more than one, unless it's the direct route.
 fn Meter.next_goal(self, order: Order) -> Strength? {
   if not @has_accepted(order) { return @setup.own_count }
-  strength = try @weak_vouches.get(order)
-  strength + 1
+  strength = try @vouches.get(order)
+  if strength == full_strength { none } else { strength + 1 }
 }
 
 // If the route is kept, the caller should send what `relay` returns for it.
@@ -320,7 +320,7 @@ pub fn Meter.receive(edit self, message: Message) -> Outcome {
   }
 
   claim every order: Order {
-    if @vouch_strength(order) is some(strength) and (old self).vouch_strength(order) != strength {
+    if @vouches.get(order) is some(strength) and (old self).vouches.get(order) != strength {
       order == message.order and any support: List<Route> {
         rules_out(support, min(strength, @setup.plain_count))
           and every route in support { @holds(order, route) }
@@ -359,10 +359,9 @@ pub fn Meter.receive(edit self, message: Message) -> Outcome {
   proof still_falls_short(before, kept.routes(), message.route, sought)
   kept.update_blockers(sought)
   support = find_support(kept, message.route, sought) else return :kept
-  if message.route.is_direct() or support.size > @setup.plain_count {
-    _ = @weak_vouches.swap_remove(message.order)
-  } else if @setup.vouch_limit is not none {
-    @weak_vouches[message.order] = u32(support.size - 1)
+  if @setup.vouch_limit is not none {
+    is_full = message.route.is_direct() or support.size > @setup.plain_count
+    @vouches[message.order] = if is_full { full_strength } else { u32(support.size - 1) }
   }
 
   if is_accepted { return :kept }
@@ -385,15 +384,15 @@ pub fn Meter.relay(self, order: Order, route: Route) -> List<Message> {
           route.relays + [@setup.id]
         }
       and (message.route.strength == route.strength
-        or message.route.strength == @vouch_strength(order))
+        or message.route.strength == @vouches.get(order))
       and (@has_grounds_for(message) or not @holds(order, route))
   }
 
-  claim if @vouch_strength(order) is some(strength) { @passes_on(result, order, [], strength) }
+  claim if @vouches.get(order) is some(strength) { @passes_on(result, order, [], strength) }
   claim @vouches_for(order, route.strength)
     or @passes_on(result, order, route.relays, route.strength)
 
-  own = @vouch_strength(order) else return @pass_on(order, route.relays, route.strength)
+  own = @vouches.get(order) else return @pass_on(order, route.relays, route.strength)
   vouch = @vouch(order, own)
   if own >= route.strength { vouch } else { vouch + @pass_on(order, route.relays, route.strength) }
 }
@@ -429,32 +428,21 @@ pub fn Meter.repeat(self) -> List<Message> {
 
   var messages = List<Message>()
   for order, kept in @collected {
-    own = @vouch_strength(order)
-    if own == full_strength { continue }
+    if @vouches_for(order, full_strength) { continue }
     for route in kept.iter() {
-      if own is some(strength) and strength >= route.strength { continue }
+      if @vouches_for(order, route.strength) { continue }
       messages.append(@pass_on(order, route.relays, route.strength))
     }
   }
 
-  // Vouches come from the acceptances, since a restart takes the routes.
-  if @setup.vouch_limit is not none {
-    for at, acceptance in @accepted {
-      invariant every done in @accepted[..at] {
-        @passes_on(messages, done.order, [], @weak_vouches.get(done.order) else full_strength)
-      }
-
-      order = acceptance.order
-      messages.append(@vouch(order, @weak_vouches.get(order) else full_strength))
-    }
-  }
+  for order, strength in @vouches { messages.append(@vouch(order, strength)) }
 
   messages
 }
 
 pub fn Meter.restart(edit self) {
   claim @setup == old @setup and @accepted == old @accepted and @collected.size == 0
-  claim identical(@weak_vouches, old @weak_vouches)
+  claim identical(@vouches, old @vouches)
 
   @collected.clear()
 }

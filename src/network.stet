@@ -28,7 +28,7 @@ pub type Network {
   claim if @liars.size <= @plain_count {
     every meter in @meters {
       every order: Order {
-        if meter.vouch_strength(order) is some(strength) and strength >= @liars.size {
+        if meter.vouches.get(order) is some(strength) and strength >= @liars.size {
           @issued.has(order)
         }
       }

@@ -26,7 +26,7 @@ proof fn order_follows_path(
 
   if relays.last() is some(last) {
     sender = network.meters[last]
-    if sender.vouch_strength(order) is some(own) and own >= strength {
+    if sender.vouches.get(order) is some(own) and own >= strength {
       prove offers(network.in_flight, receiver, order, [last], own)
       prove network.meters[receiver].has_no_use_for(order, [last], own)
       return
