@@ -250,50 +250,6 @@ pub fn Meter.reason_to_discard(self, message: Message) -> Discard? {
   none
 }
 
-// Finds enough routes to rule out `goal` liars. They have to include the new route, or they
-// would have been found without it.
-fn find_support(kept: Evidence, new_route: Route, goal: Strength) -> List<Route>? {
-  claim if result is some(support) {
-    every route in support {
-      route.strength >= goal and (route == new_route or kept.routes().has(route))
-    }
-  }
-
-  claim if result is some(support) {
-    (support == [new_route] and new_route.relays.size == 0)
-      or (support.size == goal + 1 and are_separate(support))
-  }
-
-  claim if result is none and falls_short(all_but(kept.routes(), new_route), goal) {
-    falls_short(kept.routes(), goal)
-  }
-
-  if new_route.is_direct() { return [new_route] }
-  spec earlier = counting(all_but(kept.routes(), new_route), goal)
-  proof routes.fewer_are_too_few(
-    counting(kept.routes(), goal),
-    if new_route.strength < goal { earlier } else { earlier + [new_route] },
-    goal + 1,
-  )
-  if new_route.strength < goal or kept.has_blockers(goal) { return none }
-  candidates = routes.strong_enough(kept.separate_from(new_route), goal)
-  proof routes.still_too_few(earlier, new_route, candidates, goal + 1)
-  others = try routes.find_separate(candidates, goal)
-  others + [new_route]
-}
-
-spec fn all_but(kept: [Route], left_out: Route) -> [Route] {
-  kept.filter(route => route != left_out)
-}
-
-// How many liars the meter has to rule out next: to accept the order, or then to strengthen its
-// vouch. One more route can't strengthen it by more than one, unless it's the direct route.
-fn Meter.next_goal(self, order: Order) -> Strength? {
-  if not @has_accepted(order) { return @setup.own_count }
-  strength = try @vouches.get(order)
-  if strength == full_strength { none } else { strength + 1 }
-}
-
 // If the route is kept, the caller should send what `relay` returns for it.
 pub fn Meter.receive(edit self, message: Message) -> Outcome {
   claim @setup == old @setup
@@ -349,24 +305,82 @@ pub fn Meter.receive(edit self, message: Message) -> Outcome {
   }
 
   if @reason_to_discard(message) is some(reason) { return :discarded(reason) }
-  is_accepted = @has_accepted(message.order)
-  goal = @next_goal(message.order)
 
+  goal = @next_goal(message.order)
   edit kept = @collected.get_or_insert(message.order, Evidence())
+  support = collect(edit kept, message.route, goal) else return :kept
+  if @setup.vouch_limit is not none { @vouches[message.order] = strength_of(support, @setup) }
+  accept_once(edit @accepted, message.order, support)
+}
+
+// How many liars the meter has to rule out next: to accept the order, or then to strengthen its
+// vouch. One more route can't strengthen it by more than one, unless it's the direct route.
+// It's none if there's nothing left to gain.
+fn Meter.next_goal(self, order: Order) -> Strength? {
+  if not @has_accepted(order) { return @setup.own_count }
+  strength = try @vouches.get(order)
+  if strength == full_strength { none } else { strength + 1 }
+}
+
+// Keeps the route. If there's a goal, and this route meets it, returns the routes that do so.
+fn collect(edit kept: Evidence, route: Route, goal: Strength?) -> List<Route>? {
   spec before = kept.routes()
-  kept.add(message.route)
-  sought = goal else return :kept
-  proof still_falls_short(before, kept.routes(), message.route, sought)
+  kept.add(route)
+
+  sought = try goal
+  proof still_falls_short(before, kept.routes(), route, sought)
   kept.update_blockers(sought)
-  support = find_support(kept, message.route, sought) else return :kept
-  if @setup.vouch_limit is not none {
-    is_full = message.route.is_direct() or support.size > @setup.plain_count
-    @vouches[message.order] = if is_full { full_strength } else { u32(support.size - 1) }
+  find_support(kept, route, sought)
+}
+
+// Finds enough routes to rule out `goal` liars. They have to include the new route, or they
+// would have been found without it.
+fn find_support(kept: Evidence, new_route: Route, goal: Strength) -> List<Route>? {
+  claim if result is some(support) {
+    every route in support {
+      route.strength >= goal and (route == new_route or kept.routes().has(route))
+    }
   }
 
-  if is_accepted { return :kept }
-  acceptance = Acceptance { order: message.order, routes: support }
-  @accepted.push(acceptance)
+  claim if result is some(support) {
+    (support == [new_route] and new_route.relays.size == 0)
+      or (support.size == goal + 1 and are_separate(support))
+  }
+
+  claim if result is none and falls_short(all_but(kept.routes(), new_route), goal) {
+    falls_short(kept.routes(), goal)
+  }
+
+  if new_route.is_direct() { return [new_route] }
+  spec earlier = counting(all_but(kept.routes(), new_route), goal)
+  proof routes.fewer_are_too_few(
+    counting(kept.routes(), goal),
+    if new_route.strength < goal { earlier } else { earlier + [new_route] },
+    goal + 1,
+  )
+  if new_route.strength < goal or kept.has_blockers(goal) { return none }
+  candidates = routes.strong_enough(kept.separate_from(new_route), goal)
+  proof routes.still_too_few(earlier, new_route, candidates, goal + 1)
+  others = try routes.find_separate(candidates, goal)
+  others + [new_route]
+}
+
+// How strongly a meter vouches on these separate routes. No meter asks for more than the plain
+// count, so a vouch that rules that out is as good as the source's word.
+fn strength_of(support: [Route], setup: Setup) -> Strength {
+  is_direct = support is [route] and route.is_direct()
+  if is_direct or support.size > setup.plain_count { full_strength } else { u32(support.size - 1) }
+}
+
+// Support for an order that's already accepted only strengthens the vouch.
+fn accept_once(
+  edit accepted: List<Acceptance>,
+  order: Order,
+  take support: List<Route>,
+) -> Outcome {
+  if accepted.any(acceptance => acceptance.order == order) { return :kept }
+  acceptance = Acceptance { order, routes: support }
+  accepted.push(acceptance)
   :accepted(acceptance)
 }
 

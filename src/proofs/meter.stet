@@ -1,6 +1,10 @@
 // Lemmas about the routes that a meter holds.
 part of meter
 
+spec fn all_but(kept: [Route], left_out: Route) -> [Route] {
+  kept.filter(route => route != left_out)
+}
+
 // Routes that can't rule out some liars can't once a few are dropped. With one added, they still
 // can't rule out one more liar.
 proof fn still_falls_short(before: [Route], kept: [Route], added: Route, goal: Int) {
