@@ -324,6 +324,13 @@ fn Meter.next_goal(self, order: Order) -> Strength? {
 
 // Keeps the route. If there's a goal, and this route meets it, returns the routes that do so.
 fn collect(edit kept: Evidence, route: Route, goal: Strength?) -> List<Route>? {
+  claim kept.routes().has(route)
+  claim every other in kept.routes() { other == route or (old kept).routes().has(other) }
+  claim every other in (old kept).routes() { kept.routes().has(other) or route.can_replace(other) }
+  claim if result is some(support) {
+    every other in support { kept.routes().has(other) }
+  }
+
   spec before = kept.routes()
   kept.add(route)
 
@@ -443,7 +450,16 @@ pub fn Meter.repeat(self) -> List<Message> {
   var messages = List<Message>()
   for order, kept in @collected {
     if @vouches_for(order, full_strength) { continue }
+    spec earlier = messages
     for route in kept.iter() {
+      invariant earlier.is_prefix_of(messages)
+      invariant every left in _rest.remaining() { @holds(order, left) }
+      invariant every held in kept.routes() {
+        _rest.remaining().has(held)
+          or @vouches_for(order, held.strength)
+          or @passes_on(messages, order, held.relays, held.strength)
+      }
+
       if @vouches_for(order, route.strength) { continue }
       messages.append(@pass_on(order, route.relays, route.strength))
     }

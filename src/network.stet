@@ -2,7 +2,7 @@
 // what order, including all that the liars say, so the claims here cover every run and every lie.
 import ./meter {
   Message, Meter, Order, Outcome, Setup, VouchLimit, is_admissible, is_enough, is_within_limit,
-  offers,
+  offers, rules_out,
 }
 import ./routes { NodeId, Route, Strength, full_strength, is_loop_free, source }
 
@@ -277,11 +277,17 @@ pub fn Network.deliver(edit self, at: Size) -> Outcome {
   edit receiver = @meters[message.to]
   outcome = receiver.receive(message)
   prove every support: List<Route> {
-    if routes.are_separate(support) and every route in support { route.passes_any(@liars) } {
-      support.size <= @liars.size
+    if @liars.size <= @plain_count
+        and rules_out(support, @liars.size)
+        and every route in support { receiver.holds(message.order, route) } {
+      @issued.has(message.order)
     }
   } by {
-    routes.each_route_takes_a_blocker(support, @liars)
+    only_real_orders_rule_out_liars(old self, message.order, support)
+  }
+
+  prove if outcome is :accepted(acceptance) and (old self).is_safe(message.to) {
+    rules_out(acceptance.routes, @liars.size)
   }
 
   if outcome is not :discarded(_) and not @liars.has(message.to) {

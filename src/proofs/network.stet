@@ -1,5 +1,18 @@
-// Why real orders have reached everyone that they can, once a network has settled.
+// Why forgeries fail, and why real orders have reached all that they can once a network settles.
 part of network
+
+// One of the routes names no liar. So it starts at the source, or at a vouch that's too strong to
+// be for a forgery.
+proof fn only_real_orders_rule_out_liars(network: Network, order: Order, support: [Route]) {
+  require network.liars.size <= network.plain_count, rules_out(support, network.liars.size)
+  require every route in support {
+    network.starts_truly(order, route) or route.passes_any(network.liars)
+  }
+
+  claim network.issued.has(order)
+
+  routes.each_route_takes_a_blocker(support, network.liars)
+}
 
 // Each honest node that's up has repeated all that it has, and none of that is news.
 pub spec fn Network.is_settled(self, down: [NodeId]) -> Bool {
