@@ -5,7 +5,9 @@ import ./meter { Order, VouchLimit }
 import ./routes { NodeId, source }
 
 // A network that lost every message would never settle.
-pub type LossPercent = Int where 0 <= it <= 99
+const max_loss_percent = 99
+
+pub type LossPercent = Int where 0 <= it <= max_loss_percent
 
 pub type Action = issue(tariff: Text) | begin_outage(NodeId) | end_outage(NodeId)
 
@@ -99,7 +101,7 @@ fn Scenario.add_statement(edit self, words: [Str]) {
     ["tolerate", count] => @plain_count = parse_number(count)
     ["tolerate", count, "at", ..] => @add_own_counts(count, words[3..])
     ["loss", percent] => @loss_percent = parse_loss(percent)
-    ["vouch", limit] => @vouch_limit = parse_limit(limit)
+    ["vouch", limit] => @vouch_limit = VouchLimit(parse_number(limit, least: 1))
     ["link", name, _, ..] => for other in words[2..] { @add_link(name, other) }
     ["liar", name, "silent"] => @add_liar(name, :silent)
     ["liar", name, "alters", _, ..] => @add_liar(name, :alters(parse_tariff(words[3..])))
@@ -159,7 +161,7 @@ fn Scenario.add_own_counts(edit self, word: Str, names: [Str]) {
     fail Invalid { reason: "expected `tolerate COUNT at METER...`" }
   }
 
-  count = parse_number(word, @plain_count)
+  count = parse_number(word, most: @plain_count)
   for name in names {
     id = @find_meter(name)
     if @own_counts.has(id) {
@@ -187,19 +189,19 @@ fn Scenario.add_restart(edit self, tick: Str, name: Str, ticks_off: Str) {
   @script.push(Cue { tick: end, action: :end_outage(id) })
 }
 
+// Plain digits, with no sign.
+fn parse_number(word: Str, least: u32 = 0, most: u32 = u32.max_value()) -> u32 {
+  check_range(word, word.parse_digits(10), least, most)
+}
+
+// A loss is the only number that may have a sign, as in `loss +20`.
 fn parse_loss(word: Str) -> LossPercent {
-  if word.to_int() is some(number) and LossPercent.of(number) is some(percent) { return percent }
-  fail Invalid { reason: "`{word}` isn't a number from 0 to 99" }
+  LossPercent(check_range(word, word.to_int(), 0, max_loss_percent))
 }
 
-fn parse_limit(word: Str) -> VouchLimit {
-  if word.to_u64() is some(wide) and VouchLimit.of(wide) is some(limit) { return limit }
-  fail Invalid { reason: "`{word}` isn't a number from 1 to {u32.max_value()}" }
-}
-
-fn parse_number(word: Str, most: u32 = u32.max_value()) -> u32 {
-  if word.to_u64() is some(number) and number <= most { return u32(number) }
-  fail Invalid { reason: "`{word}` isn't a number from 0 to {most}" }
+fn check_range(word: Str, parsed: Int?, least: u32, most: u32) -> u32 {
+  if parsed is some(number) and least <= number <= most { return u32(number) }
+  fail Invalid { reason: "`{word}` isn't a number from {least} to {most}" }
 }
 
 // Liars help each other only if their tariffs are equal, so a difference that the scenario's author

@@ -74,6 +74,21 @@ test "a bad loss or restart is explained" {
   expect complaint("at 1 restart depot for 2") == "`depot` is the source, not a meter"
 }
 
+test "only a loss may have a sign" {
+  (word, percent) = each(("+20", 20), ("-0", 0))
+  expect parse("source s\ntolerate 0\nloss {word}").loss_percent == percent
+  expect complaint("loss -1") == "`-1` isn't a number from 0 to 99"
+
+  line = each(
+    "tolerate {word}",
+    "vouch {word}",
+    "liar ash invents {word} free",
+    "at {word} order peak",
+    "at 0 restart ash for {word}",
+  )
+  expect complaint(line).starts_with("`{word}` isn't a number from ")
+}
+
 test "each liar has one way of lying" {
   text = """
     source s
