@@ -50,29 +50,15 @@ pub fn Scenario.starts_down(self, id: NodeId) -> Bool {
 pub fn parse(text: Str) -> Scenario {
   claim if succeeds { ends_each_restart(result.script) }
 
-  var scenario = Scenario {}, settings_seen = Set<Text>()
+  var scenario = Scenario {}, keywords_seen = Set<Text>()
   for index, line in split_lines(text) {
-    if line.chars.first_where(may_hide_a_statement) is some(char) {
-      fail Invalid { reason: "{code_point(char)} isn't allowed in a line", line_number: index + 1 }
+    scenario.add_line(line, edit keywords_seen) catch e {
+      fail Invalid { ..e, line_number: index + 1 }
     }
-
-    words = line.words().list()
-    keyword = words.first() else continue
-    if keyword.starts_with("#") { continue }
-    if words is ["tolerate", _, "at", ..] {
-      if not settings_seen.has(keyword) {
-        fail Invalid { reason: "expected a plain `tolerate COUNT` above", line_number: index + 1 }
-      }
-    } else if keyword is "source" | "tolerate" | "loss" | "vouch"
-        and not settings_seen.add(keyword) {
-      fail Invalid { reason: "`{keyword}` is given twice", line_number: index + 1 }
-    }
-
-    scenario.add_statement(words) catch e { fail Invalid { ..e, line_number: index + 1 } }
   }
 
   for keyword in ["source", "tolerate"] {
-    if not settings_seen.has(keyword) { fail Invalid { reason: "there's no `{keyword}` line" } }
+    if not keywords_seen.has(keyword) { fail Invalid { reason: "there's no `{keyword}` line" } }
   }
 
   scenario.script.sort_by(cue => cue.tick)
@@ -92,14 +78,34 @@ fn may_hide_a_statement(char: Char) -> Bool {
 
 fn code_point(char: Char) -> Text { "U+{Int(char).hex(4).upper_ascii()}" }
 
-fn Scenario.add_statement(edit self, words: [Str]) {
+fn Scenario.add_line(edit self, line: Str, edit keywords_seen: Set<Text>) {
+  if line.chars.first_where(may_hide_a_statement) is some(char) {
+    fail Invalid { reason: "{code_point(char)} isn't allowed in a line" }
+  }
+
+  words = line.words().list()
+  keyword = words.first() else return
+  if keyword.starts_with("#") { return }
+  @add_statement(words, is_keyword_new: keywords_seen.add(keyword))
+}
+
+fn Scenario.add_statement(edit self, words: [Str], is_keyword_new: Bool) {
   claim if succeeds and ends_each_restart(old @script) { ends_each_restart(@script) }
 
   match words {
+    ["tolerate", count, "at", ..] => {
+      if is_keyword_new {
+        fail Invalid { reason: "expected a plain `tolerate COUNT` above" }
+      }
+
+      @add_own_counts(count, words[3..])
+    }
+    ["source" | "tolerate" | "loss" | "vouch", ..] if not is_keyword_new => fail Invalid {
+      reason: "`{words[0]}` is given twice",
+    }
     ["source", name] => _ = @find_or_add_node(name)
     _ if @names.is_empty() => fail Invalid { reason: "expected `source NAME` first" }
     ["tolerate", count] => @plain_count = parse_number(count)
-    ["tolerate", count, "at", ..] => @add_own_counts(count, words[3..])
     ["loss", percent] => @loss_percent = parse_loss(percent)
     ["vouch", limit] => @vouch_limit = VouchLimit(parse_number(limit, least: 1))
     ["link", name, _, ..] => for other in words[2..] { @add_link(name, other) }

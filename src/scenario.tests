@@ -173,6 +173,10 @@ test "a meter is named once in all, even with the plain count" {
 test "the plain count has to be above a meter's own" {
   expect complaint(each("tolerate 0 at ash", "tolerate 0 at ash\ntolerate 1"))
     == "expected a plain `tolerate COUNT` above"
+  expect parse("tolerate 0 at ash\nsource depot") fails Invalid {
+    reason: "expected a plain `tolerate COUNT` above",
+    line_number: some(1),
+  }
 }
 
 // These ranges are written out from Unicode's tables, so that they share nothing with the parser.
