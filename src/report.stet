@@ -26,14 +26,48 @@ pub fn describe_summary(simulation: Simulation, names: [Text]) -> Text {
   var text = warn_of_liars(network, honest, names)
   held_back = find_held_back(network, honest)
   for verdict in judge_orders(simulation) {
-    text += summarize(verdict, network, honest, names)
-    ids = held_back.filter(id => not network.meters[id].has_accepted(verdict.order))
-    if verdict.is_real and not ids.is_empty() {
-      text += "  Held back by the limit: {ids.map(id => names[id]).join(", ")}\n"
-    }
+    text += describe_verdict(verdict, network, honest, held_back, names)
   }
 
   text
+}
+
+// All of the summary's lines about one order: how many honest meters accepted it, which did so too
+// soon, how near the rest came, and which of those the limit held back.
+fn describe_verdict(
+  verdict: Verdict,
+  network: Network,
+  honest: [Meter],
+  held_back: [NodeId],
+  names: [Text],
+) -> Text {
+  kind = if verdict.is_real { "Real" } else { "Forged" }
+  var text = "{kind} {describe_order(verdict.order)}: "
+    + "accepted by {verdict.believers} of {describe_count(honest.size, "honest meter")}.\n"
+  text += list_meters("Fooled before it was issued", verdict.fooled_early, names)
+
+  doubters = group_doubters(verdict.order, honest)
+  for shortfall in reverse doubters.by_shortfall.keys().sorted() {
+    label = "With only {shortfall.held} of {shortfall.needed} separate routes"
+    text += list_meters(label, doubters.by_shortfall[shortfall], names)
+  }
+
+  // With vouching, most of an estate has no route for a forgery.
+  if verdict.is_real or network.vouch_limit is none {
+    text += list_meters("With no route", doubters.without_route, names)
+  }
+
+  if verdict.is_real {
+    missed = held_back.filter(id => not network.meters[id].has_accepted(verdict.order))
+    text += list_meters("Held back by the limit", missed, names)
+  }
+
+  text
+}
+
+// A line that names these meters, or nothing if there are none.
+fn list_meters(label: Str, ids: [NodeId], names: [Text]) -> Text {
+  if ids.is_empty() { "" } else { "  {label}: {ids.map(id => names[id]).join(", ")}\n" }
 }
 
 fn warn_of_liars(network: Network, honest: [Meter], names: [Text]) -> Text {
@@ -209,29 +243,48 @@ fn forged_acceptances(history: [Entry]) -> Set<(NodeId, Order)> {
   forgeries
 }
 
-// The meters that haven't accepted the order, by how many separate routes they hold for it, and how
-// many they need. Those that hold none are all under (0, 0).
-fn group_doubters(order: Order, meters: [Meter]) -> Map<(Size, Size), List<NodeId>> {
-  claim every (count, needed), ids in result {
+// The separate routes that a meter holds for an order, and how many it needs.
+data Shortfall { held: Size, needed: Size }
+
+Shortfall is Ordered
+
+// The meters that haven't accepted an order.
+data Doubters {
+  by_shortfall: Map<Shortfall, List<NodeId>> = Map(),
+  without_route: List<NodeId> = [],
+}
+
+fn group_doubters(order: Order, meters: [Meter]) -> Doubters {
+  claim every shortfall, ids in result.by_shortfall {
     every id in ids {
-      any meter in meters {
+      shortfall.held > 0 and any meter in meters {
         meter.setup.id == id
-          and doubts_with(meter, order, count)
-          and needed == if count == 0 { 0 } else { meter.setup.own_count + 1 }
+          and doubts_with(meter, order, shortfall.held)
+          and shortfall.needed == meter.setup.own_count + 1
       }
     }
   }
 
-  claim every meter in meters {
-    meter.has_accepted(order) or any _, ids in result { ids.has(meter.setup.id) }
+  claim every id in result.without_route {
+    any meter in meters { meter.setup.id == id and doubts_with(meter, order, 0) }
   }
 
-  var doubters = Map<(Size, Size), List<NodeId>>()
+  claim every meter in meters {
+    meter.has_accepted(order)
+      or result.without_route.has(meter.setup.id)
+      or any _, ids in result.by_shortfall { ids.has(meter.setup.id) }
+  }
+
+  var doubters = Doubters {}
   for meter in meters {
     if meter.has_accepted(order) { continue }
-    count = meter.count_separate(order)
-    needed = if count == 0 { 0 } else { Int(meter.setup.own_count) + 1 }
-    doubters.get_or_insert((count, needed), []).push(meter.setup.id)
+    held = meter.count_separate(order)
+    if held == 0 {
+      doubters.without_route.push(meter.setup.id)
+    } else {
+      shortfall = Shortfall { held, needed: Int(meter.setup.own_count) + 1 }
+      doubters.by_shortfall.get_or_insert(shortfall, []).push(meter.setup.id)
+    }
   }
 
   doubters
@@ -245,28 +298,6 @@ spec fn doubts_with(meter: Meter, order: Order, count: Int) -> Bool {
     } else {
       count == 0
     }
-}
-
-// Says how many honest meters accepted the order, which did so too soon, and how near the rest
-// came.
-fn summarize(verdict: Verdict, network: Network, honest: [Meter], names: [Text]) -> Text {
-  kind = if verdict.is_real { "Real" } else { "Forged" }
-  var text = "{kind} {describe_order(verdict.order)}: "
-    + "accepted by {verdict.believers} of {describe_count(honest.size, "honest meter")}.\n"
-  if not verdict.fooled_early.is_empty() {
-    text += "  Fooled before it was issued: {verdict.fooled_early.map(id => names[id]).join(", ")}\n"
-  }
-
-  doubters = group_doubters(verdict.order, honest)
-  for (count, needed) in reverse doubters.keys().sorted() {
-    // On an estate, that would be most of the meters.
-    if count == 0 and not verdict.is_real and network.vouch_limit is not none { continue }
-
-    evidence = if count == 0 { "no route" } else { "only {count} of {needed} separate routes" }
-    text += "  With {evidence}: {doubters[(count, needed)].map(id => names[id]).join(", ")}\n"
-  }
-
-  text
 }
 
 fn describe_traffic(traffic: Traffic, is_vouching: Bool) -> Text {
