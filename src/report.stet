@@ -158,29 +158,10 @@ fn judge_orders(simulation: Simulation) -> List<Verdict> {
 
   honest = simulation.honest_meters()
   forgeries = forged_acceptances(simulation.history)
-  known = known_orders(simulation.network, honest)
-  orders = known.keys()
+  orders = known_orders(simulation.network, honest).keys()
+  proof marked_orders_are_known(simulation, honest, orders)
   verdicts = orders.map(order => judge(order, simulation, honest, forgeries))
-  prove every entry in simulation.history {
-    if entry.event is :accepted(_, _, true) {
-      any verdict in verdicts { verdict.shows_harm() }
-    }
-  } by {
-    if entry.event is :accepted(id, acceptance, true) {
-      marks_are_on_honest_meters(simulation, honest)
-      prove is_marked(simulation.history, id, acceptance.order)
-
-      // The prover can find this meter by itself, but only by a long search.
-      if honest.first_where(meter => meter.accepted.has(acceptance)) is some(meter) {
-        prove meter.accepted.has(acceptance) and known.has(acceptance.order)
-      }
-
-      prove known.has(acceptance.order)
-      prove orders.has(acceptance.order)
-      if orders.find(acceptance.order) is some(at) { prove verdicts[at].shows_harm() }
-    }
-  }
-
+  proof marks_show_as_harm(simulation.history, orders, verdicts)
   verdicts
 }
 

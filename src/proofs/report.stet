@@ -40,3 +40,40 @@ proof fn forgeries_are_marked(simulation: Simulation, honest: [Meter], order: Or
     }
   }
 }
+
+// A list of all that honest meters have accepted has the order of each marked acceptance.
+proof fn marked_orders_are_known(simulation: Simulation, honest: [Meter], orders: [Order]) {
+  require simulation.are_the_honest_meters(honest)
+  require every meter in honest {
+    every acceptance in meter.accepted { orders.has(acceptance.order) }
+  }
+
+  claim every entry in simulation.history {
+    if entry.event is :accepted(_, acceptance, true) { orders.has(acceptance.order) }
+  }
+
+  marks_are_on_honest_meters(simulation, honest)
+}
+
+// If the order of each marked acceptance is judged, any mark shows in some verdict.
+proof fn marks_show_as_harm(history: [Entry], orders: [Order], verdicts: [Verdict]) {
+  require every entry in history {
+    if entry.event is :accepted(_, acceptance, true) { orders.has(acceptance.order) }
+  }
+
+  require verdicts.size == orders.size,
+    every at, order in orders {
+      verdicts[at].shows_harm() == any id: NodeId { is_marked(history, id, order) }
+    }
+
+  claim every entry in history {
+    if entry.event is :accepted(_, _, true) {
+      any verdict in verdicts { verdict.shows_harm() }
+    }
+  } by {
+    if entry.event is :accepted(id, acceptance, true) {
+      prove is_marked(history, id, acceptance.order)
+      if orders.find(acceptance.order) is some(at) { prove verdicts[at].shows_harm() }
+    }
+  }
+}
