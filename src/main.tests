@@ -95,39 +95,28 @@ test "too many liars who fool nobody don't change the exit code" with scenarios 
   })
 }
 
-test "a random run's report and exit code are the model's" (seed: u64) with scenarios {
+fn check_random_runs(seed: u64, draw_plan: fn(u64) -> model.Plan) {
   with_tool(() => {
     for offset in 0..5 {
-      plan = model.random_plan(seed +% u64(offset))
+      plan = draw_plan(seed +% u64(offset))
       result = run_command("- --seed {seed}", input: plan.scenario())
       plan.check_summary(result.stdout)
       expect result.exit_code == plan.check_timeline(result.stdout)
+      expect result.exit_code == Int(result.stdout.lines().any(shows_harm))
     }
   })
+}
+
+test "a random run's report and exit code are the model's" (seed: u64) with scenarios {
+  check_random_runs(seed, model.random_plan)
 }
 
 test "a random run with vouching is the model's too" (seed: u64) with scenarios {
-  with_tool(() => {
-    for offset in 0..5 {
-      plan = model.random_vouching_plan(seed +% u64(offset))
-      result = run_command("- --seed {seed}", input: plan.scenario())
-      plan.check_summary(result.stdout)
-      expect result.exit_code == plan.check_timeline(result.stdout)
-      expect result.exit_code == Int(result.stdout.lines().any(shows_harm))
-    }
-  })
+  check_random_runs(seed, model.random_vouching_plan)
 }
 
 test "a random run with own counts is the model's too" (seed: u64) with scenarios {
-  with_tool(() => {
-    for offset in 0..5 {
-      plan = model.random_plan_with_own_counts(seed +% u64(offset))
-      result = run_command("- --seed {seed}", input: plan.scenario())
-      plan.check_summary(result.stdout)
-      expect result.exit_code == plan.check_timeline(result.stdout)
-      expect result.exit_code == Int(result.stdout.lines().any(shows_harm))
-    }
-  })
+  check_random_runs(seed, model.random_plan_with_own_counts)
 }
 
 fn shows_harm(summary_line: Str) -> Bool {
@@ -511,23 +500,10 @@ test "a vouch is shown from its voucher, which vouches again after a restart" wi
   })
 }
 
+const ring: [u8] = embed "../examples/ring.txt"
+
 test "vouches meet halfway round a ring, if the limit lets them" with scenarios {
-  input = """
-    source depot
-    tolerate 1
-    vouch 3
-    loss 20
-    link depot ash
-    link ash birch
-    link birch cedar
-    link cedar elm
-    link elm fir
-    link fir oak
-    link oak depot
-    link cedar gorse
-    link gorse hazel
-    at 0 order peak
-    """
+  input = ring.replace("vouch 2\n", "vouch 3\n")
   expected = """
     Real order 1 "peak": accepted by 6 of 8 honest meters.
       With only 1 of 2 separate routes: gorse, hazel
@@ -649,22 +625,7 @@ test "an inventor's routes that are too long are counted as such" with scenarios
 }
 
 test "meters that the limit holds back are told from those that need a link" with scenarios {
-  input = """
-    source depot
-    tolerate 1
-    vouch 2
-    loss 20
-    link depot ash
-    link ash birch
-    link birch cedar
-    link cedar elm
-    link elm fir
-    link fir oak
-    link oak depot
-    link cedar gorse
-    link gorse hazel
-    at 0 order peak
-    """
+  input = ring
   expected = """
     Real order 1 "peak": accepted by 2 of 8 honest meters.
       With only 1 of 2 separate routes: birch, cedar, elm, fir
@@ -924,15 +885,6 @@ test "the remote meters give the summary that README.md shows" with scenarios {
   })
 }
 
-const diamond = """
-  source depot
-  tolerate 1
-  link depot ash birch
-  link elm ash birch
-  at 0 order peak
-
-  """
-
 test "a character that can't be seen is refused, and doesn't hide a break-in" with scenarios {
   (liars, reason) = each(
     (
@@ -950,16 +902,16 @@ test "a character that can't be seen is refused, and doesn't hide a break-in" wi
     ("liar ash alters free\u{c}liar birch alters free\n", "line 6: U+000C isn't allowed in a line"),
   )
   with_tool(() => {
-    expect run_command("- --summary", input: diamond + liars) == refusal(reason)
+    expect run_command("- --summary", input: square + liars) == refusal(reason)
   })
 }
 
 test "two ways to write an accent tell the same lie" with scenarios {
-  input = "{diamond}liar ash alters caf\u{e9}\nliar birch alters cafe\u{301}\n"
+  input = "{square}liar ash alters caf\u{e9}\nliar birch alters cafe\u{301}\n"
   expected = """
     This network has 2 liars, but its meters tolerate only 1.
-    Real order 1 "peak": accepted by 0 of 1 honest meter.
-      With no route: elm
+    Real order 1 "peak 31c": accepted by 0 of 1 honest meter.
+      With no route: cedar
     Forged order 1 "caf\u{e9}": accepted by 1 of 1 honest meter.
 
     """
@@ -979,7 +931,7 @@ test "a byte-order mark, tabs, CR LF and a pasted comment are fine" with scenari
 }
 
 test "a comment that touches a tariff is refused" with scenarios {
-  input = "{diamond}liar ash alters free# hacked in May\nliar birch alters free\n"
+  input = "{square}liar ash alters free# hacked in May\nliar birch alters free\n"
   with_tool(() => {
     expect run_command("- --summary", input: input)
       == refusal("line 6: a comment needs a line of its own")
