@@ -11,15 +11,35 @@ const square = """
 
   """
 
-fn with_tool(scene: fn()) {
-  scenarios.run(main, autostart: false, files: [("square", square)], scene)
+with scenarios
+
+pub fn with_tool(scene: fn()) { scenarios.run(main, autostart: false, scene) }
+
+// Runs the command on this scenario, by way of standard input.
+pub fn run_on(scenario: [u8], options: Str = "") -> CommandResult {
+  var result = CommandResult {}
+  with_tool(() => { result = run_command("- {options}", input: scenario) })
+  result
+}
+
+// In this and the next, `lines` leaves out the newline that ends the output.
+pub fn expect_report(scenario: [u8], lines: Str, exit_code: Int = 0) {
+  expect run_on(scenario) == CommandResult { exit_code, stdout: "{lines}\n" }
+}
+
+pub fn expect_summary(scenario: [u8], lines: Str, exit_code: Int = 0) {
+  expect run_on(scenario, "--summary") == CommandResult { exit_code, stdout: "{lines}\n" }
+}
+
+pub fn expect_refusal(scenario: [u8], reason: Str) {
+  expect run_on(scenario) == refusal(reason) and run_on(scenario, "--summary") == refusal(reason)
 }
 
 fn refusal(reason: Str) -> CommandResult {
   CommandResult { exit_code: 2, stderr: "meters: {reason}\n" }
 }
 
-test "each acceptance is shown with its routes" with scenarios {
+test "each acceptance is shown with its routes" {
   expected = """
         0  depot issues order 1 "peak 31c"
         2  ash accepts order 1 "peak 31c"
@@ -36,13 +56,14 @@ test "each acceptance is shown with its routes" with scenarios {
 
     """
   with_tool(() => {
+    scenarios.write_file("square", square)
     expect run_command("square") == CommandResult { stdout: expected }
     expect run_command("-", input: square) == CommandResult { stdout: expected }
     expect run_command("square --seed 2").stdout != expected
   })
 }
 
-test "a scenario that can't be used is refused" with scenarios {
+test "a scenario that can't be used is refused" {
   with_tool(() => {
     expect run_command("nowhere") == refusal("\"nowhere\": no such file or folder")
     expect run_command("-", input: "") == refusal("there's no `source` line")
@@ -53,46 +74,37 @@ test "a scenario that can't be used is refused" with scenarios {
   })
 }
 
-test "the summary says who is short of routes" with scenarios {
-  with_tool(() => {
-    result = run_command("-", input: "{square}link elm cedar\nliar ash alters free")
-    expect result.exit_code == 0
-    expect result.stdout.contains("""
-      Real order 1 "peak 31c": accepted by 1 of 3 honest meters.
-        With only 1 of 2 separate routes: cedar, elm
-      Forged order 1 "free": accepted by 0 of 3 honest meters.
-        With only 1 of 2 separate routes: birch, cedar, elm
-      """)
-  })
+test "the summary says who is short of routes" {
+  result = run_on("{square}link elm cedar\nliar ash alters free")
+  expect result.exit_code == 0
+  expect result.stdout.contains("""
+    Real order 1 "peak 31c": accepted by 1 of 3 honest meters.
+      With only 1 of 2 separate routes: cedar, elm
+    Forged order 1 "free": accepted by 0 of 3 honest meters.
+      With only 1 of 2 separate routes: birch, cedar, elm
+    """)
 }
 
-test "a forgery by too many liars is marked, and exits with 1" with scenarios {
-  with_tool(() => {
-    result = run_command("-", input: "{square}liar ash alters free\nliar birch alters free")
-    expect result.exit_code == 1
-    expect result.stdout.contains(`cedar accepts order 1 "free" - FORGED`)
-    expect result.stdout.contains("With no route: cedar\n")
-    expect result.stdout.contains("This network has 2 liars, but its meters tolerate only 1.\n")
-  })
+test "a forgery by too many liars is marked, and exits with 1" {
+  result = run_on("{square}liar ash alters free\nliar birch alters free")
+  expect result.exit_code == 1
+  expect result.stdout.contains(`cedar accepts order 1 "free" - FORGED`)
+  expect result.stdout.contains("With no route: cedar\n")
+  expect result.stdout.contains("This network has 2 liars, but its meters tolerate only 1.\n")
 }
 
-test "an order that's accepted too early stays marked, though the summary calls it real"
-    with scenarios {
-  with_tool(() => {
-    liars = "liar ash invents 2 night\nliar birch invents 2 night\n"
-    result = run_command("-", input: "{square}{liars}at 500 order night")
-    expect result.exit_code == 1
-    expect result.stdout.count("FORGED") == 1
-    expect result.stdout.contains(`cedar accepts order 2 "night" - FORGED`)
-    expect result.stdout.contains(`Real order 2 "night": accepted by 1 of 1 honest meter.`)
-  })
+test "an order that's accepted too early stays marked, though the summary calls it real" {
+  liars = "liar ash invents 2 night\nliar birch invents 2 night\n"
+  result = run_on("{square}{liars}at 500 order night")
+  expect result.exit_code == 1
+  expect result.stdout.count("FORGED") == 1
+  expect result.stdout.contains(`cedar accepts order 2 "night" - FORGED`)
+  expect result.stdout.contains(`Real order 2 "night": accepted by 1 of 1 honest meter.`)
 }
 
-test "too many liars who fool nobody don't change the exit code" with scenarios {
-  with_tool(() => {
-    result = run_command("-", input: "{square}liar ash alters free\nliar birch alters cheap")
-    expect result.exit_code == 0 and not result.stdout.contains("FORGED")
-  })
+test "too many liars who fool nobody don't change the exit code" {
+  result = run_on("{square}liar ash alters free\nliar birch alters cheap")
+  expect result.exit_code == 0 and not result.stdout.contains("FORGED")
 }
 
 fn check_random_runs(seed: u64, draw_plan: fn(u64) -> model.Plan) {
@@ -107,15 +119,15 @@ fn check_random_runs(seed: u64, draw_plan: fn(u64) -> model.Plan) {
   })
 }
 
-test "a random run's report and exit code are the model's" (seed: u64) with scenarios {
+test "a random run's report and exit code are the model's" (seed: u64) {
   check_random_runs(seed, model.random_plan)
 }
 
-test "a random run with vouching is the model's too" (seed: u64) with scenarios {
+test "a random run with vouching is the model's too" (seed: u64) {
   check_random_runs(seed, model.random_vouching_plan)
 }
 
-test "a random run with own counts is the model's too" (seed: u64) with scenarios {
+test "a random run with own counts is the model's too" (seed: u64) {
   check_random_runs(seed, model.random_plan_with_own_counts)
 }
 
@@ -124,7 +136,7 @@ fn shows_harm(summary_line: Str) -> Bool {
     or (summary_line.starts_with("Forged ") and not summary_line.contains("accepted by 0 of"))
 }
 
-test "the exit code is 1 exactly when the summary shows harm" (seed: u64) with scenarios {
+test "the exit code is 1 exactly when the summary shows harm" (seed: u64) {
   with_tool(() => {
     for offset in 0..20 {
       plan = model.random_plan(seed +% u64(offset))
@@ -136,8 +148,8 @@ test "the exit code is 1 exactly when the summary shows harm" (seed: u64) with s
 
 const village: [u8] = embed "../examples/village.txt"
 
-test "the village gives the report that README.md shows" with scenarios {
-  expected = """
+test "the village gives the report that README.md shows" {
+  expect_report(village, """
         0  depot issues order 1 "peak 31c"
         2  ash accepts order 1 "peak 31c"
              depot > ash
@@ -158,110 +170,96 @@ test "the village gives the report that README.md shows" with scenarios {
       With only 1 of 2 separate routes: ash, birch, elm, fir, gorse
     Settled at tick 40.
     Messages: 18 kept, 66 redundant, 0 with a loop, 0 with a false last hop, 22 lost.
-
-    """
-  with_tool(() => {
-    scenarios.write_file("village", village)
-    expect run_command("village") == CommandResult { stdout: expected }
-  })
+    """)
 }
 
-test "each discarded message is counted under its own reason" with scenarios {
+test "each discarded message is counted under its own reason" {
   // At the start and at tick 10, ash sends the source one route that isn't its own, and two loops.
   input = "source depot\ntolerate 1\nlink depot ash\nliar ash invents 1 free"
-  with_tool(() => {
-    expect run_command("-", input: input).stdout
-      == "Settled at tick 10.\n"
-        + "Messages: 0 kept, 0 redundant, 4 with a loop, 2 with a false last hop, 0 lost.\n"
-  })
+  expect run_on(input).stdout
+    == "Settled at tick 10.\n"
+      + "Messages: 0 kept, 0 redundant, 4 with a loop, 2 with a false last hop, 0 lost.\n"
 }
 
-test "the most liars that can be tolerated don't overflow the routes needed" with scenarios {
+test "the most liars that can be tolerated don't overflow the routes needed" {
   input = "source depot\ntolerate 4294967295\nlink ash depot birch\nat 0 order peak"
-  with_tool(() => {
-    report = run_command("-", input: input).stdout
-    expect report.contains("With only 1 of 4294967296 separate routes: birch\n")
-  })
+  report = run_on(input).stdout
+  expect report.contains("With only 1 of 4294967296 separate routes: birch\n")
 }
 
-test "a bad option doesn't exit as a forgery does" with scenarios {
-  with_tool(() => {
-    expect run_command("square --seed x") == refusal("--seed has to be an integer (see --help)")
-  })
+test "a bad option doesn't exit as a forgery does" {
+  expect run_on(square, "--seed x") == refusal("--seed has to be an integer (see --help)")
 }
 
-test "the summary names the meters that were fooled before a real order was issued" with scenarios {
-  input = """
-    source depot
-    tolerate 1
-    link depot oak ash birch
-    link elm ash oak
-    link fir ash oak
-    link birch gorse
-    liar elm invents 1 peak
-    liar fir invents 1 peak
-    at 100 order peak
+test "the summary names the meters that were fooled before a real order was issued" {
+  expect_report(
     """
-  expected = """
-        1  ash accepts order 1 "peak" - FORGED
-             depot > fir > ash
-             depot > gorse > elm > ash
-        1  oak accepts order 1 "peak" - FORGED
-             depot > fir > oak
-             depot > birch > elm > oak
-      100  depot issues order 1 "peak"
-      101  birch accepts order 1 "peak"
-             depot > birch
-
-    This network has 2 liars, but its meters tolerate only 1.
-    Real order 1 "peak": accepted by 3 of 4 honest meters.
-      Fooled before it was issued: oak, ash
-      With only 1 of 2 separate routes: gorse
-    Settled at tick 110.
-    Messages: 26 kept, 110 redundant, 32 with a loop, 96 with a false last hop, 0 lost.
-
+      source depot
+      tolerate 1
+      link depot oak ash birch
+      link elm ash oak
+      link fir ash oak
+      link birch gorse
+      liar elm invents 1 peak
+      liar fir invents 1 peak
+      at 100 order peak
+      """,
     """
-  with_tool(() => {
-    expect run_command("-", input: input) == CommandResult { exit_code: 1, stdout: expected }
-  })
+          1  ash accepts order 1 "peak" - FORGED
+               depot > fir > ash
+               depot > gorse > elm > ash
+          1  oak accepts order 1 "peak" - FORGED
+               depot > fir > oak
+               depot > birch > elm > oak
+        100  depot issues order 1 "peak"
+        101  birch accepts order 1 "peak"
+               depot > birch
+
+      This network has 2 liars, but its meters tolerate only 1.
+      Real order 1 "peak": accepted by 3 of 4 honest meters.
+        Fooled before it was issued: oak, ash
+        With only 1 of 2 separate routes: gorse
+      Settled at tick 110.
+      Messages: 26 kept, 110 redundant, 32 with a loop, 96 with a false last hop, 0 lost.
+      """,
+    exit_code: 1,
+  )
 }
 
-test "a real order lists only the meters that it fooled, and a forged order lists none"
-    with scenarios {
-  input = """
-    source depot
-    tolerate 0
-    link ash depot elm fir
-    liar elm invents 2 night
-    liar fir invents 3 free
-    at 20 order peak
-    at 50 order night
+test "a real order lists only the meters that it fooled, and a forged order lists none" {
+  expect_report(
     """
-  expected = """
-        1  ash accepts order 3 "free" - FORGED
-             depot > fir > ash
-        2  ash accepts order 2 "night" - FORGED
-             depot > fir > elm > ash
-       20  depot issues order 1 "peak"
-       21  ash accepts order 1 "peak"
-             depot > ash
-       50  depot issues order 2 "night"
-
-    This network has 2 liars, but its meters tolerate only 0.
-    Real order 1 "peak": accepted by 1 of 1 honest meter.
-    Real order 2 "night": accepted by 1 of 1 honest meter.
-      Fooled before it was issued: ash
-    Forged order 3 "free": accepted by 1 of 1 honest meter.
-    Settled at tick 60.
-    Messages: 11 kept, 42 redundant, 24 with a loop, 36 with a false last hop, 0 lost.
-
+      source depot
+      tolerate 0
+      link ash depot elm fir
+      liar elm invents 2 night
+      liar fir invents 3 free
+      at 20 order peak
+      at 50 order night
+      """,
     """
-  with_tool(() => {
-    expect run_command("-", input: input) == CommandResult { exit_code: 1, stdout: expected }
-  })
+          1  ash accepts order 3 "free" - FORGED
+               depot > fir > ash
+          2  ash accepts order 2 "night" - FORGED
+               depot > fir > elm > ash
+         20  depot issues order 1 "peak"
+         21  ash accepts order 1 "peak"
+               depot > ash
+         50  depot issues order 2 "night"
+
+      This network has 2 liars, but its meters tolerate only 0.
+      Real order 1 "peak": accepted by 1 of 1 honest meter.
+      Real order 2 "night": accepted by 1 of 1 honest meter.
+        Fooled before it was issued: ash
+      Forged order 3 "free": accepted by 1 of 1 honest meter.
+      Settled at tick 60.
+      Messages: 11 kept, 42 redundant, 24 with a loop, 36 with a false last hop, 0 lost.
+      """,
+    exit_code: 1,
+  )
 }
 
-test "a comment after a tariff is refused" with scenarios {
+test "a comment after a tariff is refused" {
   two_liars = """
     source depot
     tolerate 1
@@ -271,588 +269,534 @@ test "a comment after a tariff is refused" with scenarios {
     liar birch alters free # hacked in June
     at 0 order peak
     """
-  with_tool(() => {
-    expect run_command("-", input: two_liars)
-      == refusal("line 5: a comment needs a line of its own")
-    expect run_command("-", input: "source depot\ntolerate 1\nlink depot ash\nat 0 order day #2\n")
-      == refusal("line 4: a comment needs a line of its own")
-  })
+  expect_refusal(two_liars, "line 5: a comment needs a line of its own")
+  expect_refusal(
+    "source depot\ntolerate 1\nlink depot ash\nat 0 order day #2\n",
+    "line 4: a comment needs a line of its own",
+  )
 }
 
-test "a # inside a word is part of the tariff" with scenarios {
-  input = """
-    source depot
-    tolerate 0
-      # The sign inside a word is part of the tariff.
-    at 0 order band#2
+test "a # inside a word is part of the tariff" {
+  expect_report(
     """
-  expected = """
-        0  depot issues order 1 "band#2"
-
-    Real order 1 "band#2": accepted by 0 of 0 honest meters.
-    Settled at tick 10.
-    Messages: 0 kept, 0 redundant, 0 with a loop, 0 with a false last hop, 0 lost.
-
+      source depot
+      tolerate 0
+        # The sign inside a word is part of the tariff.
+      at 0 order band#2
+      """,
     """
-  with_tool(() => {
-    expect run_command("-", input: input) == CommandResult { stdout: expected }
-  })
+          0  depot issues order 1 "band#2"
+
+      Real order 1 "band#2": accepted by 0 of 0 honest meters.
+      Settled at tick 10.
+      Messages: 0 kept, 0 redundant, 0 with a loop, 0 with a false last hop, 0 lost.
+      """,
+  )
 }
 
-test "an inventor that's down from the start fools nobody while it's down" with scenarios {
-  input = """
-    source depot
-    tolerate 0
-    link depot ash
-    link ash elm
-    liar elm invents 1 peak
-    at 0 restart elm for 1000
-    at 100 order peak
+test "an inventor that's down from the start fools nobody while it's down" {
+  expect_report(
     """
-  expected = """
-        0  elm goes down, and forgets its routes
-      100  depot issues order 1 "peak"
-      104  ash accepts order 1 "peak"
-             depot > ash
-     1000  elm is back
-
-    This network has 1 liar, but its meters tolerate only 0.
-    Real order 1 "peak": accepted by 1 of 1 honest meter.
-    Settled at tick 1010.
-    Messages: 2 kept, 5 redundant, 2 with a loop, 2 with a false last hop, 2 lost.
-
+      source depot
+      tolerate 0
+      link depot ash
+      link ash elm
+      liar elm invents 1 peak
+      at 0 restart elm for 1000
+      at 100 order peak
+      """,
     """
-  with_tool(() => {
-    expect run_command("-", input: input) == CommandResult { stdout: expected }
-  })
+          0  elm goes down, and forgets its routes
+        100  depot issues order 1 "peak"
+        104  ash accepts order 1 "peak"
+               depot > ash
+       1000  elm is back
+
+      This network has 1 liar, but its meters tolerate only 0.
+      Real order 1 "peak": accepted by 1 of 1 honest meter.
+      Settled at tick 1010.
+      Messages: 2 kept, 5 redundant, 2 with a loop, 2 with a false last hop, 2 lost.
+      """,
+  )
 }
 
-test "an inventor that's down from the start attacks in the first round after it's back"
-    with scenarios {
-  input = """
-    source depot
-    tolerate 0
-    link depot ash
-    link ash elm
-    liar elm invents 1 free
-    at 0 restart elm for 1000
+test "an inventor that's down from the start attacks in the first round after it's back" {
+  expect_report(
     """
-  expected = """
-        0  elm goes down, and forgets its routes
-     1000  elm is back
-     1011  ash accepts order 1 "free" - FORGED
-             depot > elm > ash
-
-    This network has 1 liar, but its meters tolerate only 0.
-    Forged order 1 "free": accepted by 1 of 1 honest meter.
-    Settled at tick 1020.
-    Messages: 1 kept, 1 redundant, 4 with a loop, 4 with a false last hop, 0 lost.
-
+      source depot
+      tolerate 0
+      link depot ash
+      link ash elm
+      liar elm invents 1 free
+      at 0 restart elm for 1000
+      """,
     """
-  with_tool(() => {
-    expect run_command("-", input: input) == CommandResult { exit_code: 1, stdout: expected }
-  })
+          0  elm goes down, and forgets its routes
+       1000  elm is back
+       1011  ash accepts order 1 "free" - FORGED
+               depot > elm > ash
+
+      This network has 1 liar, but its meters tolerate only 0.
+      Forged order 1 "free": accepted by 1 of 1 honest meter.
+      Settled at tick 1020.
+      Messages: 1 kept, 1 redundant, 4 with a loop, 4 with a false last hop, 0 lost.
+      """,
+    exit_code: 1,
+  )
 }
 
-test "an inventor that's back within tick 0 sends its order at once" with scenarios {
-  input = """
-    source depot
-    tolerate 0
-    link depot ash
-    link ash elm
-    liar elm invents 1 free
-    at 0 restart elm for 0
+test "an inventor that's back within tick 0 sends its order at once" {
+  expect_report(
     """
-  expected = """
-        0  elm goes down, and forgets its routes
-        0  elm is back
-        1  ash accepts order 1 "free" - FORGED
-             depot > elm > ash
-
-    This network has 1 liar, but its meters tolerate only 0.
-    Forged order 1 "free": accepted by 1 of 1 honest meter.
-    Settled at tick 10.
-    Messages: 1 kept, 1 redundant, 4 with a loop, 4 with a false last hop, 0 lost.
-
+      source depot
+      tolerate 0
+      link depot ash
+      link ash elm
+      liar elm invents 1 free
+      at 0 restart elm for 0
+      """,
     """
-  with_tool(() => {
-    expect run_command("-", input: input) == CommandResult { exit_code: 1, stdout: expected }
-  })
+          0  elm goes down, and forgets its routes
+          0  elm is back
+          1  ash accepts order 1 "free" - FORGED
+               depot > elm > ash
+
+      This network has 1 liar, but its meters tolerate only 0.
+      Forged order 1 "free": accepted by 1 of 1 honest meter.
+      Settled at tick 10.
+      Messages: 1 kept, 1 redundant, 4 with a loop, 4 with a false last hop, 0 lost.
+      """,
+    exit_code: 1,
+  )
 }
 
-test "inventors send ahead of tick 0's order, and a later restart doesn't recall that"
-    with scenarios {
-  input = """
-    source depot
-    tolerate 0
-    loss 30
-    link ash depot elm fir
-    liar fir invents 2 free
-    liar elm invents 3 cheap
-    at 0 order peak
-    at 1 restart elm for 50
+test "inventors send ahead of tick 0's order, and a later restart doesn't recall that" {
+  expect_report(
     """
-  expected = """
-        0  depot issues order 1 "peak"
-        1  ash accepts order 3 "cheap" - FORGED
-             depot > elm > ash
-        1  elm goes down, and forgets its routes
-        2  ash accepts order 2 "free" - FORGED
-             depot > elm > fir > ash
-       10  ash accepts order 1 "peak"
-             depot > ash
-       51  elm is back
-
-    This network has 2 liars, but its meters tolerate only 0.
-    Real order 1 "peak": accepted by 1 of 1 honest meter.
-    Forged order 3 "cheap": accepted by 1 of 1 honest meter.
-    Forged order 2 "free": accepted by 1 of 1 honest meter.
-    Settled at tick 70.
-    Messages: 8 kept, 22 redundant, 16 with a loop, 17 with a false last hop, 42 lost.
-
+      source depot
+      tolerate 0
+      loss 30
+      link ash depot elm fir
+      liar fir invents 2 free
+      liar elm invents 3 cheap
+      at 0 order peak
+      at 1 restart elm for 50
+      """,
     """
-  with_tool(() => {
-    expect run_command("-", input: input) == CommandResult { exit_code: 1, stdout: expected }
-  })
+          0  depot issues order 1 "peak"
+          1  ash accepts order 3 "cheap" - FORGED
+               depot > elm > ash
+          1  elm goes down, and forgets its routes
+          2  ash accepts order 2 "free" - FORGED
+               depot > elm > fir > ash
+         10  ash accepts order 1 "peak"
+               depot > ash
+         51  elm is back
+
+      This network has 2 liars, but its meters tolerate only 0.
+      Real order 1 "peak": accepted by 1 of 1 honest meter.
+      Forged order 3 "cheap": accepted by 1 of 1 honest meter.
+      Forged order 2 "free": accepted by 1 of 1 honest meter.
+      Settled at tick 70.
+      Messages: 8 kept, 22 redundant, 16 with a loop, 17 with a false last hop, 42 lost.
+      """,
+    exit_code: 1,
+  )
 }
 
-test "--summary prints just the warning and the orders" with scenarios {
-  input = """
-    source depot
-    tolerate 1
-    link depot oak ash birch
-    link elm ash oak
-    link fir ash oak
-    link birch gorse
-    liar elm invents 1 peak
-    liar fir invents 1 peak
-    liar birch alters free
-    at 100 order peak
+test "--summary prints just the warning and the orders" {
+  expect_summary(
     """
-  expected = """
-    This network has 3 liars, but its meters tolerate only 1.
-    Real order 1 "peak": accepted by 2 of 3 honest meters.
-      Fooled before it was issued: oak, ash
-      With no route: gorse
-    Forged order 1 "free": accepted by 0 of 3 honest meters.
-      With only 1 of 2 separate routes: gorse
-      With no route: oak, ash
-
+      source depot
+      tolerate 1
+      link depot oak ash birch
+      link elm ash oak
+      link fir ash oak
+      link birch gorse
+      liar elm invents 1 peak
+      liar fir invents 1 peak
+      liar birch alters free
+      at 100 order peak
+      """,
     """
-  with_tool(() => {
-    expect run_command("- --summary", input: input)
-      == CommandResult { exit_code: 1, stdout: expected }
-  })
+      This network has 3 liars, but its meters tolerate only 1.
+      Real order 1 "peak": accepted by 2 of 3 honest meters.
+        Fooled before it was issued: oak, ash
+        With no route: gorse
+      Forged order 1 "free": accepted by 0 of 3 honest meters.
+        With only 1 of 2 separate routes: gorse
+        With no route: oak, ash
+      """,
+    exit_code: 1,
+  )
 }
 
-test "--summary prints nothing if there's no order" with scenarios {
-  with_tool(() => {
-    expect run_command("- --summary", input: "source depot\ntolerate 0") == CommandResult {}
-  })
+test "--summary prints nothing if there's no order" {
+  expect run_on("source depot\ntolerate 0", "--summary") == CommandResult {}
 }
 
-test "--summary is the middle of the full report, with the same exit code" (seed: u64)
-    with scenarios {
-  with_tool(() => {
-    input = model.random_plan(seed).scenario()
-    full = run_command("- --seed {seed}", input: input)
-    (_, some(rest)) = full.stdout.cut_text("\n\n") else panic("a blank line ends the timeline")
-    expect run_command("- --seed {seed} --summary", input: input)
-      == CommandResult { ..full, stdout: rest.cut_text("Settled at tick ").0 }
-  })
+test "--summary is the middle of the full report, with the same exit code" (seed: u64) {
+  input = model.random_plan(seed).scenario()
+  full = run_on(input, "--seed {seed}")
+  (_, some(rest)) = full.stdout.cut_text("\n\n") else panic("a blank line ends the timeline")
+  expect run_on(input, "--seed {seed} --summary")
+    == CommandResult { ..full, stdout: rest.cut_text("Settled at tick ").0 }
 }
 
-test "a vouch is shown from its voucher, which vouches again after a restart" with scenarios {
-  input = """
-    source depot
-    tolerate 0
-    vouch 1
-    link depot ash
-    link ash birch
-    link birch cedar
-    at 0 restart cedar for 100
-    at 0 order peak
-    at 45 restart ash for 200
-    at 70 restart birch for 5
+test "a vouch is shown from its voucher, which vouches again after a restart" {
+  expect_report(
     """
-  expected = """
-        0  cedar goes down, and forgets its routes
-        0  depot issues order 1 "peak"
-        4  ash accepts order 1 "peak"
-             depot > ash
-        5  birch accepts order 1 "peak"
-             ash vouches > birch
-       45  ash goes down, and forgets its routes
-       70  birch goes down, and forgets its routes
-       75  birch is back
-      100  cedar is back
-      103  cedar accepts order 1 "peak"
-             birch vouches > cedar
-      245  ash is back
-
-    Real order 1 "peak": accepted by 3 of 3 honest meters.
-    Settled at tick 250.
-    Messages: 3 kept, 17 redundant, 0 with a loop, 0 with a false last hop, 0 too long, 18 lost.
-
+      source depot
+      tolerate 0
+      vouch 1
+      link depot ash
+      link ash birch
+      link birch cedar
+      at 0 restart cedar for 100
+      at 0 order peak
+      at 45 restart ash for 200
+      at 70 restart birch for 5
+      """,
     """
-  with_tool(() => {
-    expect run_command("-", input: input) == CommandResult { stdout: expected }
-  })
+          0  cedar goes down, and forgets its routes
+          0  depot issues order 1 "peak"
+          4  ash accepts order 1 "peak"
+               depot > ash
+          5  birch accepts order 1 "peak"
+               ash vouches > birch
+         45  ash goes down, and forgets its routes
+         70  birch goes down, and forgets its routes
+         75  birch is back
+        100  cedar is back
+        103  cedar accepts order 1 "peak"
+               birch vouches > cedar
+        245  ash is back
+
+      Real order 1 "peak": accepted by 3 of 3 honest meters.
+      Settled at tick 250.
+      Messages: 3 kept, 17 redundant, 0 with a loop, 0 with a false last hop, 0 too long, 18 lost.
+      """,
+  )
 }
 
 const ring: [u8] = embed "../examples/ring.txt"
 
-test "vouches meet halfway round a ring, if the limit lets them" with scenarios {
-  input = ring.replace("vouch 2\n", "vouch 3\n")
-  expected = """
+test "vouches meet halfway round a ring, if the limit lets them" {
+  expect_summary(ring.replace("vouch 2\n", "vouch 3\n"), """
     Real order 1 "peak": accepted by 6 of 8 honest meters.
       With only 1 of 2 separate routes: gorse, hazel
-
-    """
-  with_tool(() => {
-    expect run_command("- --summary", input: input) == CommandResult { stdout: expected }
-  })
+    """)
 }
 
-test "an alterer's vouch is only one route" with scenarios {
-  input = """
-    source depot
-    tolerate 1
-    loss 30
-    link depot ash birch cedar
-    link elm ash birch cedar
-    link fir ash cedar elm
-    link gorse fir
-    link hazel gorse
-    liar cedar alters peak 1c
-    at 0 order peak 31c
-    at 2 restart elm for 15
-    vouch 2
+test "an alterer's vouch is only one route" {
+  expect_summary(
     """
-  expected = """
-    Real order 1 "peak 31c": accepted by 4 of 6 honest meters.
-      With only 1 of 2 separate routes: gorse, hazel
-    Forged order 1 "peak 1c": accepted by 0 of 6 honest meters.
-      With only 1 of 2 separate routes: ash, birch, elm, fir, gorse
-
+      source depot
+      tolerate 1
+      loss 30
+      link depot ash birch cedar
+      link elm ash birch cedar
+      link fir ash cedar elm
+      link gorse fir
+      link hazel gorse
+      liar cedar alters peak 1c
+      at 0 order peak 31c
+      at 2 restart elm for 15
+      vouch 2
+      """,
     """
-  with_tool(() => {
-    expect run_command("- --summary", input: input) == CommandResult { stdout: expected }
-  })
+      Real order 1 "peak 31c": accepted by 4 of 6 honest meters.
+        With only 1 of 2 separate routes: gorse, hazel
+      Forged order 1 "peak 1c": accepted by 0 of 6 honest meters.
+        With only 1 of 2 separate routes: ash, birch, elm, fir, gorse
+      """,
+  )
 }
 
-test "fooled meters vouch for the forgery" with scenarios {
-  input = """
-    source depot
-    tolerate 1
-    vouch 1
-    link depot ash birch
-    link elm ash birch
-    link fir ash birch
-    link gorse elm fir
-    link hazel gorse
-    liar ash alters free
-    liar birch alters free
-    at 0 order peak
+test "fooled meters vouch for the forgery" {
+  expect_summary(
     """
-  expected = """
-    This network has 2 liars, but its meters tolerate only 1.
-    Real order 1 "peak": accepted by 0 of 4 honest meters.
-      With no route: elm, fir, gorse, hazel
-    Forged order 1 "free": accepted by 3 of 4 honest meters.
-      With only 1 of 2 separate routes: hazel
-
+      source depot
+      tolerate 1
+      vouch 1
+      link depot ash birch
+      link elm ash birch
+      link fir ash birch
+      link gorse elm fir
+      link hazel gorse
+      liar ash alters free
+      liar birch alters free
+      at 0 order peak
+      """,
     """
-  with_tool(() => {
-    expect run_command("- --summary", input: input)
-      == CommandResult { exit_code: 1, stdout: expected }
-  })
+      This network has 2 liars, but its meters tolerate only 1.
+      Real order 1 "peak": accepted by 0 of 4 honest meters.
+        With no route: elm, fir, gorse, hazel
+      Forged order 1 "free": accepted by 3 of 4 honest meters.
+        With only 1 of 2 separate routes: hazel
+      """,
+    exit_code: 1,
+  )
 }
 
-test "inventors fool nobody with vouching, and real orders pass through them" with scenarios {
-  input = """
-    source depot
-    tolerate 2
-    vouch 2
-    loss 10
-    link depot ash birch cedar
-    link elm ash birch cedar
-    link fir ash birch elm
-    link gorse cedar elm fir
-    link hazel gorse
-    liar ash invents 2 free power
-    liar fir invents 2 free power
-    at 0 order peak 31c
-    at 40 order night 12c
+test "inventors fool nobody with vouching, and real orders pass through them" {
+  expect_summary(
     """
-  expected = """
-    Real order 1 "peak 31c": accepted by 4 of 5 honest meters.
-      With only 1 of 3 separate routes: hazel
-    Real order 2 "night 12c": accepted by 4 of 5 honest meters.
-      With only 1 of 3 separate routes: hazel
-    Forged order 2 "free power": accepted by 0 of 5 honest meters.
-      With only 2 of 3 separate routes: birch, cedar, elm, gorse
-      With only 1 of 3 separate routes: hazel
-
+      source depot
+      tolerate 2
+      vouch 2
+      loss 10
+      link depot ash birch cedar
+      link elm ash birch cedar
+      link fir ash birch elm
+      link gorse cedar elm fir
+      link hazel gorse
+      liar ash invents 2 free power
+      liar fir invents 2 free power
+      at 0 order peak 31c
+      at 40 order night 12c
+      """,
     """
-  with_tool(() => {
-    expect run_command("- --summary", input: input) == CommandResult { stdout: expected }
-  })
+      Real order 1 "peak 31c": accepted by 4 of 5 honest meters.
+        With only 1 of 3 separate routes: hazel
+      Real order 2 "night 12c": accepted by 4 of 5 honest meters.
+        With only 1 of 3 separate routes: hazel
+      Forged order 2 "free power": accepted by 0 of 5 honest meters.
+        With only 2 of 3 separate routes: birch, cedar, elm, gorse
+        With only 1 of 3 separate routes: hazel
+      """,
+  )
 }
 
-test "a limit of 0 is refused" with scenarios {
-  input = "source depot\ntolerate 1\nvouch 0\nlink depot ash\nat 0 order peak\n"
-  with_tool(() => {
-    expect run_command("-", input: input)
-      == refusal("line 3: `0` isn't a number from 1 to 4294967295")
-  })
+test "a limit of 0 is refused" {
+  expect_refusal(
+    "source depot\ntolerate 1\nvouch 0\nlink depot ash\nat 0 order peak\n",
+    "line 3: `0` isn't a number from 1 to 4294967295",
+  )
 }
 
-test "an inventor's routes that are too long are counted as such" with scenarios {
+test "an inventor's routes that are too long are counted as such" {
   // At the start and at tick 10, elm sends ash the routes [elm] and [birch, elm], three that aren't
   // its own, and two loops.
-  input = "source depot\ntolerate 1\nvouch 1\nlink ash depot elm birch\nliar elm invents 1 free"
-  expected = """
-    Forged order 1 "free": accepted by 0 of 2 honest meters.
-      With only 1 of 2 separate routes: ash
-    Settled at tick 10.
-    Messages: 1 kept, 1 redundant, 4 with a loop, 6 with a false last hop, 2 too long, 0 lost.
-
+  expect_report(
+    "source depot\ntolerate 1\nvouch 1\nlink ash depot elm birch\nliar elm invents 1 free",
     """
-  with_tool(() => {
-    expect run_command("-", input: input) == CommandResult { stdout: expected }
-  })
+      Forged order 1 "free": accepted by 0 of 2 honest meters.
+        With only 1 of 2 separate routes: ash
+      Settled at tick 10.
+      Messages: 1 kept, 1 redundant, 4 with a loop, 6 with a false last hop, 2 too long, 0 lost.
+      """,
+  )
 }
 
-test "meters that the limit holds back are told from those that need a link" with scenarios {
-  input = ring
-  expected = """
+test "meters that the limit holds back are told from those that need a link" {
+  expect_summary(ring, """
     Real order 1 "peak": accepted by 2 of 8 honest meters.
       With only 1 of 2 separate routes: birch, cedar, elm, fir
       With no route: gorse, hazel
       Held back by the limit: birch, cedar, elm, fir
-
-    """
-  with_tool(() => {
-    expect run_command("- --summary", input: input) == CommandResult { stdout: expected }
-  })
+    """)
 }
 
-test "only a real order lists meters as held back, and only those that missed it" with scenarios {
+test "only a real order lists meters as held back, and only those that missed it" {
   // The inventor gives birch its second route for order 2, and birch's vouch then convinces cedar.
-  input = """
-    source depot
-    tolerate 1
-    vouch 1
-    link depot ash fir
-    link birch ash cedar elm
-    link cedar fir
-    liar elm invents 2 night
-    link oak fir
-    liar oak invents 3 free
-    at 0 order peak
-    at 0 order night
+  expect_summary(
     """
-  expected = """
-    This network has 2 liars, but its meters tolerate only 1.
-    Real order 1 "peak": accepted by 2 of 4 honest meters.
-      With only 1 of 2 separate routes: birch, cedar
-      Held back by the limit: birch, cedar
-    Real order 2 "night": accepted by 4 of 4 honest meters.
-    Forged order 3 "free": accepted by 0 of 4 honest meters.
-      With only 1 of 2 separate routes: fir
-
+      source depot
+      tolerate 1
+      vouch 1
+      link depot ash fir
+      link birch ash cedar elm
+      link cedar fir
+      liar elm invents 2 night
+      link oak fir
+      liar oak invents 3 free
+      at 0 order peak
+      at 0 order night
+      """,
     """
-  with_tool(() => {
-    expect run_command("- --summary", input: input) == CommandResult { stdout: expected }
-  })
+      This network has 2 liars, but its meters tolerate only 1.
+      Real order 1 "peak": accepted by 2 of 4 honest meters.
+        With only 1 of 2 separate routes: birch, cedar
+        Held back by the limit: birch, cedar
+      Real order 2 "night": accepted by 4 of 4 honest meters.
+      Forged order 3 "free": accepted by 0 of 4 honest meters.
+        With only 1 of 2 separate routes: fir
+      """,
+  )
 }
 
-test "a single route will do for a meter whose own count is 0" with scenarios {
-  input = """
-    source depot
-    tolerate 1
-    loss 20
-    link depot ash birch
-    link elm ash birch
-    link gorse elm
-    link hazel gorse
-    tolerate 0 at hazel
-    at 0 order peak
+test "a single route will do for a meter whose own count is 0" {
+  expect_summary(
     """
-  expected = """
-    Real order 1 "peak": accepted by 4 of 5 honest meters.
-      With only 1 of 2 separate routes: gorse
-
+      source depot
+      tolerate 1
+      loss 20
+      link depot ash birch
+      link elm ash birch
+      link gorse elm
+      link hazel gorse
+      tolerate 0 at hazel
+      at 0 order peak
+      """,
     """
-  with_tool(() => {
-    expect run_command("- --summary", input: input) == CommandResult { stdout: expected }
-  })
+      Real order 1 "peak": accepted by 4 of 5 honest meters.
+        With only 1 of 2 separate routes: gorse
+      """,
+  )
 }
 
-test "the meters whose counts the liars outnumber are named, and can be fooled" with scenarios {
-  input = """
-    source depot
-    tolerate 1
-    loss 20
-    link depot ash birch cedar
-    link elm ash birch cedar
-    link fir ash cedar elm
-    link gorse fir
-    link hazel gorse
-    tolerate 0 at hazel gorse
-    liar cedar alters peak 1c
-    at 0 order peak 31c
-    at 2 restart elm for 15
+test "the meters whose counts the liars outnumber are named, and can be fooled" {
+  expect_summary(
     """
-  expected = """
-    This network has 1 liar, but these meters tolerate fewer: gorse, hazel.
-    Real order 1 "peak 31c": accepted by 6 of 6 honest meters.
-    Forged order 1 "peak 1c": accepted by 2 of 6 honest meters.
-      With only 1 of 2 separate routes: ash, birch, elm, fir
-
+      source depot
+      tolerate 1
+      loss 20
+      link depot ash birch cedar
+      link elm ash birch cedar
+      link fir ash cedar elm
+      link gorse fir
+      link hazel gorse
+      tolerate 0 at hazel gorse
+      liar cedar alters peak 1c
+      at 0 order peak 31c
+      at 2 restart elm for 15
+      """,
     """
-  with_tool(() => {
-    expect run_command("- --summary", input: input)
-      == CommandResult { exit_code: 1, stdout: expected }
-  })
+      This network has 1 liar, but these meters tolerate fewer: gorse, hazel.
+      Real order 1 "peak 31c": accepted by 6 of 6 honest meters.
+      Forged order 1 "peak 1c": accepted by 2 of 6 honest meters.
+        With only 1 of 2 separate routes: ash, birch, elm, fir
+      """,
+    exit_code: 1,
+  )
 }
 
-test "doubters are grouped by the routes that they hold, and then by those that they need"
-    with scenarios {
-  input = """
-    source depot
-    tolerate 2
-    link depot ash birch
-    link elm ash birch
-    link fir ash birch
-    link hazel elm
-    link gorse elm
-    link oak yew
-    tolerate 1 at fir hazel
-    tolerate 0 at yew
-    tolerate 2 at gorse
-    at 0 order peak
+test "doubters are grouped by the routes that they hold, and then by those that they need" {
+  expect_summary(
     """
-  expected = """
-    Real order 1 "peak": accepted by 3 of 8 honest meters.
-      With only 2 of 3 separate routes: elm
-      With only 1 of 3 separate routes: gorse
-      With only 1 of 2 separate routes: hazel
-      With no route: oak, yew
-
+      source depot
+      tolerate 2
+      link depot ash birch
+      link elm ash birch
+      link fir ash birch
+      link hazel elm
+      link gorse elm
+      link oak yew
+      tolerate 1 at fir hazel
+      tolerate 0 at yew
+      tolerate 2 at gorse
+      at 0 order peak
+      """,
     """
-  with_tool(() => {
-    expect run_command("- --summary", input: input) == CommandResult { stdout: expected }
-  })
+      Real order 1 "peak": accepted by 3 of 8 honest meters.
+        With only 2 of 3 separate routes: elm
+        With only 1 of 3 separate routes: gorse
+        With only 1 of 2 separate routes: hazel
+        With no route: oak, yew
+      """,
+  )
 }
 
-test "a meter is held back by the limit according to its own count" with scenarios {
-  input = """
-    source depot
-    tolerate 1
-    loss 20
-    link depot ash birch
-    link elm ash birch
-    link gorse elm
-    link hazel gorse
-    tolerate 0 at hazel
-    vouch 1
-    at 0 order peak
+test "a meter is held back by the limit according to its own count" {
+  expect_summary(
     """
-  expected = """
-    Real order 1 "peak": accepted by 3 of 5 honest meters.
-      With only 1 of 2 separate routes: gorse
-      With no route: hazel
-      Held back by the limit: hazel
-
+      source depot
+      tolerate 1
+      loss 20
+      link depot ash birch
+      link elm ash birch
+      link gorse elm
+      link hazel gorse
+      tolerate 0 at hazel
+      vouch 1
+      at 0 order peak
+      """,
     """
-  with_tool(() => {
-    expect run_command("- --summary", input: input) == CommandResult { stdout: expected }
-  })
+      Real order 1 "peak": accepted by 3 of 5 honest meters.
+        With only 1 of 2 separate routes: gorse
+        With no route: hazel
+        Held back by the limit: hazel
+      """,
+  )
 }
 
-test "a single vouch will do for a meter whose own count is 0" with scenarios {
-  input = """
-    source depot
-    tolerate 1
-    loss 20
-    link depot ash birch
-    link elm ash birch
-    link gorse elm
-    link hazel elm
-    tolerate 0 at hazel
-    vouch 2
-    at 0 order peak
+test "a single vouch will do for a meter whose own count is 0" {
+  expect_summary(
     """
-  expected = """
-    Real order 1 "peak": accepted by 4 of 5 honest meters.
-      With only 1 of 2 separate routes: gorse
-
+      source depot
+      tolerate 1
+      loss 20
+      link depot ash birch
+      link elm ash birch
+      link gorse elm
+      link hazel elm
+      tolerate 0 at hazel
+      vouch 2
+      at 0 order peak
+      """,
     """
-  with_tool(() => {
-    expect run_command("- --summary", input: input) == CommandResult { stdout: expected }
-  })
+      Real order 1 "peak": accepted by 4 of 5 honest meters.
+        With only 1 of 2 separate routes: gorse
+      """,
+  )
 }
 
-test "beyond the plain count, the warning about it stands alone" with scenarios {
-  input = """
-    source depot
-    tolerate 1
-    link depot ash birch cedar
-    link elm ash birch cedar
-    link gorse elm
-    liar ash silent
-    liar birch silent
-    tolerate 0 at gorse birch
-    at 0 order peak
+test "beyond the plain count, the warning about it stands alone" {
+  expect_summary(
     """
-  expected = """
-    This network has 2 liars, but its meters tolerate only 1.
-    Real order 1 "peak": accepted by 2 of 3 honest meters.
-      With only 1 of 2 separate routes: elm
-
+      source depot
+      tolerate 1
+      link depot ash birch cedar
+      link elm ash birch cedar
+      link gorse elm
+      liar ash silent
+      liar birch silent
+      tolerate 0 at gorse birch
+      at 0 order peak
+      """,
     """
-  with_tool(() => {
-    expect run_command("- --summary", input: input) == CommandResult { stdout: expected }
-  })
+      This network has 2 liars, but its meters tolerate only 1.
+      Real order 1 "peak": accepted by 2 of 3 honest meters.
+        With only 1 of 2 separate routes: elm
+      """,
+  )
 }
 
-test "a meter's own count can't be above the plain one" with scenarios {
-  input = """
-    source depot
-    tolerate 1
-    loss 20
-    link depot ash birch
-    link elm ash birch
-    link gorse elm
-    link hazel gorse
-    tolerate 2 at hazel
+test "a meter's own count can't be above the plain one" {
+  expect_refusal(
     """
-  with_tool(() => {
-    expect run_command("-", input: input) == refusal("line 8: `2` isn't a number from 0 to 1")
-  })
+      source depot
+      tolerate 1
+      loss 20
+      link depot ash birch
+      link elm ash birch
+      link gorse elm
+      link hazel gorse
+      tolerate 2 at hazel
+      """,
+    "line 8: `2` isn't a number from 0 to 1",
+  )
 }
 
-test "a meter can't be given two counts" with scenarios {
-  input = """
-    source depot
-    tolerate 1
-    loss 20
-    link depot ash birch
-    link elm ash birch
-    link gorse elm
-    link hazel gorse
-    tolerate 0 at hazel
-    tolerate 0 at gorse hazel
+test "a meter can't be given two counts" {
+  expect_refusal(
     """
-  with_tool(() => {
-    expect run_command("-", input: input)
-      == refusal("line 9: `hazel` already has a count of its own")
-  })
+      source depot
+      tolerate 1
+      loss 20
+      link depot ash birch
+      link elm ash birch
+      link gorse elm
+      link hazel gorse
+      tolerate 0 at hazel
+      tolerate 0 at gorse hazel
+      """,
+    "line 9: `hazel` already has a count of its own",
+  )
 }
 
-test "the warning leaves out liars, and meters whose counts are high enough" with scenarios {
+test "the warning leaves out liars, and meters whose counts are high enough" {
   input = """
     source depot
     tolerate 2
@@ -862,30 +806,27 @@ test "the warning leaves out liars, and meters whose counts are high enough" wit
     tolerate 1 at elm
 
     """
-  with_tool(() => {
-    expect run_command("- --summary", input: input) == CommandResult {}
-    expect run_command("- --summary", input: "{input}liar fir silent\ntolerate 0 at oak").stdout
-      == "This network has 2 liars, but these meters tolerate fewer: oak, elm.\n"
-  })
+  expect run_on(input, "--summary") == CommandResult {}
+  expect run_on("{input}liar fir silent\ntolerate 0 at oak", "--summary").stdout
+    == "This network has 2 liars, but these meters tolerate fewer: oak, elm.\n"
 }
 
 const remote: [u8] = embed "../examples/remote.txt"
 
-test "the remote meters give the summary that README.md shows" with scenarios {
-  expected = """
-    This network has 1 liar, but these meters tolerate fewer: gorse, hazel.
-    Real order 1 "peak 31c": accepted by 6 of 6 honest meters.
-    Forged order 1 "peak 1c": accepted by 2 of 6 honest meters.
-      With only 1 of 2 separate routes: ash, birch, elm, fir
-
+test "the remote meters give the summary that README.md shows" {
+  expect_summary(
+    remote,
     """
-  with_tool(() => {
-    scenarios.write_file("remote", remote)
-    expect run_command("remote --summary") == CommandResult { exit_code: 1, stdout: expected }
-  })
+      This network has 1 liar, but these meters tolerate fewer: gorse, hazel.
+      Real order 1 "peak 31c": accepted by 6 of 6 honest meters.
+      Forged order 1 "peak 1c": accepted by 2 of 6 honest meters.
+        With only 1 of 2 separate routes: ash, birch, elm, fir
+      """,
+    exit_code: 1,
+  )
 }
 
-test "a character that can't be seen is refused, and doesn't hide a break-in" with scenarios {
+test "a character that can't be seen is refused, and doesn't hide a break-in" {
   (liars, reason) = each(
     (
       "liar ash alters free\u{a0}# hacked in May\nliar birch alters free\n",
@@ -901,41 +842,31 @@ test "a character that can't be seen is refused, and doesn't hide a break-in" wi
     ),
     ("liar ash alters free\u{c}liar birch alters free\n", "line 6: U+000C isn't allowed in a line"),
   )
-  with_tool(() => {
-    expect run_command("- --summary", input: square + liars) == refusal(reason)
-  })
+  expect_refusal(square + liars, reason)
 }
 
-test "two ways to write an accent tell the same lie" with scenarios {
-  input = "{square}liar ash alters caf\u{e9}\nliar birch alters cafe\u{301}\n"
-  expected = """
-    This network has 2 liars, but its meters tolerate only 1.
-    Real order 1 "peak 31c": accepted by 0 of 1 honest meter.
-      With no route: cedar
-    Forged order 1 "caf\u{e9}": accepted by 1 of 1 honest meter.
-
+test "two ways to write an accent tell the same lie" {
+  expect_summary(
+    "{square}liar ash alters caf\u{e9}\nliar birch alters cafe\u{301}\n",
     """
-  with_tool(() => {
-    expect run_command("- --summary", input: input)
-      == CommandResult { exit_code: 1, stdout: expected }
-  })
+      This network has 2 liars, but its meters tolerate only 1.
+      Real order 1 "peak 31c": accepted by 0 of 1 honest meter.
+        With no route: cedar
+      Forged order 1 "caf\u{e9}": accepted by 1 of 1 honest meter.
+      """,
+    exit_code: 1,
+  )
 }
 
-test "a byte-order mark, tabs, CR LF and a pasted comment are fine" with scenarios {
+test "a byte-order mark, tabs, CR LF and a pasted comment are fine" {
   input = "\u{feff}source depot\r\ntolerate 1\r\n# Pasted\u{a0}from a\u{200b} page#\r\n"
     + "link\tdepot ash birch\r\nlink elm ash birch\r\nat 0 order band#2\t0,31 €\r"
-  expected = "Real order 1 \"band#2 0,31 €\": accepted by 3 of 3 honest meters.\n"
-  with_tool(() => {
-    expect run_command("- --summary", input: input) == CommandResult { stdout: expected }
-  })
+  expect_summary(input, `Real order 1 "band#2 0,31 €": accepted by 3 of 3 honest meters.`)
 }
 
-test "a comment that touches a tariff is refused" with scenarios {
+test "a comment that touches a tariff is refused" {
   input = "{square}liar ash alters free# hacked in May\nliar birch alters free\n"
-  with_tool(() => {
-    expect run_command("- --summary", input: input)
-      == refusal("line 6: a comment needs a line of its own")
-  })
+  expect_refusal(input, "line 6: a comment needs a line of its own")
 }
 
 // The source has all of the meters as its neighbors, and the first of them are silent.
@@ -945,14 +876,12 @@ fn star(honest_count: Size, liar_count: Size) -> Text {
   "source depot\nlink depot {names.join(" ")}\n{liars.join("")}at 0 order peak\n"
 }
 
-test "a thousand is written in plain digits" with scenarios {
-  expected = """
-    This network has 1000 liars, but its meters tolerate only 1.
-    Real order 1 "peak": accepted by 1000 of 1000 honest meters.
-
+test "a thousand is written in plain digits" {
+  expect_summary(
+    "{star(1000, 1000)}tolerate 1",
     """
-  with_tool(() => {
-    expect run_command("- --summary", input: "{star(1000, 1000)}tolerate 1")
-      == CommandResult { stdout: expected }
-  })
+      This network has 1000 liars, but its meters tolerate only 1.
+      Real order 1 "peak": accepted by 1000 of 1000 honest meters.
+      """,
+  )
 }
