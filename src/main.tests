@@ -1,8 +1,7 @@
 // These tests run the real main on a simulated machine.
 import server/scenarios { CommandResult, run_command }
-import ./model
 
-const square = """
+pub const square = """
   source depot
   tolerate 1
   link depot ash birch
@@ -107,72 +106,6 @@ test "too many liars who fool nobody don't change the exit code" {
   expect result.exit_code == 0 and not result.stdout.contains("FORGED")
 }
 
-fn check_random_runs(seed: u64, draw_plan: fn(u64) -> model.Plan) {
-  with_tool(() => {
-    for offset in 0..5 {
-      plan = draw_plan(seed +% u64(offset))
-      result = run_command("- --seed {seed}", input: plan.scenario())
-      plan.check_summary(result.stdout)
-      expect result.exit_code == plan.check_timeline(result.stdout)
-      expect result.exit_code == Int(result.stdout.lines().any(shows_harm))
-    }
-  })
-}
-
-test "a random run's report and exit code are the model's" (seed: u64) {
-  check_random_runs(seed, model.random_plan)
-}
-
-test "a random run with vouching is the model's too" (seed: u64) {
-  check_random_runs(seed, model.random_vouching_plan)
-}
-
-test "a random run with own counts is the model's too" (seed: u64) {
-  check_random_runs(seed, model.random_plan_with_own_counts)
-}
-
-fn shows_harm(summary_line: Str) -> Bool {
-  summary_line.starts_with("  Fooled ")
-    or (summary_line.starts_with("Forged ") and not summary_line.contains("accepted by 0 of"))
-}
-
-test "the exit code is 1 exactly when the summary shows harm" (seed: u64) {
-  with_tool(() => {
-    for offset in 0..20 {
-      plan = model.random_plan(seed +% u64(offset))
-      result = run_command("- --seed {seed}", input: plan.scenario())
-      expect result.exit_code == Int(result.stdout.lines().any(shows_harm))
-    }
-  })
-}
-
-const village: [u8] = embed "../examples/village.txt"
-
-test "the village gives the report that README.md shows" {
-  expect_report(village, """
-        0  depot issues order 1 "peak 31c"
-        2  ash accepts order 1 "peak 31c"
-             depot > ash
-        2  elm goes down, and forgets its routes
-       17  elm is back
-       31  birch accepts order 1 "peak 31c"
-             depot > birch
-       34  elm accepts order 1 "peak 31c"
-             depot > ash > elm
-             depot > birch > elm
-       36  fir accepts order 1 "peak 31c"
-             depot > ash > fir
-             depot > birch > elm > fir
-
-    Real order 1 "peak 31c": accepted by 4 of 5 honest meters.
-      With only 1 of 2 separate routes: gorse
-    Forged order 1 "peak 1c": accepted by 0 of 5 honest meters.
-      With only 1 of 2 separate routes: ash, birch, elm, fir, gorse
-    Settled at tick 40.
-    Messages: 18 kept, 66 redundant, 0 with a loop, 0 with a false last hop, 22 lost.
-    """)
-}
-
 test "each discarded message is counted under its own reason" {
   // At the start and at tick 10, ash sends the source one route that isn't its own, and two loops.
   input = "source depot\ntolerate 1\nlink depot ash\nliar ash invents 1 free"
@@ -256,41 +189,6 @@ test "a real order lists only the meters that it fooled, and a forged order list
       Messages: 11 kept, 42 redundant, 24 with a loop, 36 with a false last hop, 0 lost.
       """,
     exit_code: 1,
-  )
-}
-
-test "a comment after a tariff is refused" {
-  two_liars = """
-    source depot
-    tolerate 1
-    link depot ash birch
-    link elm ash birch
-    liar ash alters free # hacked in May
-    liar birch alters free # hacked in June
-    at 0 order peak
-    """
-  expect_refusal(two_liars, "line 5: a comment needs a line of its own")
-  expect_refusal(
-    "source depot\ntolerate 1\nlink depot ash\nat 0 order day #2\n",
-    "line 4: a comment needs a line of its own",
-  )
-}
-
-test "a # inside a word is part of the tariff" {
-  expect_report(
-    """
-      source depot
-      tolerate 0
-        # The sign inside a word is part of the tariff.
-      at 0 order band#2
-      """,
-    """
-          0  depot issues order 1 "band#2"
-
-      Real order 1 "band#2": accepted by 0 of 0 honest meters.
-      Settled at tick 10.
-      Messages: 0 kept, 0 redundant, 0 with a loop, 0 with a false last hop, 0 lost.
-      """,
   )
 }
 
@@ -435,14 +333,6 @@ test "--summary prints nothing if there's no order" {
   expect run_on("source depot\ntolerate 0", "--summary") == CommandResult {}
 }
 
-test "--summary is the middle of the full report, with the same exit code" (seed: u64) {
-  input = model.random_plan(seed).scenario()
-  full = run_on(input, "--seed {seed}")
-  (_, some(rest)) = full.stdout.cut_text("\n\n") else panic("a blank line ends the timeline")
-  expect run_on(input, "--seed {seed} --summary")
-    == CommandResult { ..full, stdout: rest.cut_text("Settled at tick ").0 }
-}
-
 test "a vouch is shown from its voucher, which vouches again after a restart" {
   expect_report(
     """
@@ -477,15 +367,6 @@ test "a vouch is shown from its voucher, which vouches again after a restart" {
       Messages: 3 kept, 17 redundant, 0 with a loop, 0 with a false last hop, 0 too long, 18 lost.
       """,
   )
-}
-
-const ring: [u8] = embed "../examples/ring.txt"
-
-test "vouches meet halfway round a ring, if the limit lets them" {
-  expect_summary(ring.replace("vouch 2\n", "vouch 3\n"), """
-    Real order 1 "peak": accepted by 6 of 8 honest meters.
-      With only 1 of 2 separate routes: gorse, hazel
-    """)
 }
 
 test "an alterer's vouch is only one route" {
@@ -587,15 +468,6 @@ test "an inventor's routes that are too long are counted as such" {
       Messages: 1 kept, 1 redundant, 4 with a loop, 6 with a false last hop, 2 too long, 0 lost.
       """,
   )
-}
-
-test "meters that the limit holds back are told from those that need a link" {
-  expect_summary(ring, """
-    Real order 1 "peak": accepted by 2 of 8 honest meters.
-      With only 1 of 2 separate routes: birch, cedar, elm, fir
-      With no route: gorse, hazel
-      Held back by the limit: birch, cedar, elm, fir
-    """)
 }
 
 test "only a real order lists meters as held back, and only those that missed it" {
@@ -809,64 +681,6 @@ test "the warning leaves out liars, and meters whose counts are high enough" {
   expect run_on(input, "--summary") == CommandResult {}
   expect run_on("{input}liar fir silent\ntolerate 0 at oak", "--summary").stdout
     == "This network has 2 liars, but these meters tolerate fewer: oak, elm.\n"
-}
-
-const remote: [u8] = embed "../examples/remote.txt"
-
-test "the remote meters give the summary that README.md shows" {
-  expect_summary(
-    remote,
-    """
-      This network has 1 liar, but these meters tolerate fewer: gorse, hazel.
-      Real order 1 "peak 31c": accepted by 6 of 6 honest meters.
-      Forged order 1 "peak 1c": accepted by 2 of 6 honest meters.
-        With only 1 of 2 separate routes: ash, birch, elm, fir
-      """,
-    exit_code: 1,
-  )
-}
-
-test "a character that can't be seen is refused, and doesn't hide a break-in" {
-  (liars, reason) = each(
-    (
-      "liar ash alters free\u{a0}# hacked in May\nliar birch alters free\n",
-      "line 6: the tariff has U+00A0, which can't be seen",
-    ),
-    (
-      "liar ash alters free\nliar birch alters free\u{200b}\n",
-      "line 7: the tariff has U+200B, which can't be seen",
-    ),
-    (
-      "liar ash alters free\n# The second one.\rliar birch alters free\n",
-      "line 7: U+000D isn't allowed in a line",
-    ),
-    ("liar ash alters free\u{c}liar birch alters free\n", "line 6: U+000C isn't allowed in a line"),
-  )
-  expect_refusal(square + liars, reason)
-}
-
-test "two ways to write an accent tell the same lie" {
-  expect_summary(
-    "{square}liar ash alters caf\u{e9}\nliar birch alters cafe\u{301}\n",
-    """
-      This network has 2 liars, but its meters tolerate only 1.
-      Real order 1 "peak 31c": accepted by 0 of 1 honest meter.
-        With no route: cedar
-      Forged order 1 "caf\u{e9}": accepted by 1 of 1 honest meter.
-      """,
-    exit_code: 1,
-  )
-}
-
-test "a byte-order mark, tabs, CR LF and a pasted comment are fine" {
-  input = "\u{feff}source depot\r\ntolerate 1\r\n# Pasted\u{a0}from a\u{200b} page#\r\n"
-    + "link\tdepot ash birch\r\nlink elm ash birch\r\nat 0 order band#2\t0,31 €\r"
-  expect_summary(input, `Real order 1 "band#2 0,31 €": accepted by 3 of 3 honest meters.`)
-}
-
-test "a comment that touches a tariff is refused" {
-  input = "{square}liar ash alters free# hacked in May\nliar birch alters free\n"
-  expect_refusal(input, "line 6: a comment needs a line of its own")
 }
 
 // The source has all of the meters as its neighbors, and the first of them are silent.
