@@ -63,6 +63,29 @@ test "each acceptance is shown with its routes" {
   })
 }
 
+test "a file's orders are numbered by tick, and then by line" {
+  plan = """
+    source depot
+    tolerate 1
+    link depot ash birch
+    link elm ash birch
+    at 40 order peak
+    at 5 order night   rate
+    at 5 order peak
+    """
+  with_tool(() => {
+    scenarios.write_file("plan.txt", plan)
+    expect run_command("plan.txt --summary") == CommandResult {
+      stdout: """
+        Real order 1 "night rate": accepted by 3 of 3 honest meters.
+        Real order 2 "peak": accepted by 3 of 3 honest meters.
+        Real order 3 "peak": accepted by 3 of 3 honest meters.
+
+        """,
+    }
+  })
+}
+
 test "a scenario that can't be used is refused" {
   with_tool(() => {
     expect run_command("nowhere") == refusal("\"nowhere\": no such file or folder")

@@ -1,6 +1,6 @@
 // How the report and the exit code show that liars have fooled a meter.
 import server/scenarios
-import ../main { expect_report, run_on, square }
+import ../main { expect_report, expect_summary, run_on, square }
 
 with scenarios
 
@@ -91,5 +91,45 @@ test "a real order lists only the meters that it fooled, and a forged order list
       Messages: 11 kept, 42 redundant, 24 with a loop, 36 with a false last hop, 0 lost.
       """,
     exit_code: 1,
+  )
+}
+
+test "an alterer and an inventor can tell the same lie" {
+  expect_summary(
+    """
+      source depot
+      tolerate 1
+      link depot ash birch
+      link elm ash birch
+      liar ash alters free
+      liar birch invents 1 free
+      at 0 order peak
+      """,
+    """
+      This network has 2 liars, but its meters tolerate only 1.
+      Real order 1 "peak": accepted by 0 of 1 honest meter.
+        With only 1 of 2 separate routes: elm
+      Forged order 1 "free": accepted by 1 of 1 honest meter.
+      """,
+    exit_code: 1,
+  )
+}
+
+test "an inventor that guesses an order supplies a route for it" {
+  expect_summary(
+    """
+      source depot
+      tolerate 1
+      link depot ash
+      link elm ash fir
+      liar fir invents 1 peak
+      at 50 order peak
+      at 60 order night
+      """,
+    """
+      Real order 1 "peak": accepted by 2 of 2 honest meters.
+      Real order 2 "night": accepted by 1 of 2 honest meters.
+        With only 1 of 2 separate routes: elm
+      """,
   )
 }

@@ -156,6 +156,55 @@ test "a meter is held back by the limit according to its own count" {
   )
 }
 
+test "a vouch counts only for meters whose count is no higher than its strength" {
+  expect_summary(
+    """
+      source depot
+      tolerate 2
+      vouch 1
+      loss +20
+      link depot ash birch
+      link elm ash birch
+      link fir ash birch
+      link gorse elm fir
+      link hazel ash elm fir
+      tolerate 1 at elm fir gorse
+      at 0 order peak
+      """,
+    """
+      Real order 1 "peak": accepted by 5 of 6 honest meters.
+        With only 1 of 3 separate routes: hazel
+      """,
+  )
+}
+
+test "a meter that hears only weak vouches has no route" {
+  expect_summary(
+    """
+      source depot
+      tolerate 1
+      vouch 1
+      link depot ash birch
+      link elm ash oak
+      link fir birch oak
+      tolerate 0 at elm fir
+      at 0 order peak
+      """,
+    """
+      Real order 1 "peak": accepted by 4 of 5 honest meters.
+        With no route: oak
+        Held back by the limit: oak
+      """,
+  )
+}
+
+test "a meter's own count can't come before the plain one" {
+  expect_refusal(
+    "source depot\nlink depot ash\ntolerate 0 at ash\ntolerate 1\n",
+    "line 3: expected a plain `tolerate COUNT` above",
+  )
+}
+
 test "a meter's own count can't be above the plain one" {
   expect_refusal(
     """

@@ -63,6 +63,13 @@ test "a character that can't be seen is refused, and doesn't hide a break-in" {
   expect_refusal(square + liars, reason)
 }
 
+test "a character that no line may have is named before the line's other faults" {
+  expect_refusal(
+    "source depot\ntolerate 1\nlink depot ash\nat 0 order peak\u{a0}# note\u{2028}\n",
+    "line 4: U+2028 isn't allowed in a line",
+  )
+}
+
 test "two ways to write an accent tell the same lie" {
   expect_summary(
     "{square}liar ash alters caf\u{e9}\nliar birch alters cafe\u{301}\n",

@@ -4,6 +4,25 @@ import ../main { expect_report }
 
 with scenarios
 
+test "restarts that overlap are shown as one" {
+  expect_report(
+    """
+      source depot
+      tolerate 0
+      link depot ash
+      at 20 restart ash for 200
+      at 5 restart ash for 50
+      """,
+    """
+          5  ash goes down, and forgets its routes
+        220  ash is back
+
+      Settled at tick 230.
+      Messages: 0 kept, 0 redundant, 0 with a loop, 0 with a false last hop, 0 lost.
+      """,
+  )
+}
+
 test "an inventor that's down from the start fools nobody while it's down" {
   expect_report(
     """
