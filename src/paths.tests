@@ -1,5 +1,5 @@
-import graph
 import random
+import ./max_flow { count_separate_paths }
 
 // Meter 5's shortest path is 0-1-4-5, which crosses both of its separate ones, 0-1-3-6-5 and
 // 0-2-7-4-5. Meters 8 and 9 have two neighbors each, but all of their paths pass 5.
@@ -57,18 +57,6 @@ fn random_network(edit rng: random.Rng) -> Network {
   )
 }
 
-// A maximum flow of its own for each meter, where a node is an edge from 2 * id to 2 * id + 1.
-fn count_paths(network: Network, target: NodeId) -> Int {
-  var edges = List<(Int, Int)>()
-  for id, meter in network.meters {
-    if not network.liars.has(id) { edges.push((2 * id, 2 * id + 1)) }
-    for neighbor in meter.setup.neighbors { edges.push((2 * id + 1, 2 * neighbor)) }
-  }
-
-  flows = graph.Network.from_edges(2 * network.meters.size, edges) else panic("links join nodes")
-  flows.max_flow(1, 2 * target, List.filled(edges.size, u32(1))).total
-}
-
 test "each meter is judged as if it were the only one asked about" (seed: u64) {
   var rng = random.new(seed)
   network = random_network(edit rng)
@@ -76,6 +64,8 @@ test "each meter is judged as if it were the only one asked about" (seed: u64) {
     .filled_by(network.meters.size - 1, at => NodeId(at + 1))
     .filter(id => not network.liars.has(id))
   asked = rng.sample(honest, each(honest.size, honest.size / 3))
-  expect well_linked(network, asked)
-    == asked.filter(id => count_paths(network, id) > network.meters[id].setup.own_count)
+  links = network.meters.map(meter => meter.setup.neighbors)
+  expect well_linked(network, asked) == asked.filter(
+    id => count_separate_paths(links, id, network.liars) > network.meters[id].setup.own_count
+  )
 }

@@ -1,6 +1,6 @@
 // Plays random networks, and judges each run by its map alone, with none of the meters' code.
-import graph
 import random
+import ./max_flow { count_separate_paths }
 import ./meter { Order }
 import ./model
 import ./routes { NodeId, Route }
@@ -32,19 +32,6 @@ fn random_scenario(seed: u64) -> Scenario {
   }
 
   scenario.parse("{text}at 0 order peak\nat {rng.below(30)} order night\n")
-}
-
-// The most paths from the source to `target` that share no relay and avoid the given ones. It's a
-// maximum flow, in which each node is an edge of capacity 1 from 2 * id to 2 * id + 1.
-fn separate_paths(map: Scenario, target: NodeId, avoided: [NodeId]) -> Int {
-  var edges = List<(Int, Int)>()
-  for id, neighbors in map.neighbors {
-    if not avoided.has(id) { edges.push((2 * id, 2 * id + 1)) }
-    for neighbor in neighbors { edges.push((2 * id + 1, 2 * neighbor)) }
-  }
-
-  flows = graph.Network.from_edges(2 * map.names.size, edges) else panic("links join known nodes")
-  flows.max_flow(1, 2 * target, List.filled(edges.size, u32(1))).total
 }
 
 fn is_real_path(map: Scenario, route: Route, receiver: NodeId) -> Bool {
@@ -79,7 +66,8 @@ fn check_reach(map: Scenario, finished: Simulation) {
   blockers = map.liars.filter(liar => liar.lie is not :invents(_)).map(liar => liar.id)
   for id in 1..map.names.size {
     if map.liars.any(liar => liar.id == id) { continue }
-    is_in_reach = map.neighbors[0].has(id) or separate_paths(map, id, blockers) > map.plain_count
+    is_in_reach = map.neighbors[0].has(id)
+      or count_separate_paths(map.neighbors, id, blockers) > map.plain_count
     shown = finished.history.count(entry => entry.event is :accepted(meter, _, _) and meter == id)
     expect shown == if is_in_reach { 2 } else { 0 }
   }
