@@ -4,6 +4,7 @@ import ./routes {
   NodeId, Route, Strength, are_separate, counting, full_strength, has_separate, has_too_few,
   is_loop_free, is_most_separate, source,
 }
+import ./vouches { Vouches }
 
 part proofs/meter
 
@@ -38,7 +39,7 @@ pub type Meter {
   pub readonly setup: Setup,
   pub readonly collected: Map<Order, Evidence> = Map(),
   pub readonly accepted: List<Acceptance> = [],
-  pub readonly vouches: Map<Order, Strength> = Map(),  // In the order accepted.
+  pub readonly vouches: Vouches = Vouches(),
 }
   claim every _, kept in @collected {
     every route in kept.routes() { may_count(route.relays, @setup) }
@@ -48,13 +49,15 @@ pub type Meter {
 
   // With vouching, it vouches for just the orders that it has accepted.
   claim every order: Order {
-    @vouches.has(order)
+    (@vouches.get(order) is not none)
       == (@setup.vouch_limit is not none and @accepted.any(acceptance => acceptance.order == order))
   }
 
   // A vouch is always strong enough for a meter with the same count.
-  claim every _, strength in @vouches {
-    strength == full_strength or @setup.own_count <= strength < @setup.plain_count
+  claim every order: Order {
+    if @vouches.get(order) is some(strength) and strength != full_strength {
+      @setup.own_count <= strength < @setup.plain_count
+    }
   }
 
   // A meter never holds enough routes for an order without having accepted it, or enough for a
@@ -116,7 +119,11 @@ pub spec fn Meter.holds_replacement(
   relays: [NodeId],
   strength: Strength,
 ) -> Bool {
-  @collected.get(order) is some(kept) and any other in kept.routes() {
+  @collected.get(order) is some(kept) and has_replacement(kept.routes(), relays, strength)
+}
+
+pub spec fn has_replacement(kept: [Route], relays: [NodeId], strength: Strength) -> Bool {
+  any other in kept {
     other.strength >= strength and every relay in other.relays { relays.has(relay) }
   }
 }
@@ -192,7 +199,12 @@ pub fn Meter.has_accepted(self, order: Order) -> Bool {
 
 // Whether the meter has a vouch for the order that's at least this strong.
 pub fn Meter.vouches_for(self, order: Order, strength: Strength) -> Bool {
-  @vouches.get(order) is some(own) and own >= strength
+  stands_in_for(@vouches.get(order), strength)
+}
+
+// A vouch, if there is one, takes the place of the routes that are no stronger.
+fn stands_in_for(vouch: Strength?, strength: Strength) -> Bool {
+  vouch is some(own) and own >= strength
 }
 
 // The most routes for this order that count for the meter, and share no relay.
@@ -309,7 +321,8 @@ pub fn Meter.receive(edit self, message: Message) -> Outcome {
   goal = @next_goal(message.order)
   edit kept = @collected.get_or_insert(message.order, Evidence())
   support = collect(edit kept, message.route, goal) else return :kept
-  if @setup.vouch_limit is not none { @vouches[message.order] = strength_of(support, @setup) }
+  prove rules_out(support, min(strength_of(support, @setup), @setup.plain_count))
+  if @setup.vouch_limit is not none { @vouches.put(message.order, strength_of(support, @setup)) }
   accept_once(edit @accepted, message.order, support)
 }
 
@@ -326,9 +339,21 @@ fn Meter.next_goal(self, order: Order) -> Strength? {
 fn collect(edit kept: Evidence, route: Route, goal: Strength?) -> List<Route>? {
   claim kept.routes().has(route)
   claim every other in kept.routes() { other == route or (old kept).routes().has(other) }
-  claim every other in (old kept).routes() { kept.routes().has(other) or route.can_replace(other) }
+  claim every relays: List<NodeId>, strength: Strength {
+    if has_replacement((old kept).routes(), relays, strength) {
+      has_replacement(kept.routes(), relays, strength)
+    }
+  }
+
   claim if result is some(support) {
     every other in support { kept.routes().has(other) }
+  }
+
+  // One route that isn't direct takes the evidence one step further at most.
+  claim if goal is some(sought)
+      and ((old kept).routes().size == 0 or falls_short((old kept).routes(), sought)) {
+    (result is not none or falls_short(kept.routes(), sought))
+      and (route.is_direct() or falls_short(kept.routes(), sought + 1))
   }
 
   spec before = kept.routes()
@@ -350,8 +375,11 @@ fn find_support(kept: Evidence, new_route: Route, goal: Strength) -> List<Route>
   }
 
   claim if result is some(support) {
-    (support == [new_route] and new_route.relays.size == 0)
-      or (support.size == goal + 1 and are_separate(support))
+    if new_route.is_direct() {
+      support == [new_route]
+    } else {
+      support.size == goal + 1 and are_separate(support)
+    }
   }
 
   claim if result is none and falls_short(all_but(kept.routes(), new_route), goal) {
@@ -415,7 +443,8 @@ pub fn Meter.relay(self, order: Order, route: Route) -> List<Message> {
 
   own = @vouches.get(order) else return @pass_on(order, route.relays, route.strength)
   vouch = @vouch(order, own)
-  if own >= route.strength { vouch } else { vouch + @pass_on(order, route.relays, route.strength) }
+  if stands_in_for(own, route.strength) { return vouch }
+  vouch + @pass_on(order, route.relays, route.strength)
 }
 
 // A vouch is a route whose only relay is this meter.
@@ -449,7 +478,8 @@ pub fn Meter.repeat(self) -> List<Message> {
 
   var messages = List<Message>()
   for order, kept in @collected {
-    if @vouches_for(order, full_strength) { continue }
+    own = @vouches.get(order)
+    if stands_in_for(own, full_strength) { continue }
     spec earlier = messages
     for route in kept.iter() {
       invariant earlier.is_prefix_of(messages)
@@ -460,12 +490,18 @@ pub fn Meter.repeat(self) -> List<Message> {
           or @passes_on(messages, order, held.relays, held.strength)
       }
 
-      if @vouches_for(order, route.strength) { continue }
+      if stands_in_for(own, route.strength) { continue }
       messages.append(@pass_on(order, route.relays, route.strength))
     }
   }
 
-  for order, strength in @vouches { messages.append(@vouch(order, strength)) }
+  for at, vouch in @vouches.list {
+    invariant every done in @vouches.list[..at] {
+      @passes_on(messages, done.order, [], done.strength)
+    }
+
+    messages.append(@vouch(vouch.order, vouch.strength))
+  }
 
   messages
 }

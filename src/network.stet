@@ -216,8 +216,9 @@ pub fn Network.issue(edit self, tariff: Str) -> Order {
   order
 }
 
-// The message at this position arrives, and the last in flight takes its place.
-pub fn Network.deliver(edit self, at: Size) -> Outcome {
+// The message at this position arrives, and the last in flight takes its place. It's inline for
+// speed, since most messages are just discarded.
+pub inline fn Network.deliver(edit self, at: Size) -> Outcome {
   spec arriving = (old @in_flight)[at]
   claim if result is :accepted(acceptance) and @is_safe(arriving.to) {
     @issued.has(acceptance.order)
