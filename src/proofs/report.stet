@@ -70,10 +70,5 @@ proof fn marks_show_as_harm(history: [Entry], orders: [Order], verdicts: [Verdic
     if entry.event is :accepted(_, _, true) {
       any verdict in verdicts { verdict.shows_harm() }
     }
-  } by {
-    if entry.event is :accepted(id, acceptance, true) {
-      prove is_marked(history, id, acceptance.order)
-      if orders.find(acceptance.order) is some(at) { prove verdicts[at].shows_harm() }
-    }
   }
 }
