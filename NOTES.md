@@ -34,10 +34,7 @@ A meter's own count is the one that `tolerate COUNT at` gives it, or else the pl
 ## Other rules
 ### Orders
 - There's one source, which never restarts. A forged order is one whose number and tariff the source
-  didn't issue together, so liars help each other only by telling the same lie. Orders don't expire,
-  and none cancels another.
-- A route that's heard before its order was issued counts, since a meter can't tell. So an inventor
-  that guesses the next order can supply one of its routes, by links that don't exist.
+  didn't issue together, so liars help each other only by telling the same lie. Orders don't expire.
 
 ### Routes and vouches
 - A route is redundant if it has every relay of another route that's held for the same order, and

@@ -1,12 +1,41 @@
 # Believing Through Separate Paths
 
-A utility's meters relay tariff orders for one another, and a few of them may lie. A meter accepts
-an order only if it hears it from the source itself, or by one more separate route than there may
-be liars. This program plays those rules on a simulated radio network, with loss and restarts, and
-shows each acceptance with its tick and its routes.
+A utility's meters pass tariff orders on to one another by radio, and a few of them may lie. So a
+meter accepts an order only if it hears it from the source itself, or by one more separate route
+than there may be liars. Routes are separate if no meter relays more than one of them.
+
+This program tries those rules on a network that you describe, with lost messages and restarts. It
+shows which meters accept each order, which are short of routes, and whether the liars fool any.
+
+## A first run
+You describe the network, and what happens to it, in a scenario. This one is examples/village.txt:
+
+```
+# One meter alters the tariff, the radio loses a fifth of the messages, and a meter restarts.
+# Gorse has only one neighbor, so it can never be sure of anything.
+source depot
+tolerate 1
+loss 20
+
+link depot ash birch cedar
+link elm ash birch cedar
+link fir ash cedar elm
+link gorse fir
+
+liar cedar alters peak 1c
+
+at 0 order peak 31c
+at 2 restart elm for 15
+```
+
+The depot issues the orders, and `tolerate 1` has the meters allow for one liar. Each `link` line
+joins its first name with each of the others. To build the program and run the scenario, type this
+in the project's folder:
 
     stet build -o tmp/meters
     tmp/meters examples/village.txt
+
+It prints this report:
 
 ```
     0  depot issues order 1 "peak 31c"
@@ -31,15 +60,32 @@ Settled at tick 40.
 Messages: 18 kept, 66 redundant, 0 with a loop, 0 with a false last hop, 22 lost.
 ```
 
-`--seed N` gives another run, and `-` reads the scenario from standard input. The exit code is 1 if
-an honest meter accepted a forgery, as in examples/too-many-liars.txt, 2 for a bad scenario or
-option, and 3 if the report couldn't be written.
+The report begins with a timeline, where each line has its tick of the simulated clock. Below each
+acceptance are the routes that convinced the meter. Ash and birch heard the depot directly, while
+elm and fir needed two routes each.
 
-`--summary` prints only the warning about liars, if any, and the orders' summaries. The
-exit code is the same. Each of the report's numbers is in plain digits, as in `1000`.
+A summary of each order follows. Gorse never accepts the real order, since all of its routes pass
+fir. Nobody accepts cedar's forgery, since all of its routes pass cedar. The last two lines say when
+the meters had nothing left to learn, and what became of the messages. All numbers are in plain
+digits, as in `1000`.
 
-If liars get an order accepted before the source issues that same order, the exit code is 1 too.
-The summary then names the honest meters that they fooled:
+## The command
+    tmp/meters SCENARIO [--seed N] [--summary]
+
+SCENARIO is a file, or `-` for standard input. The seed, which is 1 unless you give another, chooses
+which messages are delayed or lost, so the same seed always gives the same run. With `--summary`,
+the program prints only the orders' summaries, and any warning about too many liars.
+
+| Exit code | Meaning |
+|-|-|
+| 0 | No honest meter was fooled in this run. Some may still have missed an order. |
+| 1 | An honest meter accepted a forgery. |
+| 2 | The scenario or an option is bad. |
+| 3 | The report couldn't be written. |
+
+A network with more liars than it tolerates still runs, to show what goes wrong. Try
+examples/too-many-liars.txt, which exits with 1. So does a run in which liars get an order accepted
+before the source issues that same order. The summary then names the meters that they fooled:
 
 ```
 Real order 1 "peak": accepted by 3 of 4 honest meters.
@@ -47,20 +93,7 @@ Real order 1 "peak": accepted by 3 of 4 honest meters.
 ```
 
 ## Scenarios
-Each line is a statement, a comment that begins with `#`, or blank. A comment needs a line of its
-own, so no word of a tariff may begin or end with `#`: `day #2` and `free# hacked` are refused. But
-`band#2` is a tariff, and so is `free#hacked`.
-
-What can't be seen is refused, with its line and its code, as in `U+00A0`:
-- No line, even a comment, may have a control character, U+2028 or U+2029. Tabs are fine, and so is
-  a carriage return as the line's last character. The scenario may begin with a byte-order mark.
-- A tariff may have no space but the plain one and the tab, and no character that Unicode calls
-  default ignorable, such as a zero-width space or a soft hyphen. Comments may have these.
-
-Tariffs are compared and printed in Unicode's composed form (NFC), so both ways to write `café` are
-one tariff. **Other look-alikes stay different,** such as `free` with a Latin and with a Cyrillic
-`e`. Liars whose tariffs differ like that don't help each other, and the summary shows two forged
-orders.
+Each line is a statement, a comment that begins with `#`, or blank.
 
 | Statement | Meaning |
 |-|-|
@@ -79,16 +112,23 @@ orders.
 To have an inventor attack later, keep it down from the start, as in `at 0 restart elm for 1000`. It
 first sends its order in the round of repeats that follows its return. Those come every 10 ticks.
 
-Times here are for a loss of 20% and `tolerate 1`. On a grid, the source is in a corner and any liar
-is in the middle. A range is over seeds 1 to 10, or over fewer for the slowest runs.
+### Comments and unusual characters
+A comment needs a line of its own, so no word of a tariff may begin or end with `#`. That rules out
+`day #2` and `free# hacked`, but `band#2` is a tariff.
 
-Without vouching, keep networks small, since the number of routes grows exponentially. With a liar,
-a grid of 6 by 6 takes 1 to 2 seconds, and 30 meters with six neighbors each take up to a minute.
-That grid takes 1 to 2 minutes with a loss of 99%. Old orders are repeated for good, so time also
-grows with the square of their number: on 9 meters, 365 orders take 2 to 5 seconds, and 3,000 take
-about 5 minutes.
+A character that can't be seen is refused, with its line and its code, as in `U+00A0`:
+- No line, even a comment, may have a control character, U+2028 or U+2029. Tabs are fine, and so is
+  a carriage return as the line's last character. The scenario may begin with a byte-order mark.
+- A tariff may have no space but the plain one and the tab, and no character that Unicode calls
+  default ignorable, such as a zero-width space or a soft hyphen. Comments may have these.
+
+Tariffs are compared and printed in Unicode's composed form (NFC), so both ways to write `café` are
+one tariff.
 
 ## Vouching
+Without vouching, meters relay every useful route all the way from the source, which only a small
+network can afford.
+
 With `vouch LIMIT`, a meter that has accepted an order vouches for it, and relays no more routes for
 it. Routes then start at their vouchers, as in `ash vouches > elm > fir`, and may have LIMIT relays
 at most. The voucher counts as a relay, so an order needs as many separate routes as before. LIMIT
@@ -105,36 +145,17 @@ Real order 1 "peak": accepted by 2 of 8 honest meters.
 ```
 
 The meters that are held back have enough separate paths to the source through honest meters alone,
-so a higher limit would reach them. The others need another link. The line doesn't affect the exit
-code. With vouching, a forged order has no `With no route` line.
+so a higher limit would reach them. Gorse and hazel don't have such paths. The `Held back` line
+doesn't affect the exit code. With vouching, a forged order has no `With no route` line.
 
-**A high limit costs time and memory exponentially.** Meters that don't accept an order relay every
-route for it up to the limit. That's so of any forgery that fools nobody, and of a real order where
-links are too few. So start low, and raise the limit only while meters are held back. These are
-times for one order:
-
-| Grid | Limit | No liar | An alterer | An inventor |
-|-|-|-|-|-|
-| 30 by 30 | 4 | 0.01 to 0.02 s | 0.01 to 0.02 s | 0.02 to 0.04 s |
-| 30 by 30 | 8 | 0.01 to 0.04 s | 0.03 to 0.05 s | 0.5 to 2 s |
-| 30 by 30 | 10 | 0.01 to 0.02 s | 0.2 to 0.4 s | 4 to 30 s, and 2 to 11 million messages |
-| 30 by 30 | 12 | 0.01 to 0.03 s | 2 to 3 s | about 3 minutes, and 37 million messages |
-| 30 by 30 | 14 | 0.01 to 0.08 s | 29 to 36 s | |
-| 100 by 100 | 4 | 0.2 to 0.3 s | 0.3 to 0.5 s | 0.9 to 1.6 s |
-| 200 by 200 | 4 | about 3 s | about 3 s | 7 to 10 s, and 25 to 28 million messages |
-
-An inventor's time depends most on the seed. It claims a route from every meter, and those spread
-until its own shorter route catches up with them.
-
-Finding which meters are held back takes under a second, even if 40,000 are stranded. Many orders
-still cost a lot: with `vouch 4`, 30 take 3 to 5 seconds on the grid of 30 by 30. On 9 meters, 1,000
-take about 25 seconds, or minutes with an alterer.
+A high limit is slow, so start low, and raise it only while meters are held back.
 
 ## Remote meters
-A meter with only one path to the source accepts nothing under `tolerate 1`. With `tolerate COUNT at
-METER...`, the named meters need one more separate route than COUNT, so at 0 a single route will do.
-COUNT is from 0 to the plain count. There may be many such lines, below the plain `tolerate` line
-and the links that add their meters. A meter may be named once in all, and the source may not be.
+Under `tolerate 1`, a meter needs two paths to the source, unless it's the source's neighbor. With
+`tolerate COUNT at METER...`, the named meters need one more separate route than COUNT, so at 0 a
+single route will do. COUNT is from 0 to the plain count, which is that of the plain `tolerate`
+line. There may be many such lines, below the plain one and the links that add their meters. A meter
+may be named once in all, and the source may not be.
 
 **The risk is that fewer liars can fool those meters.** At 0, one liar is enough, and it needn't be
 a neighbor or on the meter's own path. The summary warns of each honest meter whose count the liars
@@ -154,10 +175,6 @@ higher. So a meter at 0 with a single route can convince others at 0, but none a
 relaying routes for those, and its vouch grows stronger if it hears more. The `With` lines leave out
 routes that are too weak for the meter.
 
-So a forgery can pass from one remote meter to the next, as far as they're within the limit of each
-other, and that takes time. On the grid of 30 by 30 with an alterer and every ninth meter at 0, one
-order takes 0.05 to 0.1 s with `vouch 4`, and 2 to 3 s with `vouch 8`, or 3 to 7 s with an inventor.
-
 ## What's proved
 The proofs assume that the source is honest, and that a receiver knows which neighbor sent a
 message. They start from a scenario that has been read, and stop before the report is put in words.
@@ -165,11 +182,10 @@ A route is the way that a message claims to have come, so one through a liar may
 A meter's count is its own if it has one, and otherwise the plain count. A route is too weak for a
 meter if it starts at a vouch whose strength is below that count (see "Remote meters").
 
-Each order is judged by itself, so nothing is proved about which tariff a meter ends up on. It may
-accept an old order after a newer one, and a meter that's fooled may accept the real order too.
+Nothing is proved about which tariff a meter ends up on (see "Limits").
 
-On any network, with or without vouching, whatever the liars send, and for any losses, delays and
-restarts:
+These are proved on any network, with or without vouching, whatever the liars send, and for any
+losses, delays and restarts:
 - If the liars are within the plain count, an honest meter accepts an order that the source didn't
   issue only if they outnumber its own count. That holds whichever other meters they fool.
 - A meter accepts an order only if it heard the source directly, or has one more route than its
@@ -183,7 +199,7 @@ restarts:
 - A vouch is as strong as its meter's count at least, and never weakens.
 - A meter accepts an order at most once, and nothing undoes that, not even a restart.
 
-Of every run that ends, with any seed and any number of liars:
+These are proved of every run that ends, with any seed and any number of liars:
 - Each of the scenario's orders is issued. It's accepted by each honest meter that's linked to the
   source, or has one more separate path through honest meters than its count. With vouching, those
   paths have to be within the limit, and may also start at honest meters that accepted the order,
@@ -201,6 +217,7 @@ Of every run that ends, with any seed and any number of liars:
   but no others. M is one more than the meter's count, and is more than N.
 
 ## What's only tested
+Tests cover these, but no proof does:
 - That a run ends, and without a panic, and that liars who claim many routes don't stall a meter.
 - Reading a scenario, that the command runs it, and that its events happen at their ticks. That
   includes refusing characters that can't be seen, and composing tariffs.
@@ -216,18 +233,83 @@ Of every run that ends, with any seed and any number of liars:
 
 Random scenarios with loss, restarts and any number of liars are run through the command, with and
 without vouching and meters' own counts. The timeline, the summary and the exit code are checked
-against a plain model that follows every path (src/model.tests). Others, without vouching and within
-the stated number of liars, are compared with a maximum flow. test/estate.sh gives the grid of 30 by
-30 two seconds. test/inventor.sh and test/cut_off.sh time estates of up to 40,000 meters.
+against a plain model that follows every path. Others, without vouching and within the stated number
+of liars, are compared with a maximum flow. The scripts in test/ time the built program on estates
+of up to 40,000 meters.
 
 ## What's checked as it runs
-Indexes and arithmetic, that the source isn't a liar, that only a liar sends a lie, and that a
-restart begins before it ends. If one of those failed, the program would panic.
+The program checks its indexes and arithmetic, that the source isn't a liar, that only a liar sends
+a lie, and that a restart begins before it ends. If one of those checks failed, it would panic.
+
+## Limits
+- **Exit code 0 holds for one seed only.** Where liars guess an order, whether they get it accepted
+  before it's issued depends on the radio's luck, so another seed may give 1.
+- **An inventor that guesses a real order can supply a route for it,** even before the order is
+  issued, and even to a meter with no path to the source. The summary counts that meter as accepting
+  the order, which can hide that it needs a link.
+- **A meter that isn't listed as held back doesn't always need another link.** That line counts only
+  paths through honest meters, and a higher limit may reach a meter through an inventor.
+- **Tariffs that look alike can hide a break-in.** Liars help each other only if their tariffs are
+  equal. If not, the summary shows two forged orders, and the exit code may be 0. These all stay
+  tariffs, and differ from `free`: `free#hacked`, where a comment was meant, `free` followed by
+  U+2800, the blank braille cell, and `free` with a Cyrillic `e`.
+- **Each order is judged by itself.** A meter may accept an old order after a newer one, and one
+  that's fooled may accept the real order too. The program doesn't say which tariff it ends up on.
+- **Some scenarios are slow,** as the next section shows. That goes for a large network without
+  vouching, a high `vouch` limit, a high `tolerate`, and many orders.
+
+## How long it takes
+These times are rough, since they depend on the machine. Unless they say otherwise, they're for one
+order, a loss of 20% and `tolerate 1`, on a grid with the source in a corner and any liar in the
+middle. A range is over seeds 1 to 10, or over fewer for the slowest runs.
+
+**Without vouching,** the number of routes grows exponentially with the network. With a liar, a grid
+of 6 by 6 takes 1 to 2 seconds, or 1 to 2 minutes with a loss of 99%. A network of 30 meters with
+six neighbors each takes up to a minute.
+
+**With vouching,** time and memory grow exponentially with the limit. Meters that don't accept an
+order relay every route for it up to the limit. That's so of any forgery that fools nobody, and of a
+real order where links are too few.
+
+| Grid | Limit | No liar | An alterer | An inventor |
+|-|-|-|-|-|
+| 30 by 30 | 4 | 0.01 to 0.02 s | 0.01 to 0.02 s | 0.02 to 0.04 s |
+| 30 by 30 | 8 | 0.01 to 0.04 s | 0.03 to 0.05 s | 0.5 to 2 s |
+| 30 by 30 | 10 | 0.01 to 0.02 s | 0.2 to 0.4 s | 4 to 30 s, and 2 to 11 million messages |
+| 30 by 30 | 12 | 0.01 to 0.03 s | 2 to 3 s | about 3 minutes, and 37 million messages |
+| 30 by 30 | 14 | 0.01 to 0.08 s | 29 to 36 s | |
+| 100 by 100 | 4 | 0.2 to 0.3 s | 0.3 to 0.5 s | 0.9 to 1.6 s |
+| 200 by 200 | 4 | about 3 s | about 3 s | 7 to 10 s, and 25 to 28 million messages |
+
+An inventor's time depends most on the seed. It claims a route from every meter, and those spread
+until its own shorter route catches up with them. Finding which meters are held back takes under a
+second, even if 40,000 are stranded.
+
+**Remote meters** can pass a forgery from one to the next, if they're within the limit of each
+other. The grid of 30 by 30 with an alterer and every ninth meter at 0 takes 0.05 to 0.1 s with
+`vouch 4`. With `vouch 8` it takes 2 to 3 s, or 3 to 7 s with an inventor.
+
+**A high `tolerate`** is slow even with no liar or loss. Take a grid of 12 by 12 with the source in
+the middle, links to the 20 nearest places and `vouch 4`. It takes 2 s with `tolerate 10`, and a
+minute with `tolerate 12`.
+
+**Many orders** take a time that grows with the square of their number, since old ones are repeated
+for good. On 9 meters without vouching, 365 orders take 2 to 5 seconds, and 3,000 take about 5
+minutes. With `vouch 4`, 1,000 take about 25 seconds there, or minutes with an alterer, and 30 take
+3 to 5 seconds on the grid of 30 by 30.
 
 ## The code
-src/routes.stet and src/meter.stet are the rules that a meter follows, and src/evidence.stet indexes
-the routes that it holds. src/network.stet joins the meters, and has the claim about forgeries.
-src/simulation.stet drives it with a radio and the liars of src/liar.stet. src/scenario.stet reads
-the input, and src/report.stet writes the output.
-src/paths.stet finds the meters that have enough links, for the line about the limit.
-The claims about a whole run are on `Simulation` and `run`, and src/proofs/ has the longer proofs.
+| Where | What it has |
+|-|-|
+| src/meter.stet, src/routes.stet | The rules that a meter follows. |
+| src/evidence.stet, src/vouches.stet | A meter's routes and its vouches. |
+| src/network.stet | The meters joined together, and the claim about forgeries. |
+| src/simulation.stet, src/liar.stet | The radio and the liars, and the claims about a whole run. |
+| src/scenario.stet, src/report.stet | The reading of a scenario, and the writing of a report. |
+| src/paths.stet | The search for meters that have enough links, for the `Held back` line. |
+| src/proofs/ | The longer proofs. |
+| src/command/ | Tests of the whole command, by subject. Their helpers are in src/main.tests. |
+| src/model.tests, src/max_flow.tests | The slow models that the tests compare with. |
+
+To check a change, run `stet prove --thorough` and then `stet test --thorough --scripts`. NOTES.md
+lists the rules that must always hold, and the finer ones that this page leaves out.

@@ -4,12 +4,20 @@ import ../main { expect_report, expect_summary }
 
 with scenarios
 
+const readme: [u8] = embed "../../README.md"
 const village: [u8] = embed "../../examples/village.txt"
 const ring: [u8] = embed "../../examples/ring.txt"
 const remote: [u8] = embed "../../examples/remote.txt"
 
+// Returns the lines, which README.md has to show as a block of their own.
+fn as_shown(lines: Str) -> Str {
+  expect readme.contains("```\n{lines}\n```")
+  lines
+}
+
 test "the village gives the report that README.md shows" {
-  expect_report(village, """
+  expect readme.contains(village)
+  expect_report(village, as_shown("""
         0  depot issues order 1 "peak 31c"
         2  ash accepts order 1 "peak 31c"
              depot > ash
@@ -30,16 +38,16 @@ test "the village gives the report that README.md shows" {
       With only 1 of 2 separate routes: ash, birch, elm, fir, gorse
     Settled at tick 40.
     Messages: 18 kept, 66 redundant, 0 with a loop, 0 with a false last hop, 22 lost.
-    """)
+    """))
 }
 
-test "meters that the limit holds back are told from those that need a link" {
-  expect_summary(ring, """
+test "the ring gives the summary that README.md shows, where some are held back" {
+  expect_summary(ring, as_shown("""
     Real order 1 "peak": accepted by 2 of 8 honest meters.
       With only 1 of 2 separate routes: birch, cedar, elm, fir
       With no route: gorse, hazel
       Held back by the limit: birch, cedar, elm, fir
-    """)
+    """))
 }
 
 test "vouches meet halfway round a ring, if the limit lets them" {
@@ -52,12 +60,12 @@ test "vouches meet halfway round a ring, if the limit lets them" {
 test "the remote meters give the summary that README.md shows" {
   expect_summary(
     remote,
-    """
+    as_shown("""
       This network has 1 liar, but these meters tolerate fewer: gorse, hazel.
       Real order 1 "peak 31c": accepted by 6 of 6 honest meters.
       Forged order 1 "peak 1c": accepted by 2 of 6 honest meters.
         With only 1 of 2 separate routes: ash, birch, elm, fir
-      """,
+      """),
     exit_code: 1,
   )
 }
