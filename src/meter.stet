@@ -199,6 +199,8 @@ pub fn Meter.has_accepted(self, order: Order) -> Bool {
 
 // Whether the meter has a vouch for the order that's at least this strong.
 pub fn Meter.vouches_for(self, order: Order, strength: Strength) -> Bool {
+  claim result == (@vouches.get(order) is some(own) and own >= strength)
+
   stands_in_for(@vouches.get(order), strength)
 }
 
