@@ -290,8 +290,8 @@ other. The grid of 30 by 30 with an alterer and every ninth meter at 0 takes 0.0
 `vouch 4`. With `vouch 8` it takes 2 to 3 s, or 3 to 7 s with an inventor.
 
 **A high `tolerate`** is slow even with no liar or loss. Take a grid of 12 by 12 with the source in
-the middle, links to the 20 nearest places and `vouch 4`. It takes 2 s with `tolerate 10`, and a
-minute with `tolerate 12`.
+the middle, links to the 20 nearest places and `vouch 4`. It takes 2 s with `tolerate 10`, and up to
+a minute with `tolerate 12`.
 
 **Many orders** take a time that grows with the square of their number, since old ones are repeated
 for good. On 9 meters without vouching, 365 orders take 2 to 5 seconds, and 3,000 take about 5
